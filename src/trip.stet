@@ -1,0 +1,125 @@
+// A trip, and what it means for a grouping of its students to be valid.
+//
+// Students and adults are known by their positions in the trip's lists. A grouping is a list that
+// gives each student's adult, so a group is all the students who have the same one.
+
+pub type Age = Int where 0 <= it
+pub type GroupLimit = Int where 1 <= it
+
+// Two spellings of one medication have the same key.
+pub data Medication { key: Text, name: Text }
+
+pub data Student { name: Text, age: Age, needs: List<Medication> = [] }
+pub data Adult { name: Text, may_give: List<Medication> = [] }
+
+// One adult may supervise `limit` children of these ages. With no `oldest`, there's no upper age.
+pub data Ratio { youngest: Age, oldest: Age?, limit: GroupLimit }
+
+// No two of these people may share a group.
+pub data Separation { students: List<Size>, adults: List<Size> = [] }
+
+pub data Trip {
+  students: List<Student>,
+  adults: List<Adult>,
+  ratios: List<Ratio>,
+  separations: List<Separation> = [],
+}
+
+pub fn Ratio.covers(self, age: Age) -> Bool {
+  claim result == (@youngest <= age and not (@oldest is some(oldest) and oldest < age))
+
+  @youngest <= age <= (@oldest else age)
+}
+
+pub fn Adult.is_qualified(self, needed: Medication) -> Bool {
+  claim result == any known in @may_give { known.key == needed.key }
+
+  @may_give.any(known => known.key == needed.key)
+}
+
+// The most children that a group with a student of this age may have, if any ratio covers it.
+pub fn Trip.limit_for(self, age: Age) -> GroupLimit? {
+  claim every ratio in @ratios {
+    if ratio.covers(age) { result is some(limit) and limit <= ratio.limit }
+  }
+
+  claim if result is some(limit) {
+    any ratio in @ratios { ratio.covers(age) and ratio.limit == limit }
+  }
+
+  var strictest: GroupLimit? = none
+  for ratio in @ratios {
+    if ratio.covers(age) { strictest = min(ratio.limit, strictest else ratio.limit) }
+  }
+
+  strictest
+}
+
+pub spec fn group_size(grouping: [Size], adult: Int) -> Int {
+  grouping.count(each => each == adult)
+}
+
+pub spec fn places_everyone(trip: Trip, grouping: [Size]) -> Bool {
+  grouping.size == trip.students.size and every adult in grouping { adult < trip.adults.size }
+}
+
+// Whether all of the school's rules are kept for one student.
+pub spec fn is_safe(trip: Trip, grouping: [Size], student: Size) -> Bool {
+  if not places_everyone(trip, grouping) or student >= grouping.size { return false }
+  adult = grouping[student]
+  meets_ratios = every ratio in trip.ratios {
+    if ratio.covers(trip.students[student].age) { group_size(grouping, adult) <= ratio.limit }
+  }
+
+  gets_medication = every needed in trip.students[student].needs {
+    trip.adults[adult].is_qualified(needed)
+  }
+
+  is_kept_apart = every separation in trip.separations {
+    if separation.students.has(student) {
+      not separation.adults.has(adult) and every other in separation.students {
+        if other != student and other < grouping.size { grouping[other] != adult }
+      }
+    }
+  }
+
+  meets_ratios and gets_medication and is_kept_apart
+}
+
+pub spec fn is_valid(trip: Trip, grouping: [Size]) -> Bool {
+  places_everyone(trip, grouping)
+    and every student in 0..grouping.size { is_safe(trip, grouping, student) }
+}
+
+// Checks a grouping against the trip itself, whatever made it.
+pub fn Trip.accepts(self, grouping: [Size]) -> Bool {
+  claim result == is_valid(self, grouping)
+
+  if grouping.size != @students.size or grouping.any(adult => adult >= @adults.size) {
+    return false
+  }
+
+  for student in 0..grouping.size {
+    if not @protects(grouping, student) { return false }
+  }
+
+  true
+}
+
+fn Trip.protects(self, grouping: [Size], student: Size) -> Bool {
+  proved require places_everyone(self, grouping) and student < grouping.size
+  claim result == is_safe(self, grouping, student)
+
+  adult = grouping[student]
+  size = grouping.count(each => each == adult)
+  if @limit_for(@students[student].age) is some(limit) and size > limit { return false }
+  if not @students[student].needs.all(needed => @adults[adult].is_qualified(needed)) {
+    return false
+  }
+
+  @separations.all(
+    separation => not separation.students.has(student)
+      or (not separation.adults.has(adult)
+        and separation.students.all(other => other == student or grouping.get(other) != adult))
+  )
+}

@@ -1,0 +1,48 @@
+const insulin = Medication { key: "insulin", name: "Insulin" }
+const inhaler = Medication { key: "inhaler", name: "inhaler" }
+
+fn trip_of(ages: [Age]) -> Trip {
+  Trip {
+    students: ages.map(age => Student { name: "child", age }),
+    adults: [Adult { name: "nurse", may_give: [insulin] }, Adult { name: "parent" }],
+    ratios: [
+      Ratio { youngest: 4, oldest: 5, limit: 2 },
+      Ratio { youngest: 5, oldest: none, limit: 3 },
+    ],
+  }
+}
+
+test "the strictest ratio that covers an age is its limit" {
+  trip = trip_of([])
+  expect trip.limit_for(3) is none
+  expect trip.limit_for(4) == 2 and trip.limit_for(5) == 2
+  expect trip.limit_for(6) == 3 and trip.limit_for(1000) == 3
+}
+
+test "every student needs an adult who is on the trip" {
+  trip = trip_of([9, 9])
+  expect trip.accepts([0, 1])
+  expect not trip.accepts([0]) and not trip.accepts([0, 1, 1]) and not trip.accepts([0, 2])
+}
+
+test "one young child makes the whole group's ratio strict" {
+  trip = trip_of([5, 9, 9, 9])
+  expect trip.accepts([0, 1, 1, 1]) and trip.accepts([0, 0, 1, 1])
+  expect not trip.accepts([0, 0, 0, 1])
+}
+
+test "the adult has to be qualified for every medication" {
+  var trip = trip_of([9])
+  trip.students[0].needs = [insulin]
+  expect trip.accepts([0]) and not trip.accepts([1])
+
+  trip.students[0].needs.push(inhaler)
+  expect not trip.accepts([0])
+}
+
+test "a separation holds between students, and between a student and an adult" {
+  var trip = trip_of([9, 9, 9])
+  trip.separations = [Separation { students: [0, 1] }, Separation { students: [2], adults: [0] }]
+  expect trip.accepts([0, 1, 1])
+  expect not trip.accepts([1, 1, 1]) and not trip.accepts([0, 1, 0])
+}
