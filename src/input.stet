@@ -1,0 +1,174 @@
+// Reads a trip from the text of its three files. README.md describes their formats.
+//
+// Whatever isn't understood is refused, since a line or a column that was skipped could have been
+// a separation or a medication.
+import csv
+import unicode
+import ./trip { Adult, Age, GroupLimit, Medication, Ratio, Separation, Student, Trip }
+
+pub type Source = students | adults | rules
+pub data Mistake { source: Source, line: Int, message: Text }
+
+type Person = student(Size) | adult(Size)
+type Rule = ratio(Ratio) | apart(Separation)
+
+// A row of a CSV file, with its cells in the order that they were asked for.
+type Row { line: Int, cells: List<Text> }
+
+// What's wrong with a line, before it's known which line that is.
+type Problem { message: Text }
+
+const words_for_nothing: List<Text> = ["", "none", "n/a", "-"]
+
+pub fn read_trip(students_csv: Str, adults_csv: Str, rules: Str) -> Trip {
+  var trip = Trip { students: [], adults: [], ratios: [] }, people = Map<Text, Person>()
+  student_rows = read_rows(:students, students_csv, ["name", "age", "medications"])
+  for row in student_rows {
+    at_line(:students, row.line, () => {
+      name = add_person(edit people, row.cells[0], :student(trip.students.size))
+      age = read_age(row.cells[1])
+      trip.students.push(Student { name, age, needs: read_medications(row.cells[2]) })
+    })
+  }
+
+  for row in read_rows(:adults, adults_csv, ["name", "medications"]) {
+    at_line(:adults, row.line, () => {
+      name = add_person(edit people, row.cells[0], :adult(trip.adults.size))
+      trip.adults.push(Adult { name, may_give: read_medications(row.cells[1]) })
+    })
+  }
+
+  for index, line in rules.trim_prefix("\u{feff}").lines() {
+    text = tidy(line)
+    if text.is_empty() or text.starts_with("#") { continue }
+    at_line(:rules, index + 1, () => match read_rule(text, people) {
+      :ratio(ratio) => trip.ratios.push(ratio)
+      :apart(separation) => trip.separations.push(separation)
+    })
+  }
+
+  for index, student in trip.students {
+    if trip.limit_for(student.age) is none {
+      message = "{student.name} is {student.age}, and the rules give no ratio for that age"
+      fail Mistake { source: :students, line: student_rows[index].line, message }
+    }
+  }
+
+  trip
+}
+
+fn at_line(source: Source, line: Int, read_line: fn() fails Problem) {
+  read_line() catch problem { fail Mistake { source, line, message: problem.message } }
+}
+
+// Trims the text, and leaves one space between its words.
+fn tidy(text: Str) -> Text {
+  unicode.trim(text).replace("\u{a0}", " ").words().list().join(" ")
+}
+
+fn read_rows(source: Source, text: Str, columns: [Str]) -> List<Row> {
+  var rows = List<Row>()
+  {
+    var reader = csv.named_reader(text, ',')
+    reader.rename_columns(name => tidy(name).lower_ascii())
+    if reader.names.size != columns.size or not columns.all(name => reader.names.has(name)) {
+      message = "the first row has to name just these columns: {columns.join(", ")}"
+      fail Mistake { source, line: 1, message }
+    }
+
+    while reader.next() {
+      cells = columns.map(name => tidy(reader.get(name) else panic("the header was checked")))
+      if cells.any(cell => not cell.is_empty()) { rows.push(Row { line: reader.line, cells }) }
+    }
+  } catch csv.ParseError(e) {
+    fail Mistake { source, line: e.line, message: "{e.kind.message()}" }
+  }
+
+  rows
+}
+
+fn add_person(edit people: Map<Text, Person>, name: Str, person: Person) -> Text {
+  if name.is_empty() { fail Problem { message: "the name is blank" } }
+  key = unicode.name_key(name)
+  if people.has(key) {
+    fail Problem { message: "two people are named \"{name}\", so add something to tell them apart" }
+  }
+
+  people[key] = person
+  name
+}
+
+fn parse_age(text: Str) -> Age? { Age.of(try text.to_int()) }
+fn parse_limit(text: Str) -> GroupLimit? { GroupLimit.of(try text.to_int()) }
+
+fn read_age(text: Str) -> Age {
+  parse_age(text.trim())
+    else fail Problem { message: "an age is a whole number of years, not \"{text.trim()}\"" }
+}
+
+fn read_medications(cell: Str) -> List<Medication> {
+  var medications = List<Medication>()
+  for piece in cell.replace(",", ";").split(';') {
+    name = tidy(piece)
+    key = unicode.name_key(name)
+    if words_for_nothing.has(key) or medications.any(known => known.key == key) { continue }
+    medications.push(Medication { key, name })
+  }
+
+  medications
+}
+
+fn read_rule(text: Str, people: Map<Text, Person>) -> Rule {
+  (head, after_colon) = text.cut(':')
+  (keyword, ages) = head.trim().cut(' ')
+  match (keyword.lower_ascii(), ages, after_colon) {
+    ("age" | "ages", some(range), some(limit)) => :ratio(read_ratio(range, limit.trim()))
+    ("apart", none, some(names)) => :apart(read_separation(names, people))
+    else => fail Problem {
+      message: "expected a rule such as \"ages 5-7: 6\" or \"apart: Ann; Bo\"",
+    }
+  }
+}
+
+fn read_ratio(ages: Str, children: Str) -> Ratio {
+  limit = parse_limit(children) else fail Problem {
+    message: "the number of children for one adult has to be 1 or more, not \"{children}\"",
+  }
+
+  if ages.strip_suffix("+") is some(youngest) {
+    return Ratio { youngest: read_age(youngest), oldest: none, limit }
+  }
+
+  (first, last) = ages.cut('-')
+  (youngest, oldest) = (read_age(first), read_age(last else first))
+  if youngest > oldest {
+    fail Problem { message: "the younger age has to come first" }
+  }
+
+  Ratio { youngest, oldest, limit }
+}
+
+fn read_separation(names: Str, people: Map<Text, Person>) -> Separation {
+  var separation = Separation { students: [] }, seen = Set<Text>()
+  for piece in names.split(';') {
+    name = tidy(piece)
+    if name.is_empty() { continue }
+    key = unicode.name_key(name)
+    person = people.get(key) else fail Problem {
+      message: "no student or adult is named \"{name}\" (names are separated by semicolons)",
+    }
+
+    if seen.has(key) { fail Problem { message: "\"{name}\" is named twice" } }
+    seen.add(key)
+    match person {
+      :student(student) => separation.students.push(student)
+      :adult(adult) => separation.adults.push(adult)
+    }
+  }
+
+  if seen.size < 2 {
+    fail Problem { message: "it takes two or more people to be kept apart" }
+  }
+
+  separation
+}

@@ -1,0 +1,83 @@
+const students = "name,age,medications\nAnn,5,\nBo,9,insulin\n"
+const adults = "name,medications\nMs Cho,Insulin\nMr Dee,\n"
+const ratios = "ages 4+: 6\n"
+
+fn mistake_in(students_csv: Str, adults_csv: Str, rules: Str) -> Text {
+  _ = read_trip(students_csv, adults_csv, rules) catch e {
+    return "{e.source.name} {e.line}: {e.message}"
+  }
+
+  "no mistake"
+}
+
+fn mistake_in_student(row: Str) -> Text { mistake_in("{students}{row}\n", adults, ratios) }
+fn mistake_in_rule(line: Str) -> Text { mistake_in(students, adults, "{ratios}{line}\n") }
+
+test "reads people and each form of rule" {
+  rules = "# Ours\n\nage 5: 4\nAges 6 - 8 : 6\nages 9+: 10\napart: Ann; Bo; Mr Dee\n"
+  expect read_trip(students, adults, rules) == Trip {
+    students: [
+      Student { name: "Ann", age: 5 },
+      Student { name: "Bo", age: 9, needs: [Medication { key: "insulin", name: "insulin" }] },
+    ],
+    adults: [
+      Adult { name: "Ms Cho", may_give: [Medication { key: "insulin", name: "Insulin" }] },
+      Adult { name: "Mr Dee" },
+    ],
+    ratios: [
+      Ratio { youngest: 5, oldest: 5, limit: 4 },
+      Ratio { youngest: 6, oldest: 8, limit: 6 },
+      Ratio { youngest: 9, oldest: none, limit: 10 },
+    ],
+    separations: [Separation { students: [0, 1], adults: [1] }],
+  }
+}
+
+test "reads what a spreadsheet saves, whatever the case and spacing" {
+  trip = read_trip(
+    "\u{feff}Age, Name ,Medications\r\n 7 ,\"Díaz,  Zoë\",\"A, b; a\"\r\n,,\r\n8,Al,None\r\n",
+    adults,
+    "\u{feff}ages 4+: 6\r\napart: DÍAZ, zoe\u{308} ;al;\r\n",
+  )
+  expect trip.students.map(student => student.name) == ["Díaz, Zoë", "Al"]
+  expect trip.students[0].needs.map(need => need.key) == ["a", "b"]
+  expect trip.students[1].needs.is_empty()
+  expect trip.separations == [Separation { students: [0, 1] }]
+}
+
+test "a column that's missing or unknown is refused" {
+  header = each("", "name,age", "name,age,medication", "name,age,medications,medications 2")
+  expect mistake_in(header, adults, ratios)
+    == "students 1: the first row has to name just these columns: name, age, medications"
+}
+
+test "a mistake in a person's row is refused" {
+  expect mistake_in_student(",5,") == "students 4: the name is blank"
+  expect mistake_in_student("Cy,,") == `students 4: an age is a whole number of years, not ""`
+  expect mistake_in_student("Cy,-1,") == `students 4: an age is a whole number of years, not "-1"`
+  expect mistake_in_student("Cy,3,")
+    == "students 4: Cy is 3, and the rules give no ratio for that age"
+  expect mistake_in_student("ann,5,")
+    == `students 4: two people are named "ann", so add something to tell them apart`
+  expect mistake_in_student("Mr Dee,5,").starts_with("adults 3: two people are named")
+  expect mistake_in_student("Cy,5,insulin,inhaler").starts_with("students 4: ")
+}
+
+test "a mistake in a rule is refused" {
+  expect mistake_in_rule("apart: Ann; Bob")
+    == `rules 2: no student or adult is named "Bob" (names are separated by semicolons)`
+  expect mistake_in_rule("apart: Ann; ANN") == `rules 2: "ANN" is named twice`
+  expect mistake_in_rule("apart: Ann") == "rules 2: it takes two or more people to be kept apart"
+  expect mistake_in_rule("ages 7-5: 3") == "rules 2: the younger age has to come first"
+  expect mistake_in_rule("ages 5-: 3") == `rules 2: an age is a whole number of years, not ""`
+  limit = each("0", "1:6", "", "99999999999999999999")
+  expect mistake_in_rule("age 5: {limit}")
+    == "rules 2: the number of children for one adult has to be 1 or more, not \"{limit}\""
+  expect mistake_in_rule(each("appart: Ann; Bo", "apart Ann; Bo", "apart Ann: Bo", "ages: 4"))
+    .starts_with("rules 2: expected a rule")
+}
+
+test "any text is read or refused, without a panic" (row: Text, rule: Text) {
+  _ = mistake_in_student(row)
+  _ = mistake_in_rule(each("", "ages ", "ages 5: ", "apart: ") + rule)
+}
