@@ -1,0 +1,131 @@
+// A trip reduced to numbers, as the search sees it. Each choice that the search makes narrows the
+// puzzle, so that fewer groupings solve it.
+import ./trip { Adult, Student, Trip }
+
+pub data Child {
+  limit: Size,           // the size of the largest group that this child may be in
+  rivals: List<Size>,    // the children who can't be in that group
+  may_join: List<Bool>,  // for each adult
+}
+
+// One adult's group. It has at most `room` children, whose limits are all above `floor`.
+pub data Group { room: Size, floor: Size = 0 }
+
+pub type Puzzle { pub readonly children: List<Frozen<Child>>, pub readonly groups: List<Group> }
+
+pub type Choice = place(child: Size, adult: Size) | raise_floor(adult: Size, floor: Size)
+
+pub fn Puzzle.of(trip: Trip) -> Puzzle {
+  Puzzle {
+    children: List.filled_by(trip.students.size, student => Frozen.of(child_of(trip, student))),
+    groups: List.filled(trip.adults.size, Group { room: trip.students.size }),
+  }
+}
+
+fn child_of(trip: Trip, index: Size) -> Child {
+  student = trip.students[index]
+  everyone = trip.students.size
+  separations = trip.separations.filter(separation => separation.students.has(index))
+  Child {
+    // No group is larger than the trip, so a more generous ratio is the same as none.
+    limit: min(trip.limit_for(student.age) else everyone, everyone),
+    rivals: indexes(everyone).filter(
+      other => other != index and separations.any(separation => separation.students.has(other))
+    ),
+    may_join: List.filled_by(
+      trip.adults.size,
+      adult => can_medicate(trip.adults[adult], student)
+        and not separations.any(separation => separation.adults.has(adult)),
+    ),
+  }
+}
+
+fn can_medicate(adult: Adult, student: Student) -> Bool {
+  student.needs.all(needed => adult.is_qualified(needed))
+}
+
+pub fn indexes(count: Size) -> List<Size> { List.filled_by(count, index => index) }
+
+pub fn Puzzle.allows(self, child: Size, adult: Size) -> Bool {
+  @children[child].may_join[adult] and @children[child].limit > @groups[adult].floor
+}
+
+// The adults who are still open to this child.
+pub fn Puzzle.options(self, child: Size) -> List<Size> {
+  var adults = List<Size>()
+  for adult in 0..@groups.size {
+    if @allows(child, adult) { adults.push(adult) }
+  }
+
+  adults
+}
+
+// Keeps the solutions that make this choice.
+pub fn Puzzle.assume(edit self, choice: Choice) {
+  match choice {
+    :place(child, adult) => {
+      only = List.filled_by(@groups.size, each => each == adult and @allows(child, each))
+      @children[child] = Frozen.of(Child { ..@children[child], may_join: only })
+    }
+    :raise_floor(adult, floor) => @groups[adult].floor = max(@groups[adult].floor, floor)
+  }
+}
+
+// Keeps the solutions that don't make this choice.
+pub fn Puzzle.rule_out(edit self, choice: Choice) {
+  match choice {
+    :place(child, adult) => @forbid(child, adult)
+    // The group has a child whose limit is at most the floor, so it can't be larger than that.
+    :raise_floor(adult, floor) => @shrink(adult, floor)
+  }
+}
+
+// Draws the plain consequences of the choices so far, and loses no solution.
+pub fn Puzzle.tighten(edit self) {
+  loop {
+    var has_changed = false
+    for child in 0..@children.size {
+      if @only_option(child) is some(adult) and @settle(child, adult) { has_changed = true }
+    }
+
+    if not has_changed { break }
+  }
+
+  for adult in 0..@groups.size { @shrink(adult, @most_lenient_limit(adult)) }
+}
+
+fn Puzzle.only_option(self, child: Size) -> Size? {
+  var only: Size? = none
+  for adult in 0..@groups.size {
+    if not @allows(child, adult) { continue }
+    if only is not none { return none }
+    only = adult
+  }
+
+  only
+}
+
+// Makes the group fit a child who has nowhere else to go. Returns whether a rival lost an option.
+fn Puzzle.settle(edit self, child: Size, adult: Size) -> Bool {
+  displaced = @children[child].rivals.filter(rival => @allows(rival, adult))
+  @shrink(adult, @children[child].limit)
+  for rival in displaced { @forbid(rival, adult) }
+  not displaced.is_empty()
+}
+
+fn Puzzle.most_lenient_limit(self, adult: Size) -> Size {
+  var highest: Size = 0
+  for child in 0..@children.size {
+    if @allows(child, adult) { highest = max(highest, @children[child].limit) }
+  }
+
+  highest
+}
+
+fn Puzzle.forbid(edit self, child: Size, adult: Size) {
+  @children[child].edit_value(changed => changed.may_join[adult] = false)
+}
+
+fn Puzzle.shrink(edit self, adult: Size, room: Size) {
+  @groups[adult].room = min(@groups[adult].room, room)
+}

@@ -1,0 +1,80 @@
+// Random trips, and a slow model of SPEC.md that calls none of the program's code.
+import random
+import ./trip { Adult, Medication, Ratio, Separation, Student, Trip }
+
+pub fn medication(number: Int) -> Medication {
+  Medication { key: "drug {number}", name: "Drug {number}" }
+}
+
+fn some_medications(edit rng: random.Rng, kinds: Int, percent: Int) -> List<Medication> {
+  var chosen = List<Medication>()
+  for number in 0..kinds {
+    if rng.below(100) < percent { chosen.push(medication(number)) }
+  }
+
+  chosen
+}
+
+// A trip that's small enough for the model. Its ratios may overlap, and needn't rise with age.
+pub fn small_trip(seed: u64) -> Trip {
+  var rng = random.new(seed), trip = Trip { students: [], adults: [], ratios: [] }
+  need_percent = 20 * rng.below(3)
+  for number in 0..rng.below(10) {
+    needs = some_medications(edit rng, 2, need_percent)
+    trip.students.push(Student { name: "S{number}", age: rng.below(3), needs })
+  }
+
+  for number in 0..rng.below(6) {
+    trip.adults.push(Adult { name: "A{number}", may_give: some_medications(edit rng, 2, 65) })
+  }
+
+  for age in 0..3 {
+    oldest = age + rng.below(4) / 3
+    trip.ratios.push(Ratio { youngest: age, oldest, limit: 1 + rng.below(5) })
+  }
+
+  for _ in 0..rng.below(8) {
+    var separation = Separation { students: [] }
+    for _ in 0..2 + rng.below(2) {
+      if trip.adults.size > 0 and rng.below(8) == 0 {
+        separation.adults.push_unique(rng.below(trip.adults.size))
+      } else if trip.students.size > 0 {
+        separation.students.push_unique(rng.below(trip.students.size))
+      }
+    }
+
+    trip.separations.push(separation)
+  }
+
+  trip
+}
+
+// Whether the students who have been given adults so far break no rule.
+pub fn breaks_no_rule(trip: Trip, adult_of: [Size]) -> Bool {
+  for student, adult in adult_of {
+    Student { age, needs, .. } = trip.students[student]
+    for ratio in trip.ratios {
+      applies = ratio.youngest <= age and (ratio.oldest is none or age <= (ratio.oldest else 0))
+      if applies and adult_of.count(each => each == adult) > ratio.limit { return false }
+    }
+
+    if not needs.all(need => trip.adults[adult].may_give.has(need)) { return false }
+  }
+
+  trip.separations.all(separation => {
+    groups = separation.students.filter_map(student => adult_of.get(student)) + separation.adults
+    Set.of(groups).size == groups.size
+  })
+}
+
+pub fn has_grouping(trip: Trip, so_far: [Size] = []) -> Bool {
+  if not breaks_no_rule(trip, so_far) { return false }
+  if so_far.size == trip.students.size { return true }
+  for adult in 0..trip.adults.size {
+    var next: List<Size> = copy so_far
+    next.push(adult)
+    if has_grouping(trip, next) { return true }
+  }
+
+  false
+}
