@@ -65,7 +65,7 @@ pub fn Puzzle.assume(edit self, choice: Choice) {
   match choice {
     :place(child, adult) => {
       only = List.filled_by(@groups.size, each => each == adult and @allows(child, each))
-      @children[child] = Frozen.of(Child { ..@children[child], may_join: only })
+      @children[child].edit_value(changed => changed.may_join = only)
     }
     :raise_floor(adult, floor) => @groups[adult].floor = max(@groups[adult].floor, floor)
   }

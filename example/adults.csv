@@ -1,0 +1,4 @@
+name,medications
+Nurse Okafor,insulin; inhaler; epinephrine
+Mr Lund,inhaler
+Ms Reyes,

@@ -1,0 +1,14 @@
+// Decides a trip: either a grouping that keeps every rule, or that there is none.
+import ./puzzle { Puzzle }
+import ./search
+import ./trip { Trip, is_valid }
+
+pub type Plan = grouped(List<Size>) | impossible
+
+pub fn plan(trip: Trip) -> Plan {
+  claim if result is :grouped(grouping) { is_valid(trip, grouping) }
+
+  :found(grouping) = search.solve(Puzzle.of(trip)) else return :impossible
+  if not trip.accepts(grouping) { panic("the search's grouping breaks a rule") }
+  :grouped(grouping)
+}
