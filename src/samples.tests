@@ -78,3 +78,22 @@ pub fn has_grouping(trip: Trip, so_far: [Size] = []) -> Bool {
 
   false
 }
+
+// Students of these ages who need nothing. Up to 5 the ratio is 1:4, up to 8 it's 1:6, and then
+// 1:10.
+pub fn plain_trip(ages: [(Int, Int)], adult_count: Int) -> Trip {
+  var students = List<Student>()
+  for (age, count) in ages {
+    for _ in 0..count { students.push(Student { name: "S{students.size}", age }) }
+  }
+
+  Trip {
+    students,
+    adults: List.filled_by(adult_count, number => Adult { name: "A{number}" }),
+    ratios: [
+      Ratio { youngest: 0, oldest: 5, limit: 4 },
+      Ratio { youngest: 6, oldest: 8, limit: 6 },
+      Ratio { youngest: 9, oldest: none, limit: 10 },
+    ],
+  }
+}

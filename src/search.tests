@@ -1,4 +1,5 @@
-import ./samples { breaks_no_rule, has_grouping, small_trip }
+import ./samples { breaks_no_rule, has_grouping, medication, plain_trip, small_trip }
+import ./trip { Separation, Trip }
 
 test "finds a grouping just when trying every one does" {
   var possible = 0
@@ -14,4 +15,46 @@ test "finds a grouping just when trying every one does" {
   }
 
   expect 1000 < possible < 2000  // Both answers have to be common, or this would show little.
+}
+
+fn is_possible(trip: Trip) -> Bool {
+  :found(grouping) = solve(Puzzle.of(trip)) else return false
+  if not breaks_no_rule(trip, grouping) { panic("the grouping breaks a rule") }
+  true
+}
+
+// Trying every grouping of any of the trips below would take years.
+test "a large trip can need every seat" {
+  expect is_possible(plain_trip([(5, 41), (7, 63), (10, 100)], 31))
+  expect not is_possible(plain_trip([(5, 41), (7, 64), (10, 100)], 31))
+}
+
+test "rivals need an adult each" {
+  var trip = plain_trip([(10, 60)], 20)
+  trip.separations = [Separation { students: indexes(20) }]
+  expect is_possible(trip)
+
+  trip.separations = [Separation { students: indexes(21) }]
+  expect not is_possible(trip)
+}
+
+test "young rivals make more groups strict" {
+  var trip = plain_trip([(5, 8), (10, 250)], 30)
+
+  // 7 groups of 4 and 23 of 10 seat all 258.
+  trip.separations = [Separation { students: indexes(7) }]
+  expect is_possible(trip)
+
+  trip.separations = [Separation { students: indexes(8) }]
+  expect not is_possible(trip)
+}
+
+test "children who need one medication share the adults who may give it" {
+  var trip = plain_trip([(5, 30), (10, 100)], 40)
+  for edit student in trip.students[..93] { student.needs = [medication(0)] }
+  for edit adult in trip.adults[..15] { adult.may_give = [medication(0)] }
+  expect is_possible(trip)
+
+  trip.adults[0].may_give = []
+  expect not is_possible(trip)
 }

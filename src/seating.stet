@@ -69,6 +69,16 @@ fn Seating.shift_toward(edit self, free_adult: Size, reached_by: [Move?]) {
   }
 }
 
+// The seated children who are in the way of those who got no seat.
+pub fn Seating.stuck(self) -> List<Size> {
+  var children = List<Size>()
+  for adult, group in @members {
+    if @is_stuck[adult] { children.extend(group) }
+  }
+
+  children
+}
+
 // Each child's adult, once all of them have seats.
 pub fn Seating.grouping(self) -> List<Size> {
   var adult_of: List<Size> = List.filled(@members.sum(group => group.size), 0)
