@@ -15,6 +15,19 @@ pub type Puzzle { pub readonly children: List<Frozen<Child>>, pub readonly group
 
 pub type Choice = place(child: Size, adult: Size) | raise_floor(adult: Size, floor: Size)
 
+fn Choice.adult(self) -> Size {
+  match self {
+    :place(_, adult) | :raise_floor(adult, _) => adult
+  }
+}
+
+fn Choice.given_to(self, adult: Size) -> Choice {
+  match self {
+    :place(child, _) => :place(child, adult)
+    :raise_floor(_, floor) => :raise_floor(adult, floor)
+  }
+}
+
 pub fn Puzzle.of(trip: Trip) -> Puzzle {
   Puzzle {
     children: List.filled_by(trip.students.size, student => Frozen.of(child_of(trip, student))),
@@ -78,6 +91,19 @@ pub fn Puzzle.rule_out(edit self, choice: Choice) {
     // The group has a child whose limit is at most the floor, so it can't be larger than that.
     :raise_floor(adult, floor) => @shrink(adult, floor)
   }
+}
+
+// The choices that fail if this one does, including itself. Adults who are alike could swap
+// groups, so what can't work for one can't work for another.
+pub fn Puzzle.equivalents(self, choice: Choice) -> List<Choice> {
+  indexes(@groups.size)
+    .filter(other => @are_alike(choice.adult(), other))
+    .map(other => choice.given_to(other))
+}
+
+fn Puzzle.are_alike(self, one: Size, other: Size) -> Bool {
+  @groups[one].room == @groups[other].room
+    and every child in 0..@children.size { @allows(child, one) == @allows(child, other) }
 }
 
 // Draws the plain consequences of the choices so far, and loses no solution.

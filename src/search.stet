@@ -7,26 +7,78 @@ import ./seating { Seating }
 
 pub type Outcome = found(List<Size>) | impossible
 
-pub fn solve(puzzle: Puzzle) -> Outcome { explore(puzzle, Bottlenecks.of(puzzle)) }
+// What a choice is about.
+type Subject = child(Size) | adult(Size)
 
-fn explore(take puzzle: Puzzle, bottlenecks: Bottlenecks) -> Outcome {
+type Search {
+  bottlenecks: Bottlenecks,
+  // The subjects of choices that failed, with the latest last. They're tried first from then on, so
+  // that trouble among a few people isn't found anew for each way of grouping all the others.
+  troubled: List<Subject> = [],
+}
+
+pub fn solve(puzzle: Puzzle) -> Outcome {
+  var search = Search { bottlenecks: Bottlenecks.of(puzzle) }
+  search.explore(puzzle)
+}
+
+fn Search.explore(edit self, take puzzle: Puzzle) -> Outcome {
   loop {
     puzzle.tighten()
-    options = List.filled_by(puzzle.children.size, child => puzzle.options(child))
-    floors = List.filled_by(puzzle.groups.size, adult => next_floor(puzzle, adult))
-    if bottlenecks.rule_out(puzzle, options, floors.map(floor => floor is not none)) {
-      return :impossible
+    (subject, choice) = match @examine(puzzle) {
+      :dead_end => return :impossible
+      :solved(grouping) => return :found(grouping)
+      :choose(subject, choice) => (subject, choice)
     }
 
-    grouping = seat_everyone(puzzle, options)
-    if is_solution(puzzle, grouping) { return :found(grouping) }
-
-    choice = next_choice(puzzle, options, floors, grouping)
     var narrowed = puzzle
     narrowed.assume(choice)
-    if explore(narrowed, bottlenecks) is :found(solution) { return :found(solution) }
-    puzzle.rule_out(choice)
+    if @explore(narrowed) is :found(grouping) { return :found(grouping) }
+
+    for failed in puzzle.equivalents(choice) { puzzle.rule_out(failed) }
+    @troubled.retain(each => each != subject)
+    @troubled.push(subject)
   }
+}
+
+type Step = dead_end | solved(List<Size>) | choose(Subject, Choice)
+
+fn Search.examine(self, puzzle: Puzzle) -> Step {
+  options = List.filled_by(puzzle.children.size, child => puzzle.options(child))
+  floors = List.filled_by(puzzle.groups.size, adult => next_floor(puzzle, adult))
+  if @bottlenecks.rule_out(puzzle, options, floors.map(floor => floor is not none)) {
+    return :dead_end
+  }
+
+  grouping = seat_everyone(puzzle, options)
+  if is_solution(puzzle, grouping) { return :solved(grouping) }
+
+  for subject in @troubled.reversed() + by_urgency(puzzle, options) {
+    match subject {
+      :child(child) => if options[child].size > 1 {
+        return :choose(subject, :place(child, grouping[child]))
+      }
+      :adult(adult) => if floors[adult] is some(floor) {
+        return :choose(subject, :raise_floor(adult, floor))
+      }
+    }
+  }
+
+  panic("with every ratio settled, only rivals who have options can spoil a seating")
+}
+
+// The adults who are most in demand, and then the children with rivals who have the fewest options.
+fn by_urgency(puzzle: Puzzle, options: [List<Size>]) -> List<Subject> {
+  var demand = List.filled(puzzle.groups.size, 0.0)
+  for adults in options {
+    for adult in adults { demand[adult] += 1.0 / F64(adults.size) }
+  }
+
+  adults = indexes(demand.size).sorted_by(adult => -demand[adult])
+  children = indexes(options.size)
+    .filter(child => not puzzle.children[child].rivals.is_empty())
+    .sorted_by(child => (options[child].size, -puzzle.children[child].rivals.size))
+  adults.map(adult => Subject.adult(adult)) + children.map(child => Subject.child(child))
 }
 
 // Fills the groups up to their room. The result may break a ratio or put rivals together.
@@ -46,18 +98,6 @@ fn is_solution(puzzle: Puzzle, grouping: [Size]) -> Bool {
     sizes[adult] <= puzzle.children[child].limit
       and puzzle.children[child].rivals.all(rival => grouping[rival] != adult)
   }
-}
-
-fn next_choice(puzzle: Puzzle, options: [List<Size>], floors: [Size?], grouping: [Size]) -> Choice {
-  for adult, next in floors {
-    if next is some(floor) { return :raise_floor(adult, floor) }
-  }
-
-  child = indexes(options.size)
-      .filter(each => options[each].size > 1 and not puzzle.children[each].rivals.is_empty())
-      .min_by(each => options[each].size)
-    else panic("with every ratio settled, only rivals who have options can spoil a seating")
-  :place(child, grouping[child])
 }
 
 // The floor that would let a group be as large as its room, unless it already may be.

@@ -58,3 +58,31 @@ test "children who need one medication share the adults who may give it" {
   trip.adults[0].may_give = []
   expect not is_possible(trip)
 }
+
+test "a ring of five rivals is found to need three adults, among many other rivals" {
+  var trip = plain_trip([(10, 200)], 25)
+  for pair in 0..90 {
+    trip.separations.push(Separation { students: [2 * pair, 2 * pair + 1] })
+  }
+
+  for at in 0..5 {
+    trip.students[190 + at].needs = [medication(0)]
+    trip.separations.push(Separation { students: [190 + at, 190 + (at + 1) % 5] })
+  }
+
+  for edit adult in trip.adults[..3] { adult.may_give = [medication(0)] }
+  expect is_possible(trip)
+
+  trip.adults[0].may_give = []
+  expect not is_possible(trip)
+}
+
+test "adults who are alike aren't tried in every order" {
+  // Twelve children are kept from each other and from a ring of five, which takes fifteen adults.
+  var trip = plain_trip([(10, 17)], 14)
+  for at in 0..5 {
+    trip.separations.push(Separation { students: indexes(12) + [12 + at, 12 + (at + 1) % 5] })
+  }
+
+  expect not is_possible(trip)
+}
