@@ -9,6 +9,7 @@ pub type Bottlenecks {
   everyone: List<Size>,
   crowds: List<List<Size>>,   // children who depend on the same adults
   cliques: List<List<Size>>,  // children who are all each other's rivals
+  clique_of: List<Size>,      // a label for each child, for cliques that don't overlap
 }
 
 pub fn Bottlenecks.of(puzzle: Puzzle) -> Bottlenecks {
@@ -29,6 +30,7 @@ pub fn Bottlenecks.of(puzzle: Puzzle) -> Bottlenecks {
     everyone,
     crowds: crowds.keys().filter(crowd => crowd.size > 1),
     cliques: cliques.keys(),
+    clique_of: label_cliques(cliques.keys(), everyone.size),
   }
 }
 
@@ -44,6 +46,33 @@ fn clique_around(puzzle: Puzzle, child: Size) -> List<Size> {
   }
 
   clique.sorted_by(each => (puzzle.children[each].limit, each))
+}
+
+// A clique is labeled by one of its children. Large cliques get first pick of those that they
+// share.
+fn label_cliques(cliques: [List<Size>], child_count: Size) -> List<Size> {
+  var clique_of = indexes(child_count), is_taken = List.filled(child_count, false)
+  loop {
+    largest = cliques.max_by(clique => clique.count(child => not is_taken[child])) else break
+    members = largest.filter(child => not is_taken[child])
+    if members.size < 2 { break }
+    for child in members {
+      clique_of[child] = members[0]
+      is_taken[child] = true
+    }
+  }
+
+  clique_of
+}
+
+// Fills the groups up to their room. The result may break a ratio or put rivals together.
+pub fn Bottlenecks.seat_everyone(self, puzzle: Puzzle, options: [List<Size>]) -> List<Size> {
+  var seating = Seating(options, @clique_of, puzzle.groups.map(group => group.room))
+  for child in @everyone {
+    if not seating.seat(puzzle, child) { panic("too few seats are a shortage") }
+  }
+
+  seating.grouping()
 }
 
 // `options` has the adults who are open to each child, and `is_unsettled` marks the adults whose
@@ -78,12 +107,13 @@ fn Bottlenecks.propose(
   crowd: [Size],
   in_pool: [Bool],
 ) -> Shortage {
-  var tiers = overflow(puzzle, options, crowd, in_pool, are_rivals: false)
+  var tiers = overflow(puzzle, options, crowd, @clique_of, in_pool)
+  one_clique: List<Size> = List.filled(options.size, 0)
   members = Set.of(crowd)
   for clique in @cliques {
     if clique.count(child => members.has(child)) < 2 { continue }
     rivals = clique.filter(child => members.has(child))
-    tiers.append(overflow(puzzle, options, rivals, in_pool, are_rivals: true))
+    tiers.append(overflow(puzzle, options, rivals, one_clique, in_pool))
   }
 
   tiers.sort_by(tier => tier.limit)
@@ -96,16 +126,13 @@ fn overflow(
   puzzle: Puzzle,
   options: [List<Size>],
   children: [Size],
+  clique_of: [Size],
   in_pool: [Bool],
-  are_rivals: Bool,
 ) -> List<Tier> {
-  var seating = Seating(List.filled_by(in_pool.size, adult => if in_pool[adult] {
-    0
-  } else if are_rivals {
-    1
-  } else {
-    puzzle.groups[adult].room
-  }))
+  var seats = puzzle.groups.map(group => group.room)
+  for adult, is_in in in_pool {
+    if is_in { seats[adult] = 0 }
+  }
 
   var queue = children.map(child => {
     may_join_pool = options[child].any(adult => in_pool[adult])
@@ -114,18 +141,12 @@ fn overflow(
 
   queue.sort_by(((limit, _)) => limit)
 
-  var tiers = List<Tier>(), unseated = List<Size>()
+  var seating = Seating(options, clique_of, seats), tiers = List<Tier>()
   for run in queue.chunks_by(((limit, _)) => limit) {
-    for (_, child) in run {
-      if not seating.seat(puzzle, options, child) { unseated.push(child) }
-    }
-
-    if unseated.is_empty() { continue }
-    tiers.push(Tier {
-      limit: run[0].0,
-      children: (unseated + seating.stuck()).sorted(),
-      are_rivals,
-    })
+    for (_, child) in run { _ = seating.seat(puzzle, child) }
+    if seating.stuck.is_empty() { continue }
+    cliques = seating.stuck.keys().group_by(child => clique_of[child]).values()
+    tiers.push(Tier { limit: run[0].0, cliques })
   }
 
   tiers

@@ -3,7 +3,6 @@
 // known, seating does all the rest apart from separating rivals.
 import ./bottlenecks { Bottlenecks }
 import ./puzzle { Choice, Puzzle, indexes }
-import ./seating { Seating }
 
 pub type Outcome = found(List<Size>) | impossible
 
@@ -50,10 +49,10 @@ fn Search.examine(self, puzzle: Puzzle) -> Step {
     return :dead_end
   }
 
-  grouping = seat_everyone(puzzle, options)
+  grouping = @bottlenecks.seat_everyone(puzzle, options)
   if is_solution(puzzle, grouping) { return :solved(grouping) }
 
-  for subject in @troubled.reversed() + by_urgency(puzzle, options) {
+  for subject in @troubled.reversed() + by_urgency(puzzle, options, grouping) {
     match subject {
       :child(child) => if options[child].size > 1 {
         return :choose(subject, :place(child, grouping[child]))
@@ -67,8 +66,8 @@ fn Search.examine(self, puzzle: Puzzle) -> Step {
   panic("with every ratio settled, only rivals who have options can spoil a seating")
 }
 
-// The adults who are most in demand, and then the children with rivals who have the fewest options.
-fn by_urgency(puzzle: Puzzle, options: [List<Size>]) -> List<Subject> {
+// The adults who are most in demand, and then the children who were seated with a rival.
+fn by_urgency(puzzle: Puzzle, options: [List<Size>], grouping: [Size]) -> List<Subject> {
   var demand = List.filled(puzzle.groups.size, 0.0)
   for adults in options {
     for adult in adults { demand[adult] += 1.0 / F64(adults.size) }
@@ -76,19 +75,9 @@ fn by_urgency(puzzle: Puzzle, options: [List<Size>]) -> List<Subject> {
 
   adults = indexes(demand.size).sorted_by(adult => -demand[adult])
   children = indexes(options.size)
-    .filter(child => not puzzle.children[child].rivals.is_empty())
+    .filter(child => puzzle.children[child].rivals.any(rival => grouping[rival] == grouping[child]))
     .sorted_by(child => (options[child].size, -puzzle.children[child].rivals.size))
   adults.map(adult => Subject.adult(adult)) + children.map(child => Subject.child(child))
-}
-
-// Fills the groups up to their room. The result may break a ratio or put rivals together.
-fn seat_everyone(puzzle: Puzzle, options: [List<Size>]) -> List<Size> {
-  var seating = Seating(puzzle.groups.map(group => group.room))
-  for child in indexes(options.size).sorted_by(child => puzzle.children[child].limit) {
-    if not seating.seat(puzzle, options, child) { panic("too few seats are a shortage") }
-  }
-
-  seating.grouping()
 }
 
 fn is_solution(puzzle: Puzzle, grouping: [Size]) -> Bool {

@@ -86,3 +86,17 @@ test "adults who are alike aren't tried in every order" {
 
   expect not is_possible(trip)
 }
+
+test "older rivals can't hide in groups that young children fill" {
+  var trip = plain_trip([(5, 79), (10, 41)], 24)
+  for number in 0..24 {
+    trip.separations.push(Separation { students: [number], adults: [number] })
+  }
+
+  // Twenty groups are strict, with one seat to spare, so only five of the older rivals fit.
+  trip.separations.push(Separation { students: [100, 101, 102, 103, 104] })
+  expect is_possible(trip)
+
+  trip.separations.push(Separation { students: [100, 101, 102, 103, 104, 105] })
+  expect not is_possible(trip)
+}

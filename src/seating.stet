@@ -1,87 +1,95 @@
-// Gives children seats, one at a time, and moves earlier ones along if that makes room. This is a
-// bipartite matching, so a child is left out only if there's no way to seat them all.
+// Gives children seats, one at a time, and moves earlier ones along if that makes room. Children
+// who share a clique never get the same adult. This is a maximum flow, so a child is left out only
+// if there's no way to seat them all.
 import ./puzzle { Puzzle }
 
 pub type Seating {
+  options: [List<Size>],  // the adults who are open to each child
+  clique_of: [Size],      // a label for each child
   free_seats: List<Size>,
   members: List<List<Size>>,
-  // These adults are full, and so is every adult that their children could move to.
-  is_stuck: List<Bool>,
+  // The children who got no seat, and those who are in their way and have nowhere else to go.
+  pub readonly stuck: Set<Size> = Set(),
+  is_exhausted: List<Bool>,  // these adults are full of stuck children
 }
 
-// How a search for a free seat reached an adult: this child would come, leaving that adult.
-type Move { child: Size, from: Size? }
+// A child who needs a new seat. If it had one, `displaced` says who wants that.
+type Mover { child: Size, displaced: Displacement? }
+type Displacement { from_adult: Size, by_mover: Size }
 
-pub fn Seating.new(take seats: List<Size>) -> Seating {
+pub fn Seating.new(options: [List<Size>], clique_of: [Size], take seats: List<Size>) -> Seating {
   count = seats.size
   Seating {
+    options,
+    clique_of,
     free_seats: seats,
     members: List.filled(count, []),
-    is_stuck: List.filled(count, false),
+    is_exhausted: List.filled(count, false),
   }
 }
 
-// `options` has the adults who are open to each child. Rivals are avoided where that's easy.
-pub fn Seating.seat(edit self, puzzle: Puzzle, options: [List<Size>], child: Size) -> Bool {
+// Rivals from other cliques are avoided too, where that's easy.
+pub fn Seating.seat(edit self, puzzle: Puzzle, child: Size) -> Bool {
   rivals = puzzle.children[child].rivals
-  for adult in options[child] {
+  for adult in @options[child] {
     if @free_seats[adult] > 0 and not rivals.any(rival => @members[adult].has(rival)) {
-      @free_seats[adult] -= 1
-      @members[adult].push(child)
+      @shift_toward(adult, [Mover { child, displaced: none }], 0)
       return true
     }
   }
 
-  @seat_by_moving_others(options, child)
+  @seat_by_moving_others(child)
 }
 
-fn Seating.seat_by_moving_others(edit self, options: [List<Size>], child: Size) -> Bool {
-  var reached_by: List<Move?> = List.filled(@members.size, none), moves = Deque<Move>()
-  moves.push_back(Move { child, from: none })
-  while moves.pop_front() is some(move) {
-    for adult in options[move.child] {
-      if @is_stuck[adult] or reached_by[adult] is not none { continue }
-      reached_by[adult] = move
-      if @free_seats[adult] > 0 {
-        @shift_toward(adult, reached_by)
+// A breadth-first search for a chain of moves that ends at a free seat.
+fn Seating.seat_by_moving_others(edit self, newcomer: Size) -> Bool {
+  var movers: List<Mover> = [Mover { child: newcomer, displaced: none }]
+  var is_moving = Set.of([newcomer]), is_tried = copy @is_exhausted, at: Size = 0
+  while at < movers.size {
+    child = movers[at].child
+    for adult in @options[child] {
+      if is_tried[adult] { continue }
+      mate = @members[adult].find_where(member => @clique_of[member] == @clique_of[child])
+      if mate is none and @free_seats[adult] > 0 {
+        @shift_toward(adult, movers, at)
         return true
       }
 
-      for member in @members[adult] { moves.push_back(Move { child: member, from: adult }) }
+      is_tried[adult] = mate is none
+      for seat, member in @members[adult] {
+        if (mate else seat) != seat or @stuck.has(member) or is_moving.has(member) { continue }
+        is_moving.add(member)
+        movers.push(Mover {
+          child: member,
+          displaced: Displacement { from_adult: adult, by_mover: at },
+        })
+      }
     }
+
+    at += 1
   }
 
-  for adult, move in reached_by {
-    if move is not none { @is_stuck[adult] = true }
-  }
-
+  @stuck.add_all(is_moving)
+  @is_exhausted = is_tried
   false
 }
 
-fn Seating.shift_toward(edit self, free_adult: Size, reached_by: [Move?]) {
+fn Seating.shift_toward(edit self, free_adult: Size, movers: [Mover], last: Size) {
   @free_seats[free_adult] -= 1
-  var adult = free_adult
+  var adult = free_adult, at = last
   loop {
-    move = reached_by[adult] else panic("each adult on the path was reached")
-    @members[adult].push(move.child)
-    adult = move.from else return
-    @members[adult].retain(member => member != move.child)
+    mover = movers[at]
+    @members[adult].push(mover.child)
+    displaced = mover.displaced else return
+    adult = displaced.from_adult
+    at = displaced.by_mover
+    @members[adult].retain(member => member != mover.child)
   }
-}
-
-// The seated children who are in the way of those who got no seat.
-pub fn Seating.stuck(self) -> List<Size> {
-  var children = List<Size>()
-  for adult, group in @members {
-    if @is_stuck[adult] { children.extend(group) }
-  }
-
-  children
 }
 
 // Each child's adult, once all of them have seats.
 pub fn Seating.grouping(self) -> List<Size> {
-  var adult_of: List<Size> = List.filled(@members.sum(group => group.size), 0)
+  var adult_of: List<Size> = List.filled(@options.size, 0)
   for adult, group in @members {
     for child in group { adult_of[child] = adult }
   }

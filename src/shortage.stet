@@ -6,8 +6,10 @@
 // pool's groups must be at least that strict. If that's more than the pool has, nothing works.
 import ./puzzle { Puzzle }
 
-// These children, in rising order, each have at most this limit or can't join the pool at all.
-pub data Tier { limit: Size, children: List<Size>, are_rivals: Bool = false }
+// Some children, who each have at most this limit or can't join the pool at all. They're divided
+// into cliques of rivals, of which a group can take one child each. Most cliques are a single
+// child.
+pub data Tier { limit: Size, cliques: List<List<Size>> }
 
 pub data Shortage { in_pool: List<Bool>, tiers: List<Tier> }
 
@@ -23,9 +25,11 @@ pub fn Shortage.rules_out(self, puzzle: Puzzle) -> Bool {
     lost_seats += (tier.limit - limit) * strict_groups
     limit = tier.limit
 
-    left_over = tier.children.size - tier.seats_outside(puzzle, @in_pool)
-    needed = if tier.are_rivals { left_over } else { (left_over + lost_seats).ceil_div(limit) }
-    strict_groups = max(strict_groups, max(needed, already_strict(puzzle, @in_pool, limit)))
+    left_over = tier.cliques.sum(clique => clique.size) - tier.seats_outside(puzzle, @in_pool)
+    for_seats = (left_over + lost_seats).ceil_div(limit)
+    for_rivals = left_over.ceil_div(tier.cliques.size)
+    strict_groups =
+      max(max(for_seats, for_rivals), max(strict_groups, already_strict(puzzle, @in_pool, limit)))
     if strict_groups > pool_size { return true }
   }
 
@@ -33,13 +37,22 @@ pub fn Shortage.rules_out(self, puzzle: Puzzle) -> Bool {
 }
 
 fn Tier.is_accurate(self, puzzle: Puzzle, in_pool: [Bool]) -> Bool {
-  every at, child in @children {
-    child < puzzle.children.size
-      and (at == 0 or @children[at - 1] < child)
-      and (puzzle.children[child].limit <= @limit or not may_join_pool(puzzle, in_pool, child))
-      and (not @are_rivals
-        or @children.all(other => other == child or puzzle.children[child].rivals.has(other)))
+  var seen = Set<Size>()
+  for clique in @cliques {
+    for child in clique {
+      if child >= puzzle.children.size or seen.has(child) { return false }
+      seen.add(child)
+      if puzzle.children[child].limit > @limit and may_join_pool(puzzle, in_pool, child) {
+        return false
+      }
+
+      if not clique.all(other => other == child or puzzle.children[child].rivals.has(other)) {
+        return false
+      }
+    }
   }
+
+  not @cliques.is_empty()
 }
 
 fn may_join_pool(puzzle: Puzzle, in_pool: [Bool], child: Size) -> Bool {
@@ -50,9 +63,9 @@ fn may_join_pool(puzzle: Puzzle, in_pool: [Bool], child: Size) -> Bool {
 fn Tier.seats_outside(self, puzzle: Puzzle, in_pool: [Bool]) -> Int {
   var seats = 0
   for adult in 0..in_pool.size {
-    if not in_pool[adult] and @children.any(child => puzzle.allows(child, adult)) {
-      seats += if @are_rivals { 1 } else { puzzle.groups[adult].room }
-    }
+    if in_pool[adult] { continue }
+    cliques = @cliques.count(clique => clique.any(child => puzzle.allows(child, adult)))
+    seats += min(cliques, puzzle.groups[adult].room)
   }
 
   seats
