@@ -8,7 +8,12 @@ pub type Plan = grouped(List<Size>) | impossible
 pub fn plan(trip: Trip) -> Plan {
   claim if result is :grouped(grouping) { is_valid(trip, grouping) }
 
-  :found(grouping) = search.solve(Puzzle.of(trip)) else return :impossible
+  grouping = match search.solve(Puzzle.of(trip)) {
+    :found(found) => found
+    :impossible => return :impossible
+    :undecided => panic("a search with no limit decides")
+  }
+
   if not trip.accepts(grouping) { panic("the search's grouping breaks a rule") }
   :grouped(grouping)
 }

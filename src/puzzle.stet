@@ -73,6 +73,18 @@ pub fn Puzzle.options(self, child: Size) -> List<Size> {
   adults
 }
 
+// An easier puzzle, in which a child who has more than a few options may join any adult.
+pub fn Puzzle.loosened(self, few: Int) -> Puzzle {
+  anyone = List.filled(@groups.size, true)
+  children = @children.map(child => if child.may_join.count(may => may) > few {
+    Frozen.of(Child { ..child, may_join: anyone })
+  } else {
+    child
+  })
+
+  Puzzle { children, groups: @groups }
+}
+
 // Keeps the solutions that make this choice.
 pub fn Puzzle.assume(edit self, choice: Choice) {
   match choice {

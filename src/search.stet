@@ -3,8 +3,12 @@
 // known, seating does all the rest apart from separating rivals.
 import ./bottlenecks { Bottlenecks }
 import ./puzzle { Choice, Puzzle, indexes }
+import ./shuffle { Shuffle }
 
-pub type Outcome = found(List<Size>) | impossible
+pub type Outcome = found(List<Size>) | impossible | undecided
+
+// This many moves of the quick search take about as long as a step of the exhaustive one.
+const moves_per_step = 20
 
 // What a choice is about.
 type Subject = child(Size) | adult(Size)
@@ -14,15 +18,48 @@ type Search {
   // The subjects of choices that failed, with the latest last. They're tried first from then on, so
   // that trouble among a few people isn't found anew for each way of grouping all the others.
   troubled: List<Subject> = [],
+  steps_left: Int = 0,
 }
 
-pub fn solve(puzzle: Puzzle) -> Outcome {
-  var search = Search { bottlenecks: Bottlenecks.of(puzzle) }
-  search.explore(puzzle)
+// Lets the quick search and the exhaustive one take turns, each twice as long as its last. It's
+// only undecided if it runs out of `max_turns`.
+pub fn solve(puzzle: Puzzle, max_turns: Int? = none) -> Outcome {
+  var search = Search.of(puzzle), shuffle = Shuffle(puzzle)
+  var turns = 0, steps = 4 + puzzle.groups.size
+  if search.run(puzzle, 1) is :impossible { return :impossible }
+  while turns != max_turns {
+    moves = puzzle.children.size + moves_per_step * steps
+    if shuffle.run(moves) is some(grouping) { return :found(grouping) }
+
+    outcome = search.run(puzzle, steps)
+    if outcome is not :undecided { return outcome }
+
+    // Small differences between adults multiply the search, and often have nothing to do with why
+    // it fails. So try without them, and then with only those that leave a child few options.
+    for few in [0, puzzle.groups.size / 4] {
+      easier = puzzle.loosened(few)
+      var trial = Search.of(easier)
+      if trial.run(easier, steps) is :impossible { return :impossible }
+    }
+
+    turns += 1
+    steps *= 2
+  }
+
+  :undecided
+}
+
+fn Search.of(puzzle: Puzzle) -> Search { Search { bottlenecks: Bottlenecks.of(puzzle) } }
+
+fn Search.run(edit self, puzzle: Puzzle, steps: Int) -> Outcome {
+  @steps_left = steps
+  @explore(puzzle)
 }
 
 fn Search.explore(edit self, take puzzle: Puzzle) -> Outcome {
   loop {
+    if @steps_left <= 0 { return :undecided }
+    @steps_left -= 1
     puzzle.tighten()
     (subject, choice) = match @examine(puzzle) {
       :dead_end => return :impossible
@@ -32,7 +69,8 @@ fn Search.explore(edit self, take puzzle: Puzzle) -> Outcome {
 
     var narrowed = puzzle
     narrowed.assume(choice)
-    if @explore(narrowed) is :found(grouping) { return :found(grouping) }
+    outcome = @explore(narrowed)
+    if outcome is not :impossible { return outcome }
 
     for failed in puzzle.equivalents(choice) { puzzle.rule_out(failed) }
     @troubled.retain(each => each != subject)

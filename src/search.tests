@@ -2,15 +2,19 @@ import ./samples { breaks_no_rule, has_grouping, medication, plain_trip, small_t
 import ./trip { Separation, Trip }
 
 test "finds a grouping just when trying every one does" {
+  is_exhaustive_only = each(true, false)  // The quick search would hide the other's mistakes.
   var possible = 0
   for seed in 0..3000 {
     trip = small_trip(u64(seed))
-    match solve(Puzzle.of(trip)) {
+    puzzle = Puzzle.of(trip)
+    var search = Search.of(puzzle)
+    match if is_exhaustive_only { search.run(puzzle, 100_000) } else { solve(puzzle) } {
       :found(grouping) => {
         expect grouping.size == trip.students.size and breaks_no_rule(trip, grouping)
         possible += 1
       }
       :impossible => expect not has_grouping(trip)
+      :undecided => panic("a small trip is decided")
     }
   }
 
