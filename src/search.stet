@@ -52,6 +52,8 @@ pub fn solve(puzzle: Puzzle, max_turns: Int? = none) -> Outcome {
 fn Search.of(puzzle: Puzzle) -> Search { Search { bottlenecks: Bottlenecks.of(puzzle) } }
 
 fn Search.run(edit self, puzzle: Puzzle, steps: Int) -> Outcome {
+  // Old troubles would lead each run back into the corner where the last one was stuck.
+  @troubled.clear()
   @steps_left = steps
   @explore(puzzle)
 }
