@@ -1,0 +1,99 @@
+// Evens out the sizes of valid groups, by moving children from large groups toward small ones.
+import ./puzzle { Puzzle, indexes }
+
+type Groups { puzzle: read Puzzle, members: List<List<Size>> }
+
+// A child who could leave its group. `makes_way_for` is the earlier mover who'd take its place.
+type Mover { child: Size, from: Size, makes_way_for: Size? }
+
+pub fn even_out(puzzle: Puzzle, grouping: [Size]) -> List<Size> {
+  var groups = Groups { puzzle, members: List.filled(puzzle.groups.size, []) }
+  for child, adult in grouping { groups.members[adult].push(child) }
+
+  // Each chain of moves lowers the sum of the squares of the sizes, so this ends.
+  loop {
+    var has_moved = false
+    for size in reverse 2..=(groups.members.map(group => group.size).max() else 0) {
+      while groups.shrink_one(size) { has_moved = true }
+    }
+
+    if not has_moved { break }
+  }
+
+  var evened = copy grouping
+  for adult, group in groups.members {
+    for child in group { evened[child] = adult }
+  }
+
+  evened
+}
+
+// Looks for a chain of moves that takes a child from a group of this size, and ends in one that's
+// smaller by two or more. The groups along the way each swap one child for another.
+fn Groups.shrink_one(edit self, size: Size) -> Bool {
+  smallest_first = indexes(@members.size).sorted_by(adult => @members[adult].size)
+  targets = smallest_first.filter(adult => @members[adult].size + 2 <= size)
+  if targets.is_empty() { return false }
+
+  var movers = List<Mover>(), is_reached = @members.map(group => group.size == size)
+  for adult, group in @members {
+    if group.size != size { continue }
+    for child in group {
+      movers.push(Mover { child, from: adult, makes_way_for: none })
+    }
+  }
+
+  var at: Size = 0
+  while at < movers.size {
+    // Try all of one length before making the chains longer, to disturb as few groups as possible.
+    end = movers.size
+    for target in targets {
+      for last in at..end {
+        if not is_reached[target] and @can_join(movers[last].child, target, in_place_of: none) {
+          @apply(movers, last, target)
+          return true
+        }
+      }
+    }
+
+    for earlier in at..end { @extend_chain(edit movers, earlier, edit is_reached) }
+    at = end
+  }
+
+  false
+}
+
+// A group is reached only once, so that no chain changes it twice.
+fn Groups.extend_chain(self, edit movers: List<Mover>, at: Size, edit is_reached: List<Bool>) {
+  child = movers[at].child
+  for adult, group in @members {
+    if is_reached[adult] { continue }
+    for member in group {
+      if @can_join(child, adult, in_place_of: member) {
+        movers.push(Mover { child: member, from: adult, makes_way_for: at })
+        is_reached[adult] = true
+      }
+    }
+  }
+}
+
+fn Groups.can_join(self, child: Size, adult: Size, in_place_of: Size?) -> Bool {
+  joiner = @puzzle.children[child]
+  size = @members[adult].size + Int(in_place_of is none)
+  @puzzle.allows(child, adult)
+    and size <= joiner.limit
+    and @members[adult].all(
+      member => member == in_place_of
+        or (size <= @puzzle.children[member].limit and not joiner.rivals.has(member))
+    )
+}
+
+fn Groups.apply(edit self, movers: [Mover], last: Size, target: Size) {
+  var mover = movers[last], adult = target
+  loop {
+    @members[adult].push(mover.child)
+    @members[mover.from].retain(member => member != mover.child)
+    adult = mover.from
+    mover = movers[mover.makes_way_for else return]
+  }
+}
