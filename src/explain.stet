@@ -1,0 +1,145 @@
+// Says why a trip is impossible, by finding a few of its demands that already can't be met
+// together, and what would help. Both come from searching variations of the trip.
+import ./puzzle { Puzzle, indexes }
+import ./search { Outcome }
+import ./trip { Adult, Medication, Student, Trip }
+
+// An explanation takes many searches, so each is kept short. One that stays undecided only makes
+// the explanation longer or less precise.
+const turns_per_trial = 3
+const max_undecided_trials = 10
+
+// Each conflict is the trip with the same people, but only some of its ratios, needs and
+// separations.
+pub data Explanation { conflicts: List<Trip>, remedy: Remedy }
+
+// With this many more adults, who may each give these medications, the trip is possible.
+pub data Remedy { adults: Size, may_give: List<Medication> }
+
+type Demand = ratio(Size) | need(student: Size, medication: Size) | separation(Size)
+
+pub fn explain(trip: Trip) -> Explanation {
+  Explanation { conflicts: find_conflicts(trip), remedy: find_remedy(trip) }
+}
+
+// Gives a conflict for each student whom no adult can take, and one more if that isn't all.
+fn find_conflicts(trip: Trip) -> List<Trip> {
+  if trip.adults.is_empty() { return [trip] }
+
+  puzzle = Puzzle.of(trip)
+  var conflicts = List<Trip>(), rest = demands_of(trip)
+  for student in 0..trip.students.size {
+    if not puzzle.options(student).is_empty() { continue }
+    own = rest.filter(demand => concerns(trip, demand, student))
+    if trial(with_only(trip, own)) is not :impossible { continue }
+    conflict = narrow(trip, own)
+    conflicts.push(with_only(trip, conflict))
+    rest.retain(demand => not conflict.has(demand))
+  }
+
+  if conflicts.is_empty() or trial(with_only(trip, rest)) is :impossible {
+    conflicts.push(with_only(trip, narrow(trip, rest)))
+  }
+
+  conflicts
+}
+
+fn demands_of(trip: Trip) -> List<Demand> {
+  var demands = indexes(trip.ratios.size).map(ratio => Demand.ratio(ratio))
+  for index, student in trip.students {
+    for medication in 0..student.needs.size { demands.push(:need(index, medication)) }
+  }
+
+  demands + indexes(trip.separations.size).map(separation => Demand.separation(separation))
+}
+
+fn concerns(trip: Trip, demand: Demand, student: Size) -> Bool {
+  match demand {
+    :ratio(_) => false
+    :need(needer, _) => needer == student
+    :separation(index) => trip.separations[index].students.has(student)
+  }
+}
+
+fn with_only(trip: Trip, demands: [Demand]) -> Trip {
+  students = trip.students.map(student => Student { name: student.name, age: student.age })
+  var part = Trip { students, adults: trip.adults, ratios: [] }
+  for demand in demands {
+    match demand {
+      :ratio(index) => part.ratios.push(trip.ratios[index])
+      :need(student, index) =>
+        part.students[student].needs.push(trip.students[student].needs[index])
+      :separation(index) => part.separations.push(trip.separations[index])
+    }
+  }
+
+  part
+}
+
+fn trial(trip: Trip) -> Outcome { search.solve(Puzzle.of(trip), max_turns: turns_per_trial) }
+
+// Drops every demand that the others are impossible without: large runs first, and then single
+// ones.
+fn narrow(trip: Trip, demands: [Demand]) -> List<Demand> {
+  var kept = simplest_kind(trip, demands), run = kept.size, undecided = 0
+  while run > 0 {
+    var at: Size = 0
+    while at < kept.size and undecided < max_undecided_trials {
+      end = min(at + run, kept.size)
+      fewer = kept[..at] + kept[end..]
+      outcome = trial(with_only(trip, fewer))
+      if outcome is :impossible { kept = fewer } else { at = end }
+      if outcome is :undecided { undecided += 1 }
+    }
+
+    run /= 2
+  }
+
+  kept
+}
+
+// A conflict among the ratios alone, or one without them, is easier to follow than a mixed one.
+fn simplest_kind(trip: Trip, demands: [Demand]) -> List<Demand> {
+  for wants_ratios in [true, false] {
+    one_kind = demands.filter(demand => (demand is :ratio(_)) == wants_ratios)
+    if trial(with_only(trip, one_kind)) is :impossible { return one_kind }
+  }
+
+  copy demands
+}
+
+fn find_remedy(trip: Trip) -> Remedy {
+  var needed = Map<Text, Medication>()
+  for student in trip.students {
+    for need in student.needs { needed[need.key] = need }
+  }
+
+  // The doubling ends, since with a new adult for each student, the quick search can't fail.
+  var remedy = Remedy { adults: 1, may_give: needed.values() }, too_few = 0
+  while not remedy.works_for(trip) {
+    too_few = remedy.adults
+    remedy.adults *= 2
+  }
+
+  while too_few + 1 < remedy.adults {
+    fewer = Remedy { ..remedy, adults: (too_few + remedy.adults) / 2 }
+    if fewer.works_for(trip) { remedy = fewer } else { too_few = fewer.adults }
+  }
+
+  for key, _ in needed {
+    simpler = Remedy { ..remedy, may_give: remedy.may_give.filter(each => each.key != key) }
+    if simpler.works_for(trip) { remedy = simpler }
+  }
+
+  remedy
+}
+
+fn Remedy.works_for(self, trip: Trip) -> Bool {
+  helped = @applied_to(trip)
+  trial(helped) is :found(grouping) and helped.accepts(grouping)
+}
+
+pub fn Remedy.applied_to(self, trip: Trip) -> Trip {
+  helpers = List.filled(@adults, Adult { name: "a new adult", may_give: @may_give })
+  Trip { ..trip, adults: trip.adults + helpers }
+}

@@ -1,0 +1,71 @@
+import ./samples { has_grouping, medication, plain_trip, small_trip }
+import ./trip { Separation }
+
+fn is_part_of(part: Trip, trip: Trip) -> Bool {
+  part.adults == trip.adults
+    and part.ratios.all(ratio => trip.ratios.has(ratio))
+    and part.separations.all(separation => trip.separations.has(separation))
+    and part.students.size == trip.students.size
+    and every at, student in part.students {
+      whole = trip.students[at]
+      Student { ..student, needs: whole.needs } == whole
+        and student.needs.all(need => whole.needs.has(need))
+    }
+}
+
+// The trip without each one of its ratios, needs and separations in turn.
+fn each_without_one(trip: Trip) -> List<Trip> {
+  var trips = List<Trip>()
+  for at in 0..trip.ratios.size {
+    trips.push(trip)
+    _ = trips[trips.size - 1].ratios.remove(at)
+  }
+
+  for at in 0..trip.separations.size {
+    trips.push(trip)
+    _ = trips[trips.size - 1].separations.remove(at)
+  }
+
+  for index, student in trip.students {
+    for at in 0..student.needs.size {
+      trips.push(trip)
+      _ = trips[trips.size - 1].students[index].needs.remove(at)
+    }
+  }
+
+  trips
+}
+
+test "a conflict is a part of the trip that's impossible, with nothing to spare" {
+  for seed in 0..600 {
+    trip = small_trip(u64(seed))
+    if trip.adults.is_empty() or trip.students.size > 6 or has_grouping(trip) { continue }
+    Explanation { conflicts, remedy } = explain(trip)
+    expect not conflicts.is_empty()
+    for conflict in conflicts {
+      expect is_part_of(conflict, trip) and not has_grouping(conflict)
+      expect each_without_one(conflict).all(easier => has_grouping(easier))
+    }
+
+    expect has_grouping(remedy.applied_to(trip))
+    expect not has_grouping(Remedy { ..remedy, adults: remedy.adults - 1 }.applied_to(trip))
+  }
+}
+
+test "one conflict is picked out of a large trip" {
+  var trip = plain_trip([(10, 100)], 12)
+  for pair in 0..50 {
+    trip.separations.push(Separation { students: [2 * pair, 2 * pair + 1] })
+  }
+
+  for edit student in trip.students[39..44] { student.needs = [medication(0)] }
+  trip.students[42].needs = []
+  trip.adults[7].may_give = [medication(0)]
+
+  explanation = explain(trip)
+  [conflict] = explanation.conflicts else panic("there's one conflict")
+  expect conflict.ratios.is_empty() and conflict.separations == [Separation { students: [40, 41] }]
+  expect conflict.students.filter(each => each.needs.size > 0).map(each => each.name)
+    == ["S40", "S41"]
+  expect explanation.remedy == Remedy { adults: 1, may_give: [medication(0)] }
+}
