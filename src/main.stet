@@ -5,6 +5,7 @@
 import cli
 import io
 import system
+import ./explain { explain }
 import ./input
 import ./plan { plan }
 import ./report
@@ -59,6 +60,6 @@ fn main() -> u8 {
 
   match plan(trip) {
     :grouped(grouping) => print(report.rosters(trip, grouping), 0)
-    :impossible => print("This trip is impossible.\n", 1)
+    :impossible => print(report.obstacles(trip, explain(trip)), 1)
   }
 }

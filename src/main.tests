@@ -37,10 +37,61 @@ test "a trip with no students needs no groups" with scenarios {
   })
 }
 
-test "an impossible trip exits with 1" with scenarios {
+fn expect_impossible(head_count: Str, explanation: Str) {
+  stdout = "{head_count}\nThis trip is impossible.\n\n{explanation}\n"
+  expect run() == CommandResult { exit_code: 1, stdout }
+}
+
+test "explains a conflict between a separation and a ratio" with scenarios {
   with_files(() => {
     write_file("rules", "{rules}apart: Bo; Cyrus\n")
-    expect run() == CommandResult { exit_code: 1, stdout: "This trip is impossible.\n" }
+    expect_impossible(
+      "3 students, 2 adults",
+      """
+        These can't all be met with 2 adults:
+          - Bo and Cyrus must be kept apart.
+          - The 1 student aged 4-5 can't be in a group of more than 1.
+
+        It would be possible with 1 more adult.
+        """,
+    )
+  })
+}
+
+test "explains each student whom no adult can take, and too few adults as well" with scenarios {
+  with_files(() => {
+    write_file("students", "{students}Di,9,Ritalin\nEd,4,\n")
+    write_file("rules", "{rules}apart: Mr Eng; Bo\n")
+    expect_impossible(
+      "5 students, 2 adults",
+      """
+        These can't all be met with 2 adults:
+          - Bo (age 9) needs inhaler, which only Mr Eng may give.
+          - Bo and Mr Eng must be kept apart.
+
+        This can't be met with 2 adults:
+          - Di (age 9) needs Ritalin, which no adult may give.
+
+        This can't be met with 2 adults:
+          - The 2 students aged 4-5 can't be in a group of more than 1.
+
+        It would be possible with 1 more adult who may give insulin, inhaler and Ritalin.
+        """,
+    )
+  })
+}
+
+test "explains a trip with no adults" with scenarios {
+  with_files(() => {
+    write_file("adults", "name,medications\n")
+    expect_impossible(
+      "3 students, 0 adults",
+      """
+        There is no adult to lead a group.
+
+        It would be possible with 2 more adults who may give insulin and inhaler.
+        """,
+    )
   })
 }
 
@@ -59,8 +110,13 @@ test "a name can't send the terminal an escape" with scenarios {
   with_files(() => {
     write_file("students", "name,age,medications\nA\u{1b}[2J,9,b\u{1b}\n")
     write_file("adults", "name,medications\nC\u{1b}[2J,b\u{1b}\n")
+    is_possible = each(true, false)
+    if not is_possible {
+      write_file("rules", "{rules}apart: A\u{1b}[2J; C\u{1b}[2J\n")
+    }
+
     output = run()
-    expect output.exit_code == 0 and not output.stdout.contains("\u{1b}")
+    expect output.exit_code == u8(Int(not is_possible)) and not output.stdout.contains("\u{1b}")
   })
 }
 

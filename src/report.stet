@@ -1,14 +1,15 @@
 // The words that the coordinator reads.
 import printf
 import unicode
+import ./explain { Explanation, Remedy }
 import ./puzzle { indexes }
-import ./trip { Medication, Trip, is_valid }
+import ./trip { Medication, Ratio, Separation, Trip, is_valid }
 
 // A roster for each adult, in the order of the files.
 pub fn rosters(trip: Trip, grouping: [Size]) -> Text {
   proved require is_valid(trip, grouping)
 
-  var text = "{count_students(trip.students.size)}, {count_adults(trip.adults.size)}\n"
+  var text = "{head_count(trip)}\n"
   for adult, chaperone in trip.adults {
     members = indexes(grouping.size).filter(student => grouping[student] == adult)
     text.add("\n{printf.replace_control_chars(chaperone.name)}: {roster(trip, members)}")
@@ -28,6 +29,70 @@ fn roster(trip: Trip, members: [Size]) -> Text {
   })
 
   "{count_students(students.size)} (ratio 1:{limit})\n{unicode.format_table(rows, [])}"
+}
+
+pub fn obstacles(trip: Trip, explanation: Explanation) -> Text {
+  var lines: List<Text> = [head_count(trip), "This trip is impossible."]
+  for conflict in explanation.conflicts {
+    lines.push("")
+    lines.append(describe_conflict(conflict))
+  }
+
+  lines.append(["", describe_remedy(explanation.remedy)])
+  lines.map(line => "{printf.replace_control_chars(line)}\n").join("")
+}
+
+fn describe_conflict(conflict: Trip) -> List<Text> {
+  if conflict.adults.is_empty() { return ["There is no adult to lead a group."] }
+
+  demands = describe_needs(conflict)
+    + conflict.separations.map(separation => describe_separation(conflict, separation))
+    + conflict.ratios.map(ratio => describe_ratio(conflict, ratio))
+  heading = if demands.size == 1 { "This can't be met" } else { "These can't all be met" }
+  var lines: List<Text> = ["{heading} with {count_adults(conflict.adults.size)}:"]
+  lines + demands.map(demand => "  - {demand}")
+}
+
+// A line for each medication, with who needs it and who may give it.
+fn describe_needs(trip: Trip) -> List<Text> {
+  needs = trip.students.flat_map(student => student.needs)
+  needs.group_by(need => need.key).values().map(spellings => {
+    medication = spellings[0]
+    students = trip.students
+      .filter(student => student.needs.any(need => need.key == medication.key))
+      .map(student => "{student.name} (age {student.age})")
+    givers = trip.adults.filter(adult => adult.is_qualified(medication)).map(adult => adult.name)
+    verb = if students.size == 1 { "needs" } else { "need" }
+    who = if givers.is_empty() { "no adult" } else { "only {list_words(givers)}" }
+    "{list_words(students)} {verb} {medication.name}, which {who} may give."
+  })
+}
+
+fn describe_separation(trip: Trip, separation: Separation) -> Text {
+  names = separation.students.map(student => trip.students[student].name)
+    + separation.adults.map(adult => trip.adults[adult].name)
+  "{list_words(names)} must be kept apart."
+}
+
+fn describe_ratio(trip: Trip, ratio: Ratio) -> Text {
+  ages = match ratio.oldest {
+    none => "{ratio.youngest}+"
+    some(oldest) if oldest == ratio.youngest => "{oldest}"
+    some(oldest) => "{ratio.youngest}-{oldest}"
+  }
+
+  covered = count_students(trip.students.count(student => ratio.covers(student.age)))
+  "The {covered} aged {ages} can't be in a group of more than {ratio.limit}."
+}
+
+fn describe_remedy(remedy: Remedy) -> Text {
+  adults = remedy.adults.with_noun("more adult", "more adults")
+  if remedy.may_give.is_empty() { return "It would be possible with {adults}." }
+  "It would be possible with {adults} who may give {list_medications(remedy.may_give)}."
+}
+
+fn head_count(trip: Trip) -> Text {
+  "{count_students(trip.students.size)}, {count_adults(trip.adults.size)}"
 }
 
 fn count_students(count: Int) -> Text { count.with_noun("student", "students") }
