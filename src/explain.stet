@@ -6,7 +6,7 @@ import ./trip { Adult, Medication, Student, Trip }
 
 // An explanation takes many searches, so each is kept short. One that stays undecided only makes
 // the explanation longer or less precise.
-const turns_per_trial = 3
+const turns_per_trial = 2
 const max_undecided_trials = 10
 
 // Each conflict is the trip with the same people, but only some of its ratios, needs and
@@ -98,21 +98,27 @@ fn narrow(trip: Trip, demands: [Demand]) -> List<Demand> {
   kept
 }
 
-// A conflict among the ratios alone, or one without them, is easier to follow than a mixed one.
+// A conflict is easier to follow, and quicker to narrow, if it's about one kind of thing: the
+// ratios, everything but the ratios, or the ratios and a single medication.
 fn simplest_kind(trip: Trip, demands: [Demand]) -> List<Demand> {
-  for wants_ratios in [true, false] {
-    one_kind = demands.filter(demand => (demand is :ratio(_)) == wants_ratios)
-    if trial(with_only(trip, one_kind)) is :impossible { return one_kind }
+  ratios = demands.filter(demand => demand is :ratio(_))
+  var kinds: List<List<Demand>> = [ratios, demands.filter(demand => demand is not :ratio(_))]
+  for key, _ in needed_medications(trip) {
+    needs = demands.filter(
+      demand => demand is :need(student, index) and trip.students[student].needs[index].key == key
+    )
+    if not needs.is_empty() { kinds.push(ratios + needs) }
   }
 
-  copy demands
+  kinds.first_where(kind => trial(with_only(trip, kind)) is :impossible) else demands
+}
+
+fn needed_medications(trip: Trip) -> Map<Text, Medication> {
+  Map.of(trip.students.flat_map(student => student.needs), need => (need.key, need))
 }
 
 fn find_remedy(trip: Trip) -> Remedy {
-  var needed = Map<Text, Medication>()
-  for student in trip.students {
-    for need in student.needs { needed[need.key] = need }
-  }
+  needed = needed_medications(trip)
 
   // The doubling ends, since with a new adult for each student, the quick search can't fail.
   var remedy = Remedy { adults: 1, may_give: needed.values() }, too_few = 0

@@ -11,6 +11,8 @@ import ./plan { plan }
 import ./report
 import ./trip { Trip }
 
+const slow_notice = "chaperones: this trip is very tight, so deciding it may take a long time"
+
 // Divides students into chaperoned groups, and prints a roster for each adult.
 data Options {
   students: cli.File,  // a CSV file with the columns name, age and medications
@@ -40,12 +42,19 @@ fn report_error(exit_code: u8, message: Str) -> u8 {
   io.report(exit_code, "chaperones: {system.unquoted_line(message)}")
 }
 
-fn print(text: Str, exit_code: u8) -> u8 {
-  io.write_stdout(text) catch e {
-    return report_error(3, "the output is incomplete: {e.text()}")
+fn print_plan(trip: Trip) -> u8 {
+  match plan(trip, on_slow: () => io.print_error(slow_notice)) {
+    :grouped(grouping) => {
+      io.write_stdout(report.rosters(trip, grouping))
+      0
+    }
+    :impossible => {
+      // The verdict goes out first, since explaining it can take longer than reaching it.
+      io.write_stdout(report.verdict_of_impossible(trip))
+      io.write_stdout(report.obstacles(explain(trip)))
+      1
+    }
   }
-
-  exit_code
 }
 
 fn main() -> u8 {
@@ -58,8 +67,5 @@ fn main() -> u8 {
     })
   }
 
-  match plan(trip) {
-    :grouped(grouping) => print(report.rosters(trip, grouping), 0)
-    :impossible => print(report.obstacles(trip, explain(trip)), 1)
-  }
+  print_plan(trip) catch e { report_error(3, "the output is incomplete: {e.text()}") }
 }

@@ -6,11 +6,21 @@ import ./trip { Trip, is_valid }
 
 pub type Plan = grouped(List<Size>) | impossible
 
-pub fn plan(trip: Trip) -> Plan {
+// Nearly every trip is decided in this many turns of the search.
+const usual_turns = 4
+
+// Searches for as long as it takes, and calls `on_slow` if that's longer than usual.
+pub fn plan(trip: Trip, on_slow: fn()) -> Plan {
   claim if result is :grouped(grouping) { is_valid(trip, grouping) }
 
   puzzle = Puzzle.of(trip)
-  grouping = match search.solve(puzzle) {
+  var outcome = search.solve(puzzle, max_turns: usual_turns)
+  if outcome is :undecided {
+    on_slow()
+    outcome = search.solve(puzzle)
+  }
+
+  grouping = match outcome {
     :found(found) => balance.even_out(puzzle, found)
     :impossible => return :impossible
     :undecided => panic("a search with no limit decides")

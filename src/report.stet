@@ -31,8 +31,12 @@ fn roster(trip: Trip, members: [Size]) -> Text {
   "{count_students(students.size)} (ratio 1:{limit})\n{unicode.format_table(rows, [])}"
 }
 
-pub fn obstacles(trip: Trip, explanation: Explanation) -> Text {
-  var lines: List<Text> = [head_count(trip), "This trip is impossible."]
+pub fn verdict_of_impossible(trip: Trip) -> Text {
+  "{head_count(trip)}\nThis trip is impossible.\n"
+}
+
+pub fn obstacles(explanation: Explanation) -> Text {
+  var lines = List<Text>()
   for conflict in explanation.conflicts {
     lines.push("")
     lines.append(describe_conflict(conflict))

@@ -10,6 +10,9 @@ pub type Outcome = found(List<Size>) | impossible | undecided
 // This many moves of the quick search take about as long as a step of the exhaustive one.
 const moves_per_step = 20
 
+// The least that the first turn gets, which is enough to decide a class-sized trip.
+const first_turn_steps = 64
+
 // What a choice is about.
 type Subject = child(Size) | adult(Size)
 
@@ -25,7 +28,7 @@ type Search {
 // only undecided if it runs out of `max_turns`.
 pub fn solve(puzzle: Puzzle, max_turns: Int? = none) -> Outcome {
   var search = Search.of(puzzle), shuffle = Shuffle(puzzle)
-  var turns = 0, steps = 4 + puzzle.groups.size
+  var turns = 0, steps = max(first_turn_steps, puzzle.groups.size)
   if search.run(puzzle, 1) is :impossible { return :impossible }
   while turns != max_turns {
     moves = puzzle.children.size + moves_per_step * steps
