@@ -1,6 +1,6 @@
 // A trip reduced to numbers, as the search sees it. Each choice that the search makes narrows the
 // puzzle, so that fewer groupings solve it.
-import ./trip { Adult, Student, Trip }
+import ./trip { Adult, Student, Trip, group_size }
 
 pub data Child {
   limit: Size,           // the size of the largest group that this child may be in
@@ -12,6 +12,30 @@ pub data Child {
 pub data Group { room: Size, floor: Size = 0 }
 
 pub type Puzzle { pub readonly children: List<Frozen<Child>>, pub readonly groups: List<Group> }
+
+pub spec fn Puzzle.is_open(self, child: Int, adult: Int) -> Bool {
+  0 <= child < @children.size
+    and 0 <= adult < @groups.size
+    and adult < @children[child].may_join.size
+    and @children[child].may_join[adult]
+    and @children[child].limit > @groups[adult].floor
+}
+
+pub spec fn Puzzle.is_solved_by(self, grouping: [Size]) -> Bool {
+  grouping.size == @children.size
+    and (every adult in 0..@groups.size { group_size(grouping, adult) <= @groups[adult].room })
+    and every child in 0..grouping.size {
+      @is_open(child, grouping[child])
+        and group_size(grouping, grouping[child]) <= @children[child].limit
+        and every rival in @children[child].rivals {
+          if rival < grouping.size { grouping[rival] != grouping[child] }
+        }
+    }
+}
+
+pub spec fn Puzzle.has_no_solution(self) -> Bool {
+  every grouping: List<Size> { not @is_solved_by(grouping) }
+}
 
 pub type Choice = place(child: Size, adult: Size) | raise_floor(adult: Size, floor: Size)
 
@@ -60,6 +84,8 @@ fn can_medicate(adult: Adult, student: Student) -> Bool {
 pub fn indexes(count: Size) -> List<Size> { List.filled_by(count, index => index) }
 
 pub fn Puzzle.allows(self, child: Size, adult: Size) -> Bool {
+  claim result == @is_open(child, adult)
+
   @children[child].may_join[adult] and @children[child].limit > @groups[adult].floor
 }
 
