@@ -83,6 +83,8 @@ pub fn Bottlenecks.rule_out(
   options: [List<Size>],
   is_unsettled: [Bool],
 ) -> Bool {
+  claim if result { puzzle.has_no_solution() }
+
   if @propose(puzzle, options, @everyone, List.filled(is_unsettled.size, false)).rules_out(puzzle) {
     return true
   }

@@ -2,7 +2,7 @@
 import ./balance
 import ./puzzle { Puzzle }
 import ./search
-import ./trip { Trip, is_valid }
+import ./trip { Trip, is_impossible, is_valid }
 
 pub type Plan = grouped(List<Size>) | impossible
 
@@ -12,6 +12,7 @@ const usual_turns = 4
 // Searches for as long as it takes, and calls `on_slow` if that's longer than usual.
 pub fn plan(trip: Trip, on_slow: fn()) -> Plan {
   claim if result is :grouped(grouping) { is_valid(trip, grouping) }
+  claim if result is :impossible { is_impossible(trip) }
 
   puzzle = Puzzle.of(trip)
   var outcome = search.solve(puzzle, max_turns: usual_turns)

@@ -1,6 +1,8 @@
 // A trip reduced to numbers, as the search sees it. Each choice that the search makes narrows the
 // puzzle, so that fewer groupings solve it.
-import ./trip { Adult, Student, Trip, group_size }
+import ./trip { Adult, Student, Trip, group_size, is_valid }
+
+part proofs/puzzle
 
 pub data Child {
   limit: Size,           // the size of the largest group that this child may be in
@@ -37,7 +39,27 @@ pub spec fn Puzzle.has_no_solution(self) -> Bool {
   every grouping: List<Size> { not @is_solved_by(grouping) }
 }
 
+pub spec fn Puzzle.keeps_solutions_of(self, other: Puzzle) -> Bool {
+  every grouping: List<Size> {
+    if other.is_solved_by(grouping) { @is_solved_by(grouping) }
+  }
+}
+
 pub type Choice = place(child: Size, adult: Size) | raise_floor(adult: Size, floor: Size)
+
+// Whether this grouping is a solution that makes this choice.
+pub spec fn Puzzle.is_solved_with(self, grouping: [Size], choice: Choice) -> Bool {
+  @is_solved_by(grouping) and match choice {
+    :place(child, adult) => child < grouping.size and grouping[child] == adult
+    :raise_floor(adult, floor) => every child in 0..grouping.size {
+      if grouping[child] == adult { @children[child].limit > floor }
+    }
+  }
+}
+
+pub spec fn Puzzle.is_hopeless(self, choice: Choice) -> Bool {
+  every grouping: List<Size> { not @is_solved_with(grouping, choice) }
+}
 
 fn Choice.adult(self) -> Size {
   match self {
@@ -53,6 +75,10 @@ fn Choice.given_to(self, adult: Size) -> Choice {
 }
 
 pub fn Puzzle.of(trip: Trip) -> Puzzle {
+  claim every grouping: List<Size> {
+    if is_valid(trip, grouping) { result.is_solved_by(grouping) }
+  }
+
   Puzzle {
     children: List.filled_by(trip.students.size, student => Frozen.of(child_of(trip, student))),
     groups: List.filled(trip.adults.size, Group { room: trip.students.size }),
@@ -60,6 +86,18 @@ pub fn Puzzle.of(trip: Trip) -> Puzzle {
 }
 
 fn child_of(trip: Trip, index: Size) -> Child {
+  claim every grouping: List<Size> {
+    if is_valid(trip, grouping) {
+      group_size(grouping, grouping[index]) <= result.limit
+        and 0 < result.limit
+        and result.may_join.size == trip.adults.size
+        and result.may_join[grouping[index]]
+        and every rival in result.rivals {
+          rival < grouping.size and grouping[rival] != grouping[index]
+        }
+    }
+  }
+
   student = trip.students[index]
   everyone = trip.students.size
   separations = trip.separations.filter(separation => separation.students.has(index))
@@ -101,6 +139,8 @@ pub fn Puzzle.options(self, child: Size) -> List<Size> {
 
 // An easier puzzle, in which a child who has more than a few options may join any adult.
 pub fn Puzzle.loosened(self, few: Int) -> Puzzle {
+  claim result.keeps_solutions_of(self)
+
   anyone = List.filled(@groups.size, true)
   children = @children.map(child => if child.may_join.count(may => may) > few {
     Frozen.of(Child { ..child, may_join: anyone })
@@ -113,6 +153,10 @@ pub fn Puzzle.loosened(self, few: Int) -> Puzzle {
 
 // Keeps the solutions that make this choice.
 pub fn Puzzle.assume(edit self, choice: Choice) {
+  claim every grouping: List<Size> {
+    if (old self).is_solved_with(grouping, choice) { @is_solved_by(grouping) }
+  }
+
   match choice {
     :place(child, adult) => {
       only = List.filled_by(@groups.size, each => each == adult and @allows(child, each))
@@ -122,8 +166,31 @@ pub fn Puzzle.assume(edit self, choice: Choice) {
   }
 }
 
-// Keeps the solutions that don't make this choice.
+// Rules out a choice that has failed, for its own adult and for every one who is alike. They could
+// swap groups, so what can't work for one can't work for another.
 pub fn Puzzle.rule_out(edit self, choice: Choice) {
+  proved require @is_hopeless(choice)
+  claim @keeps_solutions_of(old self)
+
+  before = copy self
+  for other in 0..before.groups.size {
+    invariant @keeps_solutions_of(before) and @has_limits_of(before)
+
+    if before.are_alike(choice.adult(), other) {
+      proof hopeless_for_both(before, choice, other)
+      @take_opposite(choice.given_to(other))
+    }
+  }
+}
+
+fn Puzzle.take_opposite(edit self, choice: Choice) {
+  claim @has_limits_of(old self)
+  claim every grouping: List<Size> {
+    if (old self).is_solved_by(grouping) and not (old self).is_solved_with(grouping, choice) {
+      @is_solved_by(grouping)
+    }
+  }
+
   match choice {
     :place(child, adult) => @forbid(child, adult)
     // The group has a child whose limit is at most the floor, so it can't be larger than that.
@@ -131,36 +198,54 @@ pub fn Puzzle.rule_out(edit self, choice: Choice) {
   }
 }
 
-// The choices that fail if this one does, including itself. Adults who are alike could swap
-// groups, so what can't work for one can't work for another.
-pub fn Puzzle.equivalents(self, choice: Choice) -> List<Choice> {
-  indexes(@groups.size)
-    .filter(other => @are_alike(choice.adult(), other))
-    .map(other => choice.given_to(other))
-}
-
 fn Puzzle.are_alike(self, one: Size, other: Size) -> Bool {
-  @groups[one].room == @groups[other].room
-    and every child in 0..@children.size { @allows(child, one) == @allows(child, other) }
+  claim if result { could_swap(self, one, other) }
+
+  if @groups[one].room != @groups[other].room { return false }
+  for child in 0..@children.size {
+    if @allows(child, one) != @allows(child, other) { return false }
+  }
+
+  true
 }
 
 // Draws the plain consequences of the choices so far, and loses no solution.
 pub fn Puzzle.tighten(edit self) {
+  claim @keeps_solutions_of(old self)
+
   loop {
+    invariant @keeps_solutions_of(old self)
+
     var has_changed = false
     for child in 0..@children.size {
+      invariant @keeps_solutions_of(old self)
+
       if @only_option(child) is some(adult) and @settle(child, adult) { has_changed = true }
     }
 
     if not has_changed { break }
   }
 
-  for adult in 0..@groups.size { @shrink(adult, @most_lenient_limit(adult)) }
+  for adult in 0..@groups.size {
+    invariant @keeps_solutions_of(old self)
+
+    @shrink(adult, @most_lenient_limit(adult))
+  }
 }
 
 fn Puzzle.only_option(self, child: Size) -> Size? {
+  claim if result is some(adult) {
+    every other in 0..@groups.size {
+      if @is_open(child, other) { other == adult }
+    }
+  }
+
   var only: Size? = none
   for adult in 0..@groups.size {
+    invariant every other in 0..adult {
+      if @is_open(child, other) { only == other }
+    }
+
     if not @allows(child, adult) { continue }
     if only is not none { return none }
     only = adult
@@ -171,15 +256,34 @@ fn Puzzle.only_option(self, child: Size) -> Size? {
 
 // Makes the group fit a child who has nowhere else to go. Returns whether a rival lost an option.
 fn Puzzle.settle(edit self, child: Size, adult: Size) -> Bool {
+  claim every grouping: List<Size> {
+    if (old self).is_solved_with(grouping, :place(child, adult)) { @is_solved_by(grouping) }
+  }
+
   displaced = @children[child].rivals.filter(rival => @allows(rival, adult))
   @shrink(adult, @children[child].limit)
-  for rival in displaced { @forbid(rival, adult) }
+  for rival in displaced {
+    invariant every grouping: List<Size> {
+      if (old self).is_solved_with(grouping, :place(child, adult)) { @is_solved_by(grouping) }
+    }
+
+    @forbid(rival, adult)
+  }
+
   not displaced.is_empty()
 }
 
 fn Puzzle.most_lenient_limit(self, adult: Size) -> Size {
+  claim every grouping: List<Size> {
+    if @is_solved_by(grouping) { group_size(grouping, adult) <= result }
+  }
+
   var highest: Size = 0
   for child in 0..@children.size {
+    invariant every each in 0..child {
+      if @is_open(each, adult) { @children[each].limit <= highest }
+    }
+
     if @allows(child, adult) { highest = max(highest, @children[child].limit) }
   }
 
@@ -187,9 +291,21 @@ fn Puzzle.most_lenient_limit(self, adult: Size) -> Size {
 }
 
 fn Puzzle.forbid(edit self, child: Size, adult: Size) {
+  claim @has_limits_of(old self)
+  claim every grouping: List<Size> {
+    if (old self).is_solved_by(grouping) and grouping[child] != adult { @is_solved_by(grouping) }
+  }
+
   @children[child].edit_value(changed => changed.may_join[adult] = false)
 }
 
 fn Puzzle.shrink(edit self, adult: Size, room: Size) {
+  claim @has_limits_of(old self)
+  claim every grouping: List<Size> {
+    if (old self).is_solved_by(grouping) and group_size(grouping, adult) <= room {
+      @is_solved_by(grouping)
+    }
+  }
+
   @groups[adult].room = min(@groups[adult].room, room)
 }

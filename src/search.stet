@@ -27,6 +27,8 @@ type Search {
 // Lets the quick search and the exhaustive one take turns, each twice as long as its last. It's
 // only undecided if it runs out of `max_turns`.
 pub fn solve(puzzle: Puzzle, max_turns: Int? = none) -> Outcome {
+  claim if result is :impossible { puzzle.has_no_solution() }
+
   var search = Search.of(puzzle), shuffle = Shuffle(puzzle)
   var turns = 0, steps = max(first_turn_steps, puzzle.groups.size)
   if search.run(puzzle, 1) is :impossible { return :impossible }
@@ -55,6 +57,8 @@ pub fn solve(puzzle: Puzzle, max_turns: Int? = none) -> Outcome {
 fn Search.of(puzzle: Puzzle) -> Search { Search { bottlenecks: Bottlenecks.of(puzzle) } }
 
 fn Search.run(edit self, puzzle: Puzzle, steps: Int) -> Outcome {
+  claim if result is :impossible { puzzle.has_no_solution() }
+
   // Old troubles would lead each run back into the corner where the last one was stuck.
   @troubled.clear()
   @steps_left = steps
@@ -62,7 +66,11 @@ fn Search.run(edit self, puzzle: Puzzle, steps: Int) -> Outcome {
 }
 
 fn Search.explore(edit self, take puzzle: Puzzle) -> Outcome {
+  claim if result is :impossible { (old puzzle).has_no_solution() }
+
   loop {
+    invariant puzzle.keeps_solutions_of(old puzzle)
+
     if @steps_left <= 0 { return :undecided }
     @steps_left -= 1
     puzzle.tighten()
@@ -77,7 +85,7 @@ fn Search.explore(edit self, take puzzle: Puzzle) -> Outcome {
     outcome = @explore(narrowed)
     if outcome is not :impossible { return outcome }
 
-    for failed in puzzle.equivalents(choice) { puzzle.rule_out(failed) }
+    puzzle.rule_out(choice)
     @troubled.retain(each => each != subject)
     @troubled.push(subject)
   }
@@ -86,6 +94,8 @@ fn Search.explore(edit self, take puzzle: Puzzle) -> Outcome {
 type Step = dead_end | solved(List<Size>) | choose(Subject, Choice)
 
 fn Search.examine(self, puzzle: Puzzle) -> Step {
+  claim if result is :dead_end { puzzle.has_no_solution() }
+
   options = List.filled_by(puzzle.children.size, child => puzzle.options(child))
   floors = List.filled_by(puzzle.groups.size, adult => next_floor(puzzle, adult))
   if @bottlenecks.rule_out(puzzle, options, floors.map(floor => floor is not none)) {

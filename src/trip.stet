@@ -91,6 +91,10 @@ pub spec fn is_valid(trip: Trip, grouping: [Size]) -> Bool {
     and every student in 0..grouping.size { is_safe(trip, grouping, student) }
 }
 
+pub spec fn is_impossible(trip: Trip) -> Bool {
+  every grouping: List<Size> { not is_valid(trip, grouping) }
+}
+
 // Checks a grouping against the trip itself, whatever made it.
 pub fn Trip.accepts(self, grouping: [Size]) -> Bool {
   claim result == is_valid(self, grouping)
