@@ -1,8 +1,8 @@
 // Says why a trip is impossible, by finding a few of its demands that already can't be met
 // together, and what would help. Both come from searching variations of the trip.
 import ./puzzle { Puzzle, indexes }
-import ./search { Outcome }
-import ./trip { Adult, Medication, Student, Trip }
+import ./search
+import ./trip { Adult, Medication, Student, Trip, is_impossible }
 
 // An explanation takes many searches, so each is kept short. One that stays undecided only makes
 // the explanation longer or less precise.
@@ -18,27 +18,43 @@ pub data Remedy { adults: Size, may_give: List<Medication> }
 
 type Demand = ratio(Size) | need(student: Size, medication: Size) | separation(Size)
 
+// Some demands, and the trip that has only those.
+type Conflict { demands: List<Demand>, part: Trip }
+
+type Finding = conflict(Conflict) | possible | undecided
+
 pub fn explain(trip: Trip) -> Explanation {
+  proved require is_impossible(trip)
+  claim result.conflicts.size > 0
+  claim every conflict in result.conflicts { is_impossible(conflict) }
+
   Explanation { conflicts: find_conflicts(trip), remedy: find_remedy(trip) }
 }
 
 // Gives a conflict for each student whom no adult can take, and one more if that isn't all.
 fn find_conflicts(trip: Trip) -> List<Trip> {
+  proved require is_impossible(trip)
+  claim result.size > 0 and every conflict in result { is_impossible(conflict) }
+
   if trip.adults.is_empty() { return [trip] }
 
   puzzle = Puzzle.of(trip)
   var conflicts = List<Trip>(), rest = demands_of(trip)
   for student in 0..trip.students.size {
+    invariant every conflict in conflicts { is_impossible(conflict) }
+
     if not puzzle.options(student).is_empty() { continue }
     own = rest.filter(demand => concerns(trip, demand, student))
-    if trial(with_only(trip, own)) is not :impossible { continue }
-    conflict = narrow(trip, own)
-    conflicts.push(with_only(trip, conflict))
-    rest.retain(demand => not conflict.has(demand))
+    :conflict(found) = try_demands(trip, own) else continue
+    conflict = narrow(trip, found)
+    conflicts.push(conflict.part)
+    rest.retain(demand => not conflict.demands.has(demand))
   }
 
-  if conflicts.is_empty() or trial(with_only(trip, rest)) is :impossible {
-    conflicts.push(with_only(trip, narrow(trip, rest)))
+  if conflicts.is_empty() {
+    conflicts.push(narrow(trip, Conflict { demands: rest, part: trip }).part)
+  } else if try_demands(trip, rest) is :conflict(found) {
+    conflicts.push(narrow(trip, found).part)
   }
 
   conflicts
@@ -76,20 +92,36 @@ fn with_only(trip: Trip, demands: [Demand]) -> Trip {
   part
 }
 
-fn trial(trip: Trip) -> Outcome { search.solve(Puzzle.of(trip), max_turns: turns_per_trial) }
+fn try_demands(trip: Trip, demands: [Demand]) -> Finding {
+  claim if result is :conflict(found) { is_impossible(found.part) }
+
+  part = with_only(trip, demands)
+  match search.solve(Puzzle.of(part), max_turns: turns_per_trial) {
+    :impossible => :conflict(Conflict { demands, part })
+    :found(_) => :possible
+    :undecided => :undecided
+  }
+}
 
 // Drops every demand that the others are impossible without: large runs first, and then single
 // ones.
-fn narrow(trip: Trip, demands: [Demand]) -> List<Demand> {
-  var kept = simplest_kind(trip, demands), run = kept.size, undecided = 0
+fn narrow(trip: Trip, conflict: Conflict) -> Conflict {
+  proved require is_impossible(conflict.part)
+  claim is_impossible(result.part)
+
+  var kept = of_one_kind(trip, conflict.demands) else conflict
+  var run = kept.demands.size, undecided = 0
   while run > 0 {
+    invariant is_impossible(kept.part)
+
     var at: Size = 0
-    while at < kept.size and undecided < max_undecided_trials {
-      end = min(at + run, kept.size)
-      fewer = kept[..at] + kept[end..]
-      outcome = trial(with_only(trip, fewer))
-      if outcome is :impossible { kept = fewer } else { at = end }
-      if outcome is :undecided { undecided += 1 }
+    while at < kept.demands.size and undecided < max_undecided_trials {
+      invariant is_impossible(kept.part)
+
+      end = min(at + run, kept.demands.size)
+      finding = try_demands(trip, kept.demands[..at] + kept.demands[end..])
+      if finding is :undecided { undecided += 1 }
+      if finding is :conflict(smaller) { kept = smaller } else { at = end }
     }
 
     run /= 2
@@ -100,7 +132,9 @@ fn narrow(trip: Trip, demands: [Demand]) -> List<Demand> {
 
 // A conflict is easier to follow, and quicker to narrow, if it's about one kind of thing: the
 // ratios, everything but the ratios, or the ratios and a single medication.
-fn simplest_kind(trip: Trip, demands: [Demand]) -> List<Demand> {
+fn of_one_kind(trip: Trip, demands: [Demand]) -> Conflict? {
+  claim if result is some(found) { is_impossible(found.part) }
+
   ratios = demands.filter(demand => demand is :ratio(_))
   var kinds: List<List<Demand>> = [ratios, demands.filter(demand => demand is not :ratio(_))]
   for key, _ in needed_medications(trip) {
@@ -110,7 +144,11 @@ fn simplest_kind(trip: Trip, demands: [Demand]) -> List<Demand> {
     if not needs.is_empty() { kinds.push(ratios + needs) }
   }
 
-  kinds.first_where(kind => trial(with_only(trip, kind)) is :impossible) else demands
+  for kind in kinds {
+    if try_demands(trip, kind) is :conflict(found) { return found }
+  }
+
+  none
 }
 
 fn needed_medications(trip: Trip) -> Map<Text, Medication> {
@@ -142,7 +180,8 @@ fn find_remedy(trip: Trip) -> Remedy {
 
 fn Remedy.works_for(self, trip: Trip) -> Bool {
   helped = @applied_to(trip)
-  trial(helped) is :found(grouping) and helped.accepts(grouping)
+  outcome = search.solve(Puzzle.of(helped), max_turns: turns_per_trial)
+  outcome is :found(grouping) and helped.accepts(grouping)
 }
 
 pub fn Remedy.applied_to(self, trip: Trip) -> Trip {

@@ -3,7 +3,7 @@ import printf
 import unicode
 import ./explain { Explanation, Remedy }
 import ./puzzle { indexes }
-import ./trip { Medication, Ratio, Separation, Trip, is_valid }
+import ./trip { Medication, Ratio, Separation, Trip, is_impossible, is_valid }
 
 // A roster for each adult, in the order of the files.
 pub fn rosters(trip: Trip, grouping: [Size]) -> Text {
@@ -32,6 +32,8 @@ fn roster(trip: Trip, members: [Size]) -> Text {
 }
 
 pub fn verdict_of_impossible(trip: Trip) -> Text {
+  proved require is_impossible(trip)
+
   "{head_count(trip)}\nThis trip is impossible.\n"
 }
 
