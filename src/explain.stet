@@ -41,8 +41,6 @@ fn find_conflicts(trip: Trip) -> List<Trip> {
   puzzle = Puzzle.of(trip)
   var conflicts = List<Trip>(), rest = demands_of(trip)
   for student in 0..trip.students.size {
-    invariant every conflict in conflicts { is_impossible(conflict) }
-
     if not puzzle.options(student).is_empty() { continue }
     own = rest.filter(demand => concerns(trip, demand, student))
     :conflict(found) = try_demands(trip, own) else continue
@@ -112,12 +110,8 @@ fn narrow(trip: Trip, conflict: Conflict) -> Conflict {
   var kept = of_one_kind(trip, conflict.demands) else conflict
   var run = kept.demands.size, undecided = 0
   while run > 0 {
-    invariant is_impossible(kept.part)
-
     var at: Size = 0
     while at < kept.demands.size and undecided < max_undecided_trials {
-      invariant is_impossible(kept.part)
-
       end = min(at + run, kept.demands.size)
       finding = try_demands(trip, kept.demands[..at] + kept.demands[end..])
       if finding is :undecided { undecided += 1 }

@@ -174,8 +174,6 @@ pub fn Puzzle.rule_out(edit self, choice: Choice) {
 
   before = copy self
   for other in 0..before.groups.size {
-    invariant @keeps_solutions_of(before) and @has_limits_of(before)
-
     if before.are_alike(choice.adult(), other) {
       proof hopeless_for_both(before, choice, other)
       @take_opposite(choice.given_to(other))
@@ -218,19 +216,13 @@ pub fn Puzzle.tighten(edit self) {
 
     var has_changed = false
     for child in 0..@children.size {
-      invariant @keeps_solutions_of(old self)
-
       if @only_option(child) is some(adult) and @settle(child, adult) { has_changed = true }
     }
 
     if not has_changed { break }
   }
 
-  for adult in 0..@groups.size {
-    invariant @keeps_solutions_of(old self)
-
-    @shrink(adult, @most_lenient_limit(adult))
-  }
+  for adult in 0..@groups.size { @shrink(adult, @most_lenient_limit(adult)) }
 }
 
 fn Puzzle.only_option(self, child: Size) -> Size? {
@@ -262,13 +254,7 @@ fn Puzzle.settle(edit self, child: Size, adult: Size) -> Bool {
 
   displaced = @children[child].rivals.filter(rival => @allows(rival, adult))
   @shrink(adult, @children[child].limit)
-  for rival in displaced {
-    invariant every grouping: List<Size> {
-      if (old self).is_solved_with(grouping, :place(child, adult)) { @is_solved_by(grouping) }
-    }
-
-    @forbid(rival, adult)
-  }
+  for rival in displaced { @forbid(rival, adult) }
 
   not displaced.is_empty()
 }

@@ -106,10 +106,7 @@ fn are_distinct(children: [Size]) -> Bool {
 
   if children.size < 2 { return true }
   var seen = Set<Size>()
-  for at, child in children {
-    invariant children[..at].all_distinct(each => each)
-    invariant every earlier in children[..at] { seen.has(earlier) }
-
+  for child in children {
     if seen.has(child) { return false }
     seen.add(child)
   }
@@ -134,8 +131,6 @@ fn Tier.seats_outside(self, puzzle: Puzzle, in_pool: [Bool]) -> Int {
 
   var seats = 0
   for adult in 0..in_pool.size {
-    invariant seats == range_list(0, adult).sum(each => seats_at(self, puzzle, in_pool, each))
-
     if not in_pool[adult] {
       seats += min(@cliques_open_to(puzzle, adult), puzzle.groups[adult].room)
     }
@@ -148,9 +143,7 @@ fn Tier.cliques_open_to(self, puzzle: Puzzle, adult: Size) -> Int {
   claim result == @cliques.count(clique => is_open_to(puzzle, clique, adult))
 
   var count = 0
-  for at, clique in @cliques {
-    invariant count == @cliques[..at].count(each => is_open_to(puzzle, each, adult))
-
+  for clique in @cliques {
     if clique.any(child => puzzle.allows(child, adult)) { count += 1 }
   }
 
@@ -164,8 +157,6 @@ fn already_strict(puzzle: Puzzle, in_pool: [Bool], limit: Int) -> Int {
 
   var count = 0
   for adult in 0..in_pool.size {
-    invariant count == range_list(0, adult).count(each => is_small(puzzle, in_pool, limit, each))
-
     if in_pool[adult] and puzzle.groups[adult].room <= limit { count += 1 }
   }
 

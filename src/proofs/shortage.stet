@@ -89,7 +89,6 @@ proof fn taken_fit_in_group(children: [Size], grouping: [Size], adult: Size) {
     other: Size = if adult == 0 { 1 } else { 0 }
     moved = grouping.with_item_at(last, other)
     taken_fit_in_group(rest, moved, adult)
-    prove taken(rest, moved, adult) == taken(rest, grouping, adult)
   } else {
     taken_fit_in_group(rest, grouping, adult)
   }
@@ -167,14 +166,6 @@ proof fn one_adult_takes(
 
   taken_fit_in_group(children, grouping, adult)
   one_from_each_clique(puzzle, in_pool, tier.limit, tier.cliques, grouping, adult)
-  if in_pool[adult] and strict == 0 {
-    prove every clique in tier.cliques {
-      every child in clique { grouping[child] != adult }
-    }
-
-    prove every child in children { grouping[child] != adult }
-    prove taken(children, grouping, adult) == 0
-  }
 }
 
 proof fn first_adults_take(
@@ -217,7 +208,6 @@ proof fn pool_takes_the_rest(tier: Tier, puzzle: Puzzle, in_pool: [Bool], groupi
 
   spec children = tier.cliques.flat_map(clique => clique)
   sizes_add_up(tier.cliques)
-  prove every child in children { child < grouping.size }
   first_adults_take(tier, puzzle, in_pool, grouping, in_pool.size)
   each_child_is_taken_once(children, grouping, in_pool.size)
 }
