@@ -127,3 +127,23 @@ test "lost output exits with 3" with scenarios {
     expect process.wait_for_exit(1m) == 3
   })
 }
+
+test "decides a trip that no count of seats rules out" with scenarios {
+  // Mycielski's graph: no three of these 23 children are all rivals, yet they need five groups.
+  var count = 2, pairs: List<(Int, Int)> = [(0, 1)]
+  for _ in 0..3 {
+    for (a, b) in copy pairs { pairs.extend([(a, count + b), (count + a, b)]) }
+    for twin in count..2 * count { pairs.push((twin, 2 * count)) }
+    count = 2 * count + 1
+  }
+
+  with_files(() => {
+    rows = List.filled_by(count, number => "S{number},9,\n").join("")
+    write_file("students", "name,age,medications\n{rows}")
+    write_file("adults", "name,medications\nA,\nB,\nC,\nD,\n")
+    write_file("rules", rules + pairs.map(((a, b)) => "apart: S{a}; S{b}\n").join(""))
+    output = run()
+    expect output.exit_code == 1
+    expect output.stdout.ends_with("\nIt would be possible with 1 more adult.\n")
+  })
+}

@@ -9,13 +9,13 @@ pub type Plan = grouped(List<Size>) | impossible
 // Nearly every trip is decided in this many turns of the search.
 const usual_turns = 4
 
-// Searches for as long as it takes, and calls `on_slow` if that's longer than usual.
-pub fn plan(trip: Trip, on_slow: fn()) -> Plan {
+// Searches for as long as it takes, and calls `on_slow` if that's over `patience` turns.
+pub fn plan(trip: Trip, on_slow: fn(), patience: Int = usual_turns) -> Plan {
   claim if result is :grouped(grouping) { is_valid(trip, grouping) }
   claim if result is :impossible { is_impossible(trip) }
 
   puzzle = Puzzle.of(trip)
-  var outcome = search.solve(puzzle, max_turns: usual_turns)
+  var outcome = search.solve(puzzle, max_turns: patience)
   if outcome is :undecided {
     on_slow()
     outcome = search.solve(puzzle)
