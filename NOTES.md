@@ -11,3 +11,13 @@
 4. A child who needs medication is with an adult who may give all of it.
 5. A trip is called impossible only when no valid grouping exists, and what's said to be in the way really is.
 6. A mistake in the files, such as a misspelled name in a separation, is refused and never skipped.
+
+## Other rules
+- Where ratios overlap, the strictest applies. A ratio counts children, and not the adult.
+- Names and medications match whatever their case and spacing. Medications that are spelled differently are different.
+- A comma separates medications as a semicolon does. A blank, `none`, `n/a` or `-` means no medication.
+- An unknown column is refused, since it might hold a medication. A row whose cells are all blank is passed over.
+- Sizes are evened out until no child could move to a group that's smaller by two or more. That isn't always the most even grouping there is, and children of one age aren't kept together.
+- An adult who isn't given anyone is listed with "no students".
+- The same files always give the same output, with adults and students in the files' order.
+- An explanation has a conflict for each student whom no adult can take, and at most one more, so mending those may uncover another. On a hard trip, a conflict may list more than it needs to, and the remedy may ask for more adults than the fewest that would do.
