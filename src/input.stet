@@ -39,6 +39,13 @@ pub fn read_trip(students_csv: Str, adults_csv: Str, rules: Str) -> Trip {
   }
 
   for index, line in rules.trim_prefix("\u{feff}").lines() {
+    // An editor may show two lines here, and a comment on the first would hide a rule on the
+    // second.
+    if has_line_break(unicode.trim(line)) {
+      message = "there's an unusual line break here, so save the file with LF or CR LF line ends"
+      fail Mistake { source: :rules, line: index + 1, message }
+    }
+
     text = tidy(line)
     if text.is_empty() or text.starts_with("#") { continue }
     at_line(:rules, index + 1, () => match read_rule(text, people) {
@@ -64,6 +71,10 @@ fn at_line(source: Source, line: Int, read_line: fn() fails Problem) {
 // Trims the text, and leaves one space between its words.
 fn tidy(text: Str) -> Text {
   unicode.trim(text).replace("\u{a0}", " ").words().list().join(" ")
+}
+
+fn has_line_break(text: Str) -> Bool {
+  text.chars.any(char => char is '\n'..='\r' | '\u{85}' | '\u{2028}' | '\u{2029}')
 }
 
 fn read_rows(source: Source, text: Str, columns: [Str]) -> List<Row> {

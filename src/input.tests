@@ -77,6 +77,13 @@ test "a mistake in a rule is refused" {
     .starts_with("rules 2: expected a rule")
 }
 
+test "a comment can't hide a rule behind an unusual line break" {
+  line_break = each("\r", "\u{b}", "\u{c}", "\u{85}", "\u{2028}", "\u{2029}")
+  expect mistake_in_rule("# New{line_break}apart: Ann; Bo")
+    == "rules 2: there's an unusual line break here, so save the file with LF or CR LF line ends"
+  expect mistake_in_rule("{line_break}apart: Ann; Bo{line_break}") == "no mistake"
+}
+
 test "any text is read or refused, without a panic" (row: Text, rule: Text) {
   _ = mistake_in_student(row)
   _ = mistake_in_rule(each("", "ages ", "ages 5: ", "apart: ") + rule)
