@@ -88,6 +88,12 @@ fn read_rows(source: Source, text: Str, columns: [Str]) -> List<Row> {
     }
 
     while reader.next() {
+      // Two stray quotes, such as ditto marks, make one cell of all the rows between them.
+      if reader.row.any(cell => has_line_break(cell.trim_end())) {
+        message = "a cell goes on to another line, so remove its line break or a stray quote"
+        fail Mistake { source, line: reader.line, message }
+      }
+
       cells = columns.map(name => tidy(reader.get(name) else panic("the header was checked")))
       if cells.any(cell => not cell.is_empty()) { rows.push(Row { line: reader.line, cells }) }
     }

@@ -63,6 +63,13 @@ test "a mistake in a person's row is refused" {
   expect mistake_in_student("Cy,5,insulin,inhaler").starts_with("students 4: ")
 }
 
+test "a cell can't swallow the next row, or run two medications together" {
+  rows = each("\"Cy,5,\nDi\",5,", "Cy,5,\"\nDi,5,\"", "Cy,5,\"insulin\ninhaler\"")
+  expect mistake_in_student(rows)
+    == "students 4: a cell goes on to another line, so remove its line break or a stray quote"
+  expect mistake_in_student("Cy,5,\"insulin\n\"") == "no mistake"
+}
+
 test "a mistake in a rule is refused" {
   expect mistake_in_rule("apart: Ann; Bob")
     == `rules 2: no student or adult is named "Bob" (names are separated by semicolons)`
