@@ -69,9 +69,7 @@ fn at_line(source: Source, line: Int, read_line: fn() fails Problem) {
 }
 
 // Trims the text, and leaves one space between its words.
-fn tidy(text: Str) -> Text {
-  unicode.trim(text).replace("\u{a0}", " ").words().list().join(" ")
-}
+fn tidy(text: Str) -> Text { unicode.words(text).join(" ") }
 
 fn has_line_break(text: Str) -> Bool {
   text.chars.any(char => char is '\n'..='\r' | '\u{85}' | '\u{2028}' | '\u{2029}')

@@ -45,6 +45,13 @@ test "reads what a spreadsheet saves, whatever the case and spacing" {
   expect trip.separations == [Separation { students: [0, 1] }]
 }
 
+test "every kind of space is the same" {
+  space = each("\t", "\u{a0}", "\u{2003}", "\u{202f}", "\u{3000}")
+  trip = read_trip("{students}Cy{space}Lo,5,eye{space}drops\n", adults, "{ratios}apart: Cy Lo; Bo")
+  expect trip.students[2].needs.map(need => need.key) == ["eye drops"]
+  expect trip.separations == [Separation { students: [2, 1] }]
+}
+
 test "a column that's missing or unknown is refused" {
   header = each("", "name,age", "name,age,medication", "name,age,medications,medications 2")
   expect mistake_in(header, adults, ratios)
