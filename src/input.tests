@@ -1,3 +1,6 @@
+import random
+import ./files { files_of, school_trip }
+
 const students = "name,age,medications\nAnn,5,\nBo,9,insulin\n"
 const adults = "name,medications\nMs Cho,Insulin\nMr Dee,\n"
 const ratios = "ages 4+: 6\n"
@@ -101,4 +104,59 @@ test "a comment can't hide a rule behind an unusual line break" {
 test "any text is read or refused, without a panic" (row: Text, rule: Text) {
   _ = mistake_in_student(row)
   _ = mistake_in_rule(each("", "ages ", "ages 5: ", "apart: ") + rule)
+}
+
+// What an adult may give is only matched, and never printed, so its spelling doesn't matter.
+fn without_adults_spellings(take trip: Trip) -> Trip {
+  for edit adult in trip.adults {
+    for edit medication in adult.may_give { medication.name = "" }
+  }
+
+  trip
+}
+
+test "a drawn trip is read back in full, however its files are written" (seed: u64) {
+  var rng = random.new(seed)
+  trip = school_trip(edit rng, max_students: 60, max_adults: 15)
+  files = files_of(edit rng, trip)
+  read_back = read_trip(files.students, files.adults, files.rules)
+  expect without_adults_spellings(read_back) == without_adults_spellings(trip)
+}
+
+test "any one name in a drawn trip's separations is refused if nobody has it" (seed: u64) {
+  var rng = random.new(seed)
+  trip = school_trip(edit rng, max_students: 10, max_adults: 4)
+  files = files_of(edit rng, trip)
+  var misspellings = List<Trip>()
+  for separation in trip.separations {
+    for student in separation.students {
+      misspellings.push(trip)
+      misspellings[misspellings.size - 1].students[student].name = "Nobody"
+    }
+
+    for adult in separation.adults {
+      misspellings.push(trip)
+      misspellings[misspellings.size - 1].adults[adult].name = "Nobody"
+    }
+  }
+
+  for misspelled in misspellings {
+    rules = files_of(edit rng, misspelled).rules
+    expect mistake_in(files.students, files.adults, rules).contains("no student or adult is named")
+  }
+}
+
+test "a drawn trip is refused just when some student's age has no ratio" (seed: u64) {
+  var rng = random.new(seed), trip = school_trip(edit rng, max_students: 4, max_adults: 2)
+  trip.ratios.retain(ratio => ratio.youngest > 0)
+  files = files_of(edit rng, trip)
+  mistake = mistake_in(files.students, files.adults, files.rules)
+  left_out = trip.students.first_where(
+    student => not trip.ratios.any(ratio => ratio.youngest <= student.age <= (ratio.oldest else 99))
+  )
+  expect match left_out {
+    none => mistake == "no mistake"
+    some(student) =>
+      mistake.ends_with("{student.name} is {student.age}, and the rules give no ratio for that age")
+  }
 }
