@@ -1,5 +1,10 @@
 // These tests run the real main on a simulated machine.
+import random
 import server/scenarios { CommandResult, run_command, start_command, write_file }
+import ./files { files_of, school_trip }
+import ./printed { read_explanation, read_rosters }
+import ./samples { breaks_no_rule, has_grouping }
+import ./trip { Adult }
 
 const students = "name,age,medications\nAnn,5,\nBo,9,insulin; inhaler\nCyrus,10,\n"
 const adults = "name,medications\nMs Dee,\nMr Eng,inhaler; insulin\n"
@@ -145,5 +150,53 @@ test "decides a trip that no count of seats rules out" with scenarios {
     output = run()
     expect output.exit_code == 1
     expect output.stdout.ends_with("\nIt would be possible with 1 more adult.\n")
+  })
+}
+
+fn run_on(edit rng: random.Rng, trip: Trip) -> CommandResult {
+  files = files_of(edit rng, trip)
+  write_file("students", files.students)
+  write_file("adults", files.adults)
+  write_file("rules", files.rules)
+  run()
+}
+
+test "all that's printed for a small drawn trip is true" (seed: u64) with scenarios {
+  with_files(() => {
+    var rng = random.new(seed)
+    trip = school_trip(edit rng, max_students: 7, max_adults: 4)
+    output = run_on(edit rng, trip)
+    expect output.stderr == ""
+    if has_grouping(trip) {
+      expect output.exit_code == 0 and breaks_no_rule(trip, read_rosters(trip, output.stdout))
+    } else {
+      expect output.exit_code == 1
+      (conflicts, helped) = read_explanation(trip, output.stdout)
+      expect conflicts.all(conflict => not has_grouping(conflict)) and has_grouping(helped)
+    }
+  })
+}
+
+test "the printed rosters of a class with enough adults keep every rule" (seed: u64)
+    with scenarios {
+  with_files(() => {
+    var rng = random.new(seed), trip = school_trip(edit rng, max_students: 40, max_adults: 8)
+
+    // Seat each student in turn, and send a nurse along with any who doesn't fit.
+    var seated = List<Size>()
+    for _ in trip.students {
+      seated.push(0)
+      last = seated.size - 1
+      while seated[last] < trip.adults.size and not breaks_no_rule(trip, seated) {
+        seated[last] += 1
+      }
+
+      if seated[last] == trip.adults.size {
+        trip.adults.push(Adult { name: "Nurse {last}", may_give: trip.students[last].needs })
+      }
+    }
+
+    output = run_on(edit rng, trip)
+    expect output.exit_code == 0 and breaks_no_rule(trip, read_rosters(trip, output.stdout))
   })
 }
