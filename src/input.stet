@@ -4,7 +4,7 @@
 // a separation or a medication.
 import csv
 import unicode
-import ./trip { Adult, Age, GroupLimit, Medication, Ratio, Separation, Student, Trip }
+import ./trip { Adult, Age, GroupLimit, Medication, Ratio, Separation, Student, Trip, has_ratios }
 
 pub type Source = students | adults | rules
 pub data Mistake { source: Source, line: Int, message: Text }
@@ -21,6 +21,8 @@ type Problem { message: Text }
 const words_for_nothing: List<Text> = ["", "none", "n/a", "-"]
 
 pub fn read_trip(students_csv: Str, adults_csv: Str, rules: Str) -> Trip {
+  claim if succeeds { has_ratios(result) }
+
   var trip = Trip { students: [], adults: [], ratios: [] }, people = Map<Text, Person>()
   student_rows = read_rows(:students, students_csv, ["name", "age", "medications"])
   for row in student_rows {
@@ -122,6 +124,12 @@ fn read_age(text: Str) -> Age {
 }
 
 fn read_medications(cell: Str) -> List<Medication> {
+  // No medication in the cell is left out.
+  claim every piece in cell.replace(",", ";").split(';') {
+    key = unicode.name_key(tidy(piece))
+    words_for_nothing.has(key) or any medication in result { medication.key == key }
+  }
+
   var medications = List<Medication>()
   for piece in cell.replace(",", ";").split(';') {
     name = tidy(piece)
@@ -164,6 +172,17 @@ fn read_ratio(ages: Str, children: Str) -> Ratio {
 }
 
 fn read_separation(names: Str, people: Map<Text, Person>) -> Separation {
+  // No name is left out.
+  claim if succeeds {
+    every piece in names.split(';') {
+      tidy(piece).is_empty() or match people.get(unicode.name_key(tidy(piece))) {
+        some(:student(student)) => result.students.has(student)
+        some(:adult(adult)) => result.adults.has(adult)
+        none => false
+      }
+    }
+  }
+
   var separation = Separation { students: [] }, seen = Set<Text>()
   for piece in names.split(';') {
     name = tidy(piece)

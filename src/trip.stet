@@ -55,6 +55,13 @@ pub fn Trip.limit_for(self, age: Age) -> GroupLimit? {
   strictest
 }
 
+// A valid grouping puts no limit on a student whom no ratio covers, so such a trip is refused.
+pub spec fn has_ratios(trip: Trip) -> Bool {
+  every student in trip.students {
+    any ratio in trip.ratios { ratio.covers(student.age) }
+  }
+}
+
 pub spec fn group_size(grouping: [Size], adult: Int) -> Int {
   grouping.count(each => each == adult)
 }
