@@ -9,7 +9,8 @@ import ./explain { explain }
 import ./input
 import ./plan { plan }
 import ./report
-import ./trip { Trip }
+import ./roster { rosters_of }
+import ./trip { Trip, has_ratios }
 
 const slow_notice = "chaperones: this trip is very tight, so deciding it may take a long time"
 
@@ -43,9 +44,11 @@ fn report_error(exit_code: u8, message: Str) -> u8 {
 }
 
 fn print_plan(trip: Trip) -> u8 {
+  proved require has_ratios(trip)
+
   match plan(trip, on_slow: () => io.print_error(slow_notice)) {
     :grouped(grouping) => {
-      io.write_stdout(report.rosters(trip, grouping))
+      io.write_stdout(report.rosters(trip, rosters_of(trip, grouping)))
       0
     }
     :impossible => {

@@ -119,7 +119,11 @@ fn can_medicate(adult: Adult, student: Student) -> Bool {
   student.needs.all(needed => adult.is_qualified(needed))
 }
 
-pub fn indexes(count: Size) -> List<Size> { List.filled_by(count, index => index) }
+pub fn indexes(count: Size) -> List<Size> {
+  claim result == range_list(0, count)
+
+  List.filled_by(count, index => index)
+}
 
 pub fn Puzzle.allows(self, child: Size, adult: Size) -> Bool {
   claim result == @is_open(child, adult)

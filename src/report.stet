@@ -2,33 +2,43 @@
 import printf
 import unicode
 import ./explain { Explanation, Remedy }
-import ./puzzle { indexes }
-import ./trip { Medication, Ratio, Separation, Trip, is_impossible, is_valid }
+import ./roster { Roster, are_sound }
+import ./trip { Medication, Ratio, Separation, Student, Trip, is_impossible }
 
-// A roster for each adult, in the order of the files.
-pub fn rosters(trip: Trip, grouping: [Size]) -> Text {
-  proved require is_valid(trip, grouping)
+// The rosters are in the order of the files.
+pub fn rosters(trip: Trip, all: [Roster]) -> Text {
+  proved require are_sound(trip, all)
+  claim result.bytes
+    == "{head_count(trip)}\n".bytes + all.flat_map(roster => describe_roster(trip, roster).bytes)
 
   var text = "{head_count(trip)}\n"
-  for adult, chaperone in trip.adults {
-    members = indexes(grouping.size).filter(student => grouping[student] == adult)
-    text.add("\n{printf.replace_control_chars(chaperone.name)}: {roster(trip, members)}")
-  }
-
+  for roster in all { text.add(describe_roster(trip, roster)) }
   text
 }
 
-fn roster(trip: Trip, members: [Size]) -> Text {
-  students = members.map(member => trip.students[member])
-  limit =
-    students.filter_map(student => trip.limit_for(student.age)).min() else return "no students\n"
-  rows: List<List<Text>> = students.map(student => {
-    var cells: List<Text> = ["  {student.name}", "age {student.age}"]
-    if not student.needs.is_empty() { cells.push("needs {list_medications(student.needs)}") }
-    cells
-  })
+fn describe_roster(trip: Trip, roster: Roster) -> Text {
+  spec name = printf.replace_control_chars(trip.adults[roster.adult].name)
+  claim if roster.limit is some(limit) {
+    rows = unicode.format_table(roster.students.map(student => row(trip.students[student])), [])
+    result == "\n{name}: {count_students(roster.students.size)} (ratio 1:{limit})\n{rows}"
+  } else {
+    result == "\n{name}: no students\n"
+  }
 
-  "{count_students(students.size)} (ratio 1:{limit})\n{unicode.format_table(rows, [])}"
+  chaperone = printf.replace_control_chars(trip.adults[roster.adult].name)
+  limit = roster.limit else return "\n{chaperone}: no students\n"
+  rows = unicode.format_table(roster.students.map(student => row(trip.students[student])), [])
+  "\n{chaperone}: {count_students(roster.students.size)} (ratio 1:{limit})\n{rows}"
+}
+
+fn row(student: Student) -> List<Text> {
+  claim result[0] == "  {student.name}" and result[1] == "age {student.age}"
+  claim result.size == if student.needs.is_empty() { 2 } else { 3 }
+  claim every need in student.needs { result[2].contains(need.name) }
+
+  var cells: List<Text> = ["  {student.name}", "age {student.age}"]
+  if not student.needs.is_empty() { cells.push("needs {list_medications(student.needs)}") }
+  cells
 }
 
 pub fn verdict_of_impossible(trip: Trip) -> Text {
