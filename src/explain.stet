@@ -23,10 +23,27 @@ type Conflict { demands: List<Demand>, part: Trip }
 
 type Finding = conflict(Conflict) | possible | undecided
 
+// Whether `part` has the trip's own people, and asks for nothing that the trip doesn't.
+pub spec fn is_part_of(part: Trip, trip: Trip) -> Bool {
+  part.adults == trip.adults
+    and (every ratio in part.ratios { trip.ratios.has(ratio) })
+    and (every separation in part.separations { trip.separations.has(separation) })
+    and part.students.size == trip.students.size
+    and every at, student in part.students {
+      student.name == trip.students[at].name
+        and student.age == trip.students[at].age
+        and every need in student.needs { trip.students[at].needs.has(need) }
+    }
+}
+
+pub spec fn is_conflict_in(part: Trip, trip: Trip) -> Bool {
+  is_part_of(part, trip) and is_impossible(part)
+}
+
 pub fn explain(trip: Trip) -> Explanation {
   proved require is_impossible(trip)
   claim result.conflicts.size > 0
-  claim every conflict in result.conflicts { is_impossible(conflict) }
+  claim every conflict in result.conflicts { is_conflict_in(conflict, trip) }
 
   Explanation { conflicts: find_conflicts(trip), remedy: find_remedy(trip) }
 }
@@ -34,7 +51,7 @@ pub fn explain(trip: Trip) -> Explanation {
 // Gives a conflict for each student whom no adult can take, and one more if that isn't all.
 fn find_conflicts(trip: Trip) -> List<Trip> {
   proved require is_impossible(trip)
-  claim result.size > 0 and every conflict in result { is_impossible(conflict) }
+  claim result.size > 0 and every conflict in result { is_conflict_in(conflict, trip) }
 
   if trip.adults.is_empty() { return [trip] }
 
@@ -76,6 +93,8 @@ fn concerns(trip: Trip, demand: Demand, student: Size) -> Bool {
 }
 
 fn with_only(trip: Trip, demands: [Demand]) -> Trip {
+  claim is_part_of(result, trip)
+
   students = trip.students.map(student => Student { name: student.name, age: student.age })
   var part = Trip { students, adults: trip.adults, ratios: [] }
   for demand in demands {
@@ -91,7 +110,7 @@ fn with_only(trip: Trip, demands: [Demand]) -> Trip {
 }
 
 fn try_demands(trip: Trip, demands: [Demand]) -> Finding {
-  claim if result is :conflict(found) { is_impossible(found.part) }
+  claim if result is :conflict(found) { is_conflict_in(found.part, trip) }
 
   part = with_only(trip, demands)
   match search.solve(Puzzle.of(part), max_turns: turns_per_trial) {
@@ -104,8 +123,8 @@ fn try_demands(trip: Trip, demands: [Demand]) -> Finding {
 // Drops every demand that the others are impossible without: large runs first, and then single
 // ones.
 fn narrow(trip: Trip, conflict: Conflict) -> Conflict {
-  proved require is_impossible(conflict.part)
-  claim is_impossible(result.part)
+  proved require is_conflict_in(conflict.part, trip)
+  claim is_conflict_in(result.part, trip)
 
   var kept = of_one_kind(trip, conflict.demands) else conflict
   var run = kept.demands.size, undecided = 0
@@ -127,7 +146,7 @@ fn narrow(trip: Trip, conflict: Conflict) -> Conflict {
 // A conflict is easier to follow, and quicker to narrow, if it's about one kind of thing: the
 // ratios, everything but the ratios, or the ratios and a single medication.
 fn of_one_kind(trip: Trip, demands: [Demand]) -> Conflict? {
-  claim if result is some(found) { is_impossible(found.part) }
+  claim if result is some(found) { is_conflict_in(found.part, trip) }
 
   ratios = demands.filter(demand => demand is :ratio(_))
   var kinds: List<List<Demand>> = [ratios, demands.filter(demand => demand is not :ratio(_))]

@@ -1,7 +1,7 @@
 import ./samples { has_grouping, medication, plain_trip, small_trip }
 import ./trip { Separation }
 
-fn is_part_of(part: Trip, trip: Trip) -> Bool {
+fn has_only_demands_of(part: Trip, trip: Trip) -> Bool {
   part.adults == trip.adults
     and part.ratios.all(ratio => trip.ratios.has(ratio))
     and part.separations.all(separation => trip.separations.has(separation))
@@ -43,7 +43,7 @@ test "a conflict is a part of the trip that's impossible, with nothing to spare"
     Explanation { conflicts, remedy } = explain(trip)
     expect not conflicts.is_empty()
     for conflict in conflicts {
-      expect is_part_of(conflict, trip) and not has_grouping(conflict)
+      expect has_only_demands_of(conflict, trip) and not has_grouping(conflict)
       expect each_without_one(conflict).all(easier => has_grouping(easier))
     }
 
