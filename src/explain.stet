@@ -40,10 +40,26 @@ pub spec fn is_conflict_in(part: Trip, trip: Trip) -> Bool {
   is_part_of(part, trip) and is_impossible(part)
 }
 
+// Whether `helped` is the trip with the remedy's adults added, and no other change.
+pub spec fn Remedy.turns(self, trip: Trip, helped: Trip) -> Bool {
+  helped.students == trip.students
+    and helped.ratios == trip.ratios
+    and helped.separations == trip.separations
+    and helped.adults.size == trip.adults.size + @adults
+    and every at, adult in helped.adults {
+      if at < trip.adults.size { adult == trip.adults[at] } else { adult.may_give == @may_give }
+    }
+}
+
+pub spec fn Remedy.is_enough_for(self, trip: Trip) -> Bool {
+  any helped: Trip { @turns(trip, helped) and not is_impossible(helped) }
+}
+
 pub fn explain(trip: Trip) -> Explanation {
   proved require is_impossible(trip)
   claim result.conflicts.size > 0
   claim every conflict in result.conflicts { is_conflict_in(conflict, trip) }
+  claim result.remedy.is_enough_for(trip)
 
   Explanation { conflicts: find_conflicts(trip), remedy: find_remedy(trip) }
 }
@@ -169,6 +185,8 @@ fn needed_medications(trip: Trip) -> Map<Text, Medication> {
 }
 
 fn find_remedy(trip: Trip) -> Remedy {
+  claim result.is_enough_for(trip)
+
   needed = needed_medications(trip)
 
   // The doubling ends, since with a new adult for each student, the quick search can't fail.
@@ -192,12 +210,16 @@ fn find_remedy(trip: Trip) -> Remedy {
 }
 
 fn Remedy.works_for(self, trip: Trip) -> Bool {
+  claim if result { @is_enough_for(trip) }
+
   helped = @applied_to(trip)
   outcome = search.solve(Puzzle.of(helped), max_turns: turns_per_trial)
   outcome is :found(grouping) and helped.accepts(grouping)
 }
 
 pub fn Remedy.applied_to(self, trip: Trip) -> Trip {
+  claim @turns(trip, result)
+
   helpers = List.filled(@adults, Adult { name: "a new adult", may_give: @may_give })
   Trip { ..trip, adults: trip.adults + helpers }
 }
