@@ -10,7 +10,7 @@ import ./input
 import ./plan { plan }
 import ./report
 import ./roster { rosters_of }
-import ./trip { Trip, has_ratios }
+import ./trip { Trip, has_ratios, is_impossible }
 
 const slow_notice = "chaperones: this trip is very tight, so deciding it may take a long time"
 
@@ -45,6 +45,18 @@ fn report_error(exit_code: u8, message: Str) -> u8 {
 
 fn print_plan(trip: Trip) -> u8 {
   proved require has_ratios(trip)
+  claim if succeeds { result <= 1 }
+  claim if succeeds and result == 0 {
+    any report.rosters(shown, _) returned text { shown == trip and io.printed() == text.bytes }
+  }
+
+  claim if succeeds and result == 1 {
+    is_impossible(trip) and any explain(explained) returned explanation {
+      explained == trip
+        and io.printed()
+          == report.verdict_of_impossible(trip).bytes + report.obstacles(explanation).bytes
+    }
+  }
 
   match plan(trip, on_slow: () => io.print_error(slow_notice)) {
     :grouped(grouping) => {
@@ -61,6 +73,14 @@ fn print_plan(trip: Trip) -> u8 {
 }
 
 fn main() -> u8 {
+  // What's printed is about the trip that was read, and is all that's printed for it.
+  claim print_plan.calls.size <= 1
+  claim before print_plan(planned) {
+    last input.read_trip(_, _, _) returned trip_read and planned == trip_read
+  }
+
+  claim never uses Stdout except [print_plan, cli.read, cli.report]
+
   options = cli.read<Options>("chaperones") catch e { return cli.report(e) }
   trip = read_trip(options) catch e {
     return report_error(2, match e {
