@@ -35,6 +35,27 @@ pub spec fn Puzzle.is_solved_by(self, grouping: [Size]) -> Bool {
     }
 }
 
+// Whether each child has an open adult, a group that's small enough and no rival in it. Unlike a
+// solution, it needn't keep to the groups' room, which is only the search's own bookkeeping.
+pub spec fn Puzzle.permits(self, grouping: [Size]) -> Bool {
+  grouping.size == @children.size and every child in 0..grouping.size {
+    @is_open(child, grouping[child])
+      and group_size(grouping, grouping[child]) <= @children[child].limit
+      and every rival in @children[child].rivals {
+        if rival < grouping.size { grouping[rival] != grouping[child] }
+      }
+  }
+}
+
+// A child's rivals are other children, who each have that child as a rival too.
+pub spec fn Puzzle.has_mutual_rivals(self) -> Bool {
+  every child in 0..@children.size {
+    every rival in @children[child].rivals {
+      rival != child and rival < @children.size and @children[rival].rivals.has(child)
+    }
+  }
+}
+
 pub spec fn Puzzle.has_no_solution(self) -> Bool {
   every grouping: List<Size> { not @is_solved_by(grouping) }
 }
@@ -79,6 +100,12 @@ pub fn Puzzle.of(trip: Trip) -> Puzzle {
     if is_valid(trip, grouping) { result.is_solved_by(grouping) }
   }
 
+  claim every grouping: List<Size> {
+    if result.permits(grouping) { is_valid(trip, grouping) }
+  }
+
+  claim result.has_mutual_rivals()
+
   Puzzle {
     children: List.filled_by(trip.students.size, student => Frozen.of(child_of(trip, student))),
     groups: List.filled(trip.adults.size, Group { room: trip.students.size }),
@@ -97,6 +124,8 @@ fn child_of(trip: Trip, index: Size) -> Child {
         }
     }
   }
+
+  claim stands_for(result, trip, index)
 
   student = trip.students[index]
   everyone = trip.students.size

@@ -1,5 +1,33 @@
-// Why a choice that fails for one adult fails for another who is alike.
+// How a puzzle stands for a trip, and why a choice that fails for one adult fails for another who
+// is alike.
 part of puzzle
+
+// Whether the child carries all of the rules about this student.
+spec fn stands_for(child: Child, trip: Trip, index: Size) -> Bool {
+  if index >= trip.students.size or child.may_join.size != trip.adults.size { return false }
+  student = trip.students[index]
+  (every ratio in trip.ratios {
+    if ratio.covers(student.age) { child.limit <= ratio.limit }
+  })
+    and (every adult in 0..trip.adults.size {
+      if child.may_join[adult] {
+        (every needed in student.needs { trip.adults[adult].is_qualified(needed) })
+          and every separation in trip.separations {
+            not (separation.students.has(index) and separation.adults.has(adult))
+          }
+      }
+    })
+    and (every rival in child.rivals { rival < trip.students.size })
+    and every other in 0..trip.students.size {
+      child.rivals.has(other) == (other != index and are_separated(trip, index, other))
+    }
+}
+
+spec fn are_separated(trip: Trip, one: Size, other: Size) -> Bool {
+  any separation in trip.separations {
+    separation.students.has(one) and separation.students.has(other)
+  }
+}
 
 spec fn Puzzle.has_limits_of(self, other: Puzzle) -> Bool {
   @children.size == other.children.size
