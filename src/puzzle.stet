@@ -162,6 +162,11 @@ pub fn Puzzle.allows(self, child: Size, adult: Size) -> Bool {
 
 // The adults who are still open to this child.
 pub fn Puzzle.options(self, child: Size) -> List<Size> {
+  claim every adult in result { @is_open(child, adult) }
+  claim every adult in 0..@groups.size {
+    if @is_open(child, adult) { result.has(adult) }
+  }
+
   var adults = List<Size>()
   for adult in 0..@groups.size {
     if @allows(child, adult) { adults.push(adult) }

@@ -27,6 +27,7 @@ type Search {
 // Lets the quick search and the exhaustive one take turns, each twice as long as its last. It's
 // only undecided if it runs out of `max_turns`.
 pub fn solve(puzzle: Puzzle, max_turns: Int? = none) -> Outcome {
+  proved require puzzle.has_mutual_rivals()
   claim if result is :impossible { puzzle.has_no_solution() }
 
   var search = Search.of(puzzle), shuffle = Shuffle(puzzle)

@@ -2,17 +2,27 @@
 // into the one where it turns out the least. A child who's often turned out gains weight, so the
 // hard cases end up staying put while the easy ones move around them.
 import random
+import ./groups { all_fit, fits, grouping_of, is_placed }
 import ./puzzle { Puzzle, indexes }
 
 pub type Shuffle {
-  puzzle: read Puzzle,
-  members: List<List<Size>>,  // every group keeps the rules at all times
+  pub readonly puzzle: read Puzzle,
+  members: List<List<Size>>,
   waiting: List<Size>,
   weights: List<Int>,
   rng: random.Rng,
 }
+  // Every group keeps the rules at all times, and no child is ever lost.
+  claim @puzzle.has_mutual_rivals() and all_fit(@puzzle, @members)
+  claim every group in @members { group.all_distinct(child => child) }
+  claim every child in 0..@puzzle.children.size {
+    @waiting.has(child) or is_placed(@members, child)
+  }
 
 pub fn Shuffle.new(puzzle: Puzzle) -> Shuffle {
+  proved require puzzle.has_mutual_rivals()
+  claim result.puzzle == puzzle
+
   Shuffle {
     puzzle,
     members: List.filled(puzzle.groups.size, []),
@@ -24,23 +34,26 @@ pub fn Shuffle.new(puzzle: Puzzle) -> Shuffle {
 
 // Makes up to this many more moves, and returns the grouping once nobody is waiting.
 pub fn Shuffle.run(edit self, moves: Int) -> List<Size>? {
+  claim @puzzle == old @puzzle
+  claim if result is some(grouping) { @puzzle.permits(grouping) }
+
   for _ in 0..moves {
-    child = @waiting.pop() else break
-    @push_in(child)
+    if @waiting.is_empty() { break }
+    @push_in_next()
   }
 
   if not @waiting.is_empty() { return none }
-  var grouping: List<Size> = List.filled(@puzzle.children.size, 0)
-  for adult, group in @members {
-    for child in group { grouping[child] = adult }
-  }
-
-  grouping
+  grouping_of(@puzzle, @members)
 }
 
-fn Shuffle.push_in(edit self, child: Size) {
+fn Shuffle.push_in_next(edit self) {
+  claim @puzzle == old @puzzle
+
+  child = @waiting[@waiting.size - 1]
   var best: (Size, List<Size>)? = none, best_rank = (Int.max_value(), false, 0)
   for adult in @puzzle.options(child) {
+    invariant if best is some((chosen, leaving)) { @makes_room(chosen, child, leaving) }
+
     turned_out = @cheapest_to_turn_out(adult, child)
 
     // Among equals, prefer a group that's strict already, to leave the others free to grow.
@@ -52,24 +65,32 @@ fn Shuffle.push_in(edit self, child: Size) {
     }
   }
 
-  (adult, turned_out) = best else {
-    @waiting.push(child)
-    return
-  }
-
+  (adult, turned_out) = best else return
+  _ = @waiting.pop()
   @members[adult].retain(member => not turned_out.has(member))
-  @members[adult].push(child)
+  @members[adult].push_unique(child)
   @waiting.extend(turned_out)
   if not turned_out.is_empty() { @weights[child] += 1 }
 }
 
+// Whether the child could join this adult's group once these others had left.
+spec fn Shuffle.makes_room(self, adult: Size, child: Size, leaving: [Size]) -> Bool {
+  adult < @members.size
+    and fits(@puzzle, adult, @members[adult].filter(member => not leaving.has(member)) + [child])
+}
+
 // Who has to leave for this child to join: its rivals, and enough others to keep the ratio.
 fn Shuffle.cheapest_to_turn_out(self, adult: Size, child: Size) -> List<Size> {
+  proved require @puzzle.is_open(child, adult)
+  claim @makes_room(adult, child, result)
+
   rivals = @puzzle.children[child].rivals
   var others = @members[adult].filter(member => not rivals.has(member))
   largest = min(others.size + 1, @limit(child))
   if others.size < largest and others.all(member => @limit(member) >= largest) {
-    return @members[adult].filter(member => rivals.has(member))
+    leaving = @members[adult].filter(member => rivals.has(member))
+    prove @members[adult].filter(member => not leaving.has(member)) == others
+    return leaving
   }
 
   // Try each size that's someone's limit, keeping the heaviest children who can be in such a group.
@@ -79,12 +100,18 @@ fn Shuffle.cheapest_to_turn_out(self, adult: Size, child: Size) -> List<Size> {
   sizes.dedup()
   var staying = List<Size>()
   for size in sizes {
+    invariant staying.size < @limit(child)
+    invariant every member in staying { others.has(member) and staying.size < @limit(member) }
+
     var kept = others.filter(member => @limit(member) >= size)
     kept.truncate(size - 1)
     if @weight_of(kept) >= @weight_of(staying) { staying = kept }
   }
 
-  @members[adult].filter(member => not staying.has(member))
+  leaving = @members[adult].filter(member => not staying.has(member))
+  spec remaining = @members[adult].filter(member => not leaving.has(member))
+  proof pigeonhole(remaining, member => member, staying)
+  leaving
 }
 
 fn Shuffle.limit(self, child: Size) -> Size { @puzzle.children[child].limit }

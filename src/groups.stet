@@ -1,0 +1,80 @@
+// A grouping as a list of each adult's children, which is how the quick search and the evening out
+// keep it.
+import ./puzzle { Puzzle }
+import ./trip { group_size }
+
+// Whether these children may be this adult's group.
+pub spec fn fits(puzzle: Puzzle, adult: Int, group: [Size]) -> Bool {
+  every child in group {
+    puzzle.is_open(child, adult)
+      and group.size <= puzzle.children[child].limit
+      and every other in group { not puzzle.children[child].rivals.has(other) }
+  }
+}
+
+pub spec fn all_fit(puzzle: Puzzle, members: [List<Size>]) -> Bool {
+  members.size == puzzle.groups.size
+    and every adult, group in members { fits(puzzle, adult, group) }
+}
+
+pub spec fn is_placed(members: [List<Size>], child: Size) -> Bool {
+  any group in members { group.has(child) }
+}
+
+// Whether every child is in a group, and every group keeps the rules.
+pub spec fn are_complete(puzzle: Puzzle, members: [List<Size>]) -> Bool {
+  all_fit(puzzle, members) and every child in 0..puzzle.children.size { is_placed(members, child) }
+}
+
+pub fn grouping_of(puzzle: Puzzle, members: [List<Size>]) -> List<Size> {
+  proved require are_complete(puzzle, members)
+  claim puzzle.permits(result)
+
+  var grouping: List<Size> = List.filled(puzzle.children.size, 0)
+  for adult, group in members {
+    invariant grouping.size == puzzle.children.size
+    invariant every earlier in 0..adult {
+      every child in members[earlier] { is_listed(members, child, grouping[child]) }
+    }
+
+    for at, child in group {
+      invariant grouping.size == puzzle.children.size
+      invariant every earlier in 0..adult {
+        every each in members[earlier] { is_listed(members, each, grouping[each]) }
+      }
+
+      invariant every each in group[..at] { is_listed(members, each, grouping[each]) }
+
+      grouping[child] = adult
+    }
+  }
+
+  prove every child in 0..grouping.size { is_listed(members, child, grouping[child]) }
+  prove every adult in 0..members.size { group_size(grouping, adult) <= members[adult].size } by {
+    no_larger(grouping, adult, members[adult])
+  }
+
+  grouping
+}
+
+spec fn is_listed(members: [List<Size>], child: Size, adult: Size) -> Bool {
+  adult < members.size and members[adult].has(child)
+}
+
+proof fn no_larger(grouping: [Size], adult: Int, group: [Size]) {
+  require every child in 0..grouping.size {
+    if grouping[child] == adult { group.has(child) }
+  }
+
+  claim group_size(grouping, adult) <= group.size
+  decreases grouping.size
+
+  if grouping.size > 0 {
+    spec last = grouping.size - 1
+    if grouping[last] == adult and group.find(last) is some(at) {
+      no_larger(grouping[..last], adult, group.without(at))
+    } else {
+      no_larger(grouping[..last], adult, group)
+    }
+  }
+}
