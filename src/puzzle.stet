@@ -66,6 +66,20 @@ pub spec fn Puzzle.keeps_solutions_of(self, other: Puzzle) -> Bool {
   }
 }
 
+// Whether this has the same children as the other puzzle, and opens no adult to one that it
+// doesn't.
+pub spec fn Puzzle.is_within(self, other: Puzzle) -> Bool {
+  @children.size == other.children.size
+    and @groups.size == other.groups.size
+    and every child in 0..@children.size {
+      @children[child].limit == other.children[child].limit
+        and @children[child].rivals == other.children[child].rivals
+        and every adult in 0..@groups.size {
+          if @is_open(child, adult) { other.is_open(child, adult) }
+        }
+    }
+}
+
 pub type Choice = place(child: Size, adult: Size) | raise_floor(adult: Size, floor: Size)
 
 // Whether this grouping is a solution that makes this choice.
@@ -191,6 +205,7 @@ pub fn Puzzle.loosened(self, few: Int) -> Puzzle {
 
 // Keeps the solutions that make this choice.
 pub fn Puzzle.assume(edit self, choice: Choice) {
+  claim @is_within(old self)
   claim every grouping: List<Size> {
     if (old self).is_solved_with(grouping, choice) { @is_solved_by(grouping) }
   }
@@ -208,7 +223,7 @@ pub fn Puzzle.assume(edit self, choice: Choice) {
 // swap groups, so what can't work for one can't work for another.
 pub fn Puzzle.rule_out(edit self, choice: Choice) {
   proved require @is_hopeless(choice)
-  claim @keeps_solutions_of(old self)
+  claim @keeps_solutions_of(old self) and @is_within(old self)
 
   before = copy self
   for other in 0..before.groups.size {
@@ -220,7 +235,7 @@ pub fn Puzzle.rule_out(edit self, choice: Choice) {
 }
 
 fn Puzzle.take_opposite(edit self, choice: Choice) {
-  claim @has_limits_of(old self)
+  claim @is_within(old self)
   claim every grouping: List<Size> {
     if (old self).is_solved_by(grouping) and not (old self).is_solved_with(grouping, choice) {
       @is_solved_by(grouping)
@@ -247,10 +262,10 @@ fn Puzzle.are_alike(self, one: Size, other: Size) -> Bool {
 
 // Draws the plain consequences of the choices so far, and loses no solution.
 pub fn Puzzle.tighten(edit self) {
-  claim @keeps_solutions_of(old self)
+  claim @keeps_solutions_of(old self) and @is_within(old self)
 
   loop {
-    invariant @keeps_solutions_of(old self)
+    invariant @keeps_solutions_of(old self) and @is_within(old self)
 
     var has_changed = false
     for child in 0..@children.size {
@@ -286,6 +301,7 @@ fn Puzzle.only_option(self, child: Size) -> Size? {
 
 // Makes the group fit a child who has nowhere else to go. Returns whether a rival lost an option.
 fn Puzzle.settle(edit self, child: Size, adult: Size) -> Bool {
+  claim @is_within(old self)
   claim every grouping: List<Size> {
     if (old self).is_solved_with(grouping, :place(child, adult)) { @is_solved_by(grouping) }
   }
@@ -315,7 +331,7 @@ fn Puzzle.most_lenient_limit(self, adult: Size) -> Size {
 }
 
 fn Puzzle.forbid(edit self, child: Size, adult: Size) {
-  claim @has_limits_of(old self)
+  claim @is_within(old self)
   claim every grouping: List<Size> {
     if (old self).is_solved_by(grouping) and grouping[child] != adult { @is_solved_by(grouping) }
   }
@@ -324,7 +340,7 @@ fn Puzzle.forbid(edit self, child: Size, adult: Size) {
 }
 
 fn Puzzle.shrink(edit self, adult: Size, room: Size) {
-  claim @has_limits_of(old self)
+  claim @is_within(old self)
   claim every grouping: List<Size> {
     if (old self).is_solved_by(grouping) and group_size(grouping, adult) <= room {
       @is_solved_by(grouping)

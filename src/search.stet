@@ -4,6 +4,7 @@
 import ./bottlenecks { Bottlenecks }
 import ./puzzle { Choice, Puzzle, indexes }
 import ./shuffle { Shuffle }
+import ./trip { group_size }
 
 pub type Outcome = found(List<Size>) | impossible | undecided
 
@@ -28,6 +29,7 @@ type Search {
 // only undecided if it runs out of `max_turns`.
 pub fn solve(puzzle: Puzzle, max_turns: Int? = none) -> Outcome {
   proved require puzzle.has_mutual_rivals()
+  claim if result is :found(grouping) { puzzle.permits(grouping) }
   claim if result is :impossible { puzzle.has_no_solution() }
 
   var search = Search.of(puzzle), shuffle = Shuffle(puzzle)
@@ -58,6 +60,7 @@ pub fn solve(puzzle: Puzzle, max_turns: Int? = none) -> Outcome {
 fn Search.of(puzzle: Puzzle) -> Search { Search { bottlenecks: Bottlenecks.of(puzzle) } }
 
 fn Search.run(edit self, puzzle: Puzzle, steps: Int) -> Outcome {
+  claim if result is :found(grouping) { puzzle.permits(grouping) }
   claim if result is :impossible { puzzle.has_no_solution() }
 
   // Old troubles would lead each run back into the corner where the last one was stuck.
@@ -67,10 +70,11 @@ fn Search.run(edit self, puzzle: Puzzle, steps: Int) -> Outcome {
 }
 
 fn Search.explore(edit self, take puzzle: Puzzle) -> Outcome {
+  claim if result is :found(grouping) { (old puzzle).permits(grouping) }
   claim if result is :impossible { (old puzzle).has_no_solution() }
 
   loop {
-    invariant puzzle.keeps_solutions_of(old puzzle)
+    invariant puzzle.keeps_solutions_of(old puzzle) and puzzle.is_within(old puzzle)
 
     if @steps_left <= 0 { return :undecided }
     @steps_left -= 1
@@ -95,6 +99,7 @@ fn Search.explore(edit self, take puzzle: Puzzle) -> Outcome {
 type Step = dead_end | solved(List<Size>) | choose(Subject, Choice)
 
 fn Search.examine(self, puzzle: Puzzle) -> Step {
+  claim if result is :solved(grouping) { puzzle.permits(grouping) }
   claim if result is :dead_end { puzzle.has_no_solution() }
 
   options = List.filled_by(puzzle.children.size, child => puzzle.options(child))
@@ -135,10 +140,20 @@ fn by_urgency(puzzle: Puzzle, options: [List<Size>], grouping: [Size]) -> List<S
 }
 
 fn is_solution(puzzle: Puzzle, grouping: [Size]) -> Bool {
+  claim result == puzzle.permits(grouping)
+
+  if grouping.size != puzzle.children.size { return false }
   var sizes = List.filled(puzzle.groups.size, 0)
-  for adult in grouping { sizes[adult] += 1 }
+  for child, adult in grouping {
+    invariant sizes.size == puzzle.groups.size
+    invariant every each, size in sizes { size == group_size(grouping[..child], each) }
+
+    sizes[adult] += 1
+  }
+
   every child, adult in grouping {
-    sizes[adult] <= puzzle.children[child].limit
+    puzzle.allows(child, adult)
+      and sizes[adult] <= puzzle.children[child].limit
       and puzzle.children[child].rivals.all(rival => grouping[rival] != adult)
   }
 }

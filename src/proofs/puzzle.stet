@@ -29,11 +29,6 @@ spec fn are_separated(trip: Trip, one: Size, other: Size) -> Bool {
   }
 }
 
-spec fn Puzzle.has_limits_of(self, other: Puzzle) -> Bool {
-  @children.size == other.children.size
-    and every child in 0..@children.size { @children[child].limit == other.children[child].limit }
-}
-
 spec fn could_swap(puzzle: Puzzle, one: Size, other: Size) -> Bool {
   one < puzzle.groups.size
     and other < puzzle.groups.size
