@@ -1,14 +1,21 @@
 // Evens out the sizes of valid groups, by moving children from large groups toward small ones.
+import ./groups { are_complete, fits, grouping_of, members_of }
 import ./puzzle { Puzzle, indexes }
 
+part proofs/balance
+
 type Groups { puzzle: read Puzzle, members: List<List<Size>> }
+  // No move breaks a rule or loses a child.
+  claim @puzzle.has_mutual_rivals() and are_complete(@puzzle, @members)
 
 // A child who could leave its group. `makes_way_for` is the earlier mover who'd take its place.
 type Mover { child: Size, from: Size, makes_way_for: Size? }
 
 pub fn even_out(puzzle: Puzzle, grouping: [Size]) -> List<Size> {
-  var groups = Groups { puzzle, members: List.filled(puzzle.groups.size, []) }
-  for child, adult in grouping { groups.members[adult].push(child) }
+  proved require puzzle.has_mutual_rivals() and puzzle.permits(grouping)
+  claim puzzle.permits(result)
+
+  var groups = Groups { puzzle, members: members_of(puzzle, grouping) }
 
   // Each chain of moves lowers the sum of the squares of the sizes, so this ends.
   loop {
@@ -20,31 +27,34 @@ pub fn even_out(puzzle: Puzzle, grouping: [Size]) -> List<Size> {
     if not has_moved { break }
   }
 
-  var evened = copy grouping
-  for adult, group in groups.members {
-    for child in group { evened[child] = adult }
-  }
-
-  evened
+  grouping_of(puzzle, groups.members)
 }
 
 // Looks for a chain of moves that takes a child from a group of this size, and ends in one that's
 // smaller by two or more. The groups along the way each swap one child for another.
 fn Groups.shrink_one(edit self, size: Size) -> Bool {
+  claim @puzzle == old @puzzle
+
   smallest_first = indexes(@members.size).sorted_by(adult => @members[adult].size)
   targets = smallest_first.filter(adult => @members[adult].size + 2 <= size)
   if targets.is_empty() { return false }
 
   var movers = List<Mover>(), is_reached = @members.map(group => group.size == size)
   for adult, group in @members {
+    invariant @are_links(movers, is_reached)
+
     if group.size != size { continue }
     for child in group {
+      invariant @are_links(movers, is_reached)
+
       movers.push(Mover { child, from: adult, makes_way_for: none })
     }
   }
 
   var at: Size = 0
   while at < movers.size {
+    invariant @are_links(movers, is_reached)
+
     // Try all of one length before making the chains longer, to disturb as few groups as possible.
     end = movers.size
     for target in targets {
@@ -56,7 +66,12 @@ fn Groups.shrink_one(edit self, size: Size) -> Bool {
       }
     }
 
-    for earlier in at..end { @extend_chain(edit movers, earlier, edit is_reached) }
+    for earlier in at..end {
+      invariant @are_links(movers, is_reached)
+
+      @extend_chain(edit movers, earlier, edit is_reached)
+    }
+
     at = end
   }
 
@@ -65,10 +80,18 @@ fn Groups.shrink_one(edit self, size: Size) -> Bool {
 
 // A group is reached only once, so that no chain changes it twice.
 fn Groups.extend_chain(self, edit movers: List<Mover>, at: Size, edit is_reached: List<Bool>) {
+  proved require @are_links(movers, is_reached)
+  claim @are_links(movers, is_reached)
+
   child = movers[at].child
   for adult, group in @members {
+    invariant @are_links(movers, is_reached) and at < movers.size and movers[at].child == child
+
     if is_reached[adult] { continue }
     for member in group {
+      invariant @are_links(movers, is_reached) and at < movers.size and movers[at].child == child
+      invariant every each in 0..at + 1 { movers[each].from != adult }
+
       if @can_join(child, adult, in_place_of: member) {
         movers.push(Mover { child: member, from: adult, makes_way_for: at })
         is_reached[adult] = true
@@ -78,6 +101,14 @@ fn Groups.extend_chain(self, edit movers: List<Mover>, at: Size, edit is_reached
 }
 
 fn Groups.can_join(self, child: Size, adult: Size, in_place_of: Size?) -> Bool {
+  proved require if in_place_of is some(leaver) {
+    adult < @members.size and @members[adult].has(leaver)
+  }
+
+  claim if result {
+    has_place(@puzzle, adult, @members[adult], child, in_place_of)
+  }
+
   joiner = @puzzle.children[child]
   size = @members[adult].size + Int(in_place_of is none)
   @puzzle.allows(child, adult)
@@ -89,11 +120,27 @@ fn Groups.can_join(self, child: Size, adult: Size, in_place_of: Size?) -> Bool {
 }
 
 fn Groups.apply(edit self, movers: [Mover], last: Size, target: Size) {
-  var mover = movers[last], adult = target
+  proved require last < movers.size and target < @members.size
+  proved require every at in 0..last + 1 {
+    is_link(@puzzle, @members, movers, at) and movers[at].from != target
+  }
+
+  proved require has_place(@puzzle, target, @members[target], movers[last].child, none)
+  claim @puzzle == old @puzzle
+
+  var at = last, adult = target
   loop {
+    invariant at <= last and adult < @members.size and are_complete(@puzzle, @members)
+    invariant every each in 0..at + 1 {
+      is_link(@puzzle, @members, movers, each) and movers[each].from != adult
+    }
+
+    invariant fits(@puzzle, adult, @members[adult] + [movers[at].child])
+
+    mover = movers[at]
     @members[adult].push(mover.child)
     @members[mover.from].retain(member => member != mover.child)
     adult = mover.from
-    mover = movers[mover.makes_way_for else return]
+    at = mover.makes_way_for else return
   }
 }

@@ -26,6 +26,25 @@ pub spec fn are_complete(puzzle: Puzzle, members: [List<Size>]) -> Bool {
   all_fit(puzzle, members) and every child in 0..puzzle.children.size { is_placed(members, child) }
 }
 
+pub fn members_of(puzzle: Puzzle, grouping: [Size]) -> List<List<Size>> {
+  proved require puzzle.permits(grouping)
+  claim are_complete(puzzle, result)
+
+  var members = List.filled(puzzle.groups.size, List<Size>())
+  for child, adult in grouping {
+    invariant members.size == puzzle.groups.size
+    invariant every each in 0..child { members[grouping[each]].has(each) }
+    invariant every at, group in members {
+      group.size == group_size(grouping[..child], at)
+        and every member in group { member < child and grouping[member] == at }
+    }
+
+    members[adult].push(child)
+  }
+
+  members
+}
+
 pub fn grouping_of(puzzle: Puzzle, members: [List<Size>]) -> List<Size> {
   proved require are_complete(puzzle, members)
   claim puzzle.permits(result)
