@@ -21,12 +21,17 @@ pub fn plan(trip: Trip, on_slow: fn(), patience: Int = usual_turns) -> Plan {
     outcome = search.solve(puzzle)
   }
 
+  // The first panic below is never reached.
+  prove outcome is not :undecided
   grouping = match outcome {
     :found(found) => balance.even_out(puzzle, found)
     :impossible => return :impossible
     :undecided => panic("a search with no limit decides")
   }
 
+  // The search and the evening out are proved to pass the check below, so keep this step. The check
+  // stays as a second line of defense.
+  prove is_valid(trip, grouping)
   if not trip.accepts(grouping) { panic("the search's grouping breaks a rule") }
   :grouped(grouping)
 }

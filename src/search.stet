@@ -29,6 +29,7 @@ type Search {
 // only undecided if it runs out of `max_turns`.
 pub fn solve(puzzle: Puzzle, max_turns: Int? = none) -> Outcome {
   proved require puzzle.has_mutual_rivals()
+  claim if result is :undecided { max_turns is not none }
   claim if result is :found(grouping) { puzzle.permits(grouping) }
   claim if result is :impossible { puzzle.has_no_solution() }
 
