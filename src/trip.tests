@@ -1,3 +1,6 @@
+import random
+import ./samples { breaks_no_rule, small_trip }
+
 const insulin = Medication { key: "insulin", name: "Insulin" }
 const inhaler = Medication { key: "inhaler", name: "inhaler" }
 
@@ -45,4 +48,20 @@ test "a separation holds between students, and between a student and an adult" {
   trip.separations = [Separation { students: [0, 1] }, Separation { students: [2], adults: [0] }]
   expect trip.accepts([0, 1, 1])
   expect not trip.accepts([1, 1, 1]) and not trip.accepts([0, 1, 0])
+}
+
+test "the definition of a valid grouping agrees with the slow model" {
+  var rng = random.new(1), valid = 0
+  for seed in 0..2000 {
+    trip = small_trip(u64(seed))
+    if trip.adults.is_empty() { continue }
+
+    for _ in 0..10 {
+      grouping: List<Size> = trip.students.map(_ => rng.below(trip.adults.size))
+      expect trip.accepts(grouping) == breaks_no_rule(trip, grouping)
+      valid += Int(trip.students.size > 2 and trip.accepts(grouping))
+    }
+  }
+
+  expect valid > 500  // Valid groupings have to be common, or this would show little.
 }
