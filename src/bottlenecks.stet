@@ -65,11 +65,12 @@ fn label_cliques(cliques: [List<Size>], child_count: Size) -> List<Size> {
   clique_of
 }
 
-// Fills the groups up to their room. The result may break a ratio or put rivals together.
-pub fn Bottlenecks.seat_everyone(self, puzzle: Puzzle, options: [List<Size>]) -> List<Size> {
+// Fills the groups up to their room, unless there are too few seats. The result may break a ratio
+// or put rivals together.
+pub fn Bottlenecks.seat_everyone(self, puzzle: Puzzle, options: [List<Size>]) -> List<Size>? {
   var seating = Seating(options, @clique_of, puzzle.groups.map(group => group.room))
   for child in @everyone {
-    if not seating.seat(puzzle, child) { panic("too few seats are a shortage") }
+    if not seating.seat(puzzle, child) { return none }
   }
 
   seating.grouping()

@@ -109,12 +109,20 @@ fn Search.examine(self, puzzle: Puzzle) -> Step {
     return :dead_end
   }
 
-  grouping = @bottlenecks.seat_everyone(puzzle, options)
+  @guided_step(puzzle, options, floors) else plain_step(puzzle)
+}
+
+// Goes by a seating of everyone. That should always give a step, but it isn't proved to.
+fn Search.guided_step(self, puzzle: Puzzle, options: [List<Size>], floors: [Size?]) -> Step? {
+  claim if result is some(:solved(grouping)) { puzzle.permits(grouping) }
+  claim result is not some(:dead_end)
+
+  grouping = try @bottlenecks.seat_everyone(puzzle, options)
   if is_solution(puzzle, grouping) { return :solved(grouping) }
 
   for subject in @troubled.reversed() + by_urgency(puzzle, options, grouping) {
     match subject {
-      :child(child) => if options[child].size > 1 {
+      :child(child) => if options[child].size > 1 and options[child].has(grouping[child]) {
         return :choose(subject, :place(child, grouping[child]))
       }
       :adult(adult) => if floors[adult] is some(floor) {
@@ -123,7 +131,30 @@ fn Search.examine(self, puzzle: Puzzle) -> Step {
     }
   }
 
-  panic("with every ratio settled, only rivals who have options can spoil a seating")
+  none
+}
+
+// A slow step that needs no heuristics, so that a mistake in those can't leave the search with
+// none.
+fn plain_step(puzzle: Puzzle) -> Step {
+  claim if result is :solved(grouping) { puzzle.permits(grouping) }
+  claim if result is :dead_end { puzzle.has_no_solution() }
+
+  var forced = List<Size>()
+  for child in 0..puzzle.children.size {
+    invariant forced.size == child
+    invariant every grouping: List<Size> {
+      if puzzle.is_solved_by(grouping) { grouping[..child] == forced }
+    }
+
+    match puzzle.options(child) {
+      [] => return :dead_end
+      [only] => forced.push(only)
+      [first, ..] => return :choose(:child(child), :place(child, first))
+    }
+  }
+
+  if is_solution(puzzle, forced) { :solved(forced) } else { :dead_end }
 }
 
 // The adults who are most in demand, and then the children who were seated with a rival.

@@ -1,3 +1,5 @@
+import random
+import ./files { school_trip }
 import ./samples { breaks_no_rule, has_grouping, medication, plain_trip, small_trip }
 import ./trip { Separation, Trip }
 
@@ -103,4 +105,47 @@ test "older rivals can't hide in groups that young children fill" {
 
   trip.separations.push(Separation { students: [100, 101, 102, 103, 104, 105] })
   expect not is_possible(trip)
+}
+
+fn has_grouping_by_plain_steps(take puzzle: Puzzle) -> Bool {
+  puzzle.tighten()
+  match plain_step(puzzle) {
+    :dead_end => false
+    :solved(_) => true
+    :choose(_, choice) => {
+      var narrowed = puzzle
+      narrowed.assume(choice)
+      if has_grouping_by_plain_steps(narrowed) { return true }
+      puzzle.rule_out(choice)
+      has_grouping_by_plain_steps(puzzle)
+    }
+  }
+}
+
+test "plain steps alone reach the right answer" {
+  for seed in 0..500 {
+    trip = small_trip(u64(seed))
+    expect has_grouping_by_plain_steps(Puzzle.of(trip)) == has_grouping(trip)
+  }
+}
+
+// The search would get by without, but so slowly that it's a bug.
+test "a seating guides every step that a shortage doesn't end" (seed: u64) {
+  var rng = random.new(seed)
+  var puzzle = Puzzle.of(school_trip(edit rng, max_students: 30, max_adults: 12))
+  search = Search.of(puzzle)
+  loop {
+    puzzle.tighten()
+    step = search.examine(puzzle)
+    options = List.filled_by(puzzle.children.size, child => puzzle.options(child))
+    floors = List.filled_by(puzzle.groups.size, adult => next_floor(puzzle, adult))
+    if search.bottlenecks.rule_out(puzzle, options, floors.map(floor => floor is not none)) {
+      break
+    }
+
+    expect search.guided_step(puzzle, options, floors) == step
+
+    :choose(_, choice) = step else break
+    if rng.chance(0.5) { puzzle.assume(choice) } else { puzzle.rule_out(choice) }
+  }
 }
