@@ -3,6 +3,8 @@
 import ./puzzle { Puzzle }
 import ./trip { group_size }
 
+part proofs/groups
+
 // Whether these children may be this adult's group.
 pub spec fn fits(puzzle: Puzzle, adult: Int, group: [Size]) -> Bool {
   every child in group {
@@ -74,26 +76,4 @@ pub fn grouping_of(puzzle: Puzzle, members: [List<Size>]) -> List<Size> {
   }
 
   grouping
-}
-
-spec fn is_listed(members: [List<Size>], child: Size, adult: Size) -> Bool {
-  adult < members.size and members[adult].has(child)
-}
-
-proof fn no_larger(grouping: [Size], adult: Int, group: [Size]) {
-  require every child in 0..grouping.size {
-    if grouping[child] == adult { group.has(child) }
-  }
-
-  claim group_size(grouping, adult) <= group.size
-  decreases grouping.size
-
-  if grouping.size > 0 {
-    spec last = grouping.size - 1
-    if grouping[last] == adult and group.find(last) is some(at) {
-      no_larger(grouping[..last], adult, group.without(at))
-    } else {
-      no_larger(grouping[..last], adult, group)
-    }
-  }
 }
