@@ -41,12 +41,8 @@ fn Groups.shrink_one(edit self, size: Size) -> Bool {
 
   var movers = List<Mover>(), is_reached = @members.map(group => group.size == size)
   for adult, group in @members {
-    invariant @are_links(movers, is_reached)
-
     if group.size != size { continue }
     for child in group {
-      invariant @are_links(movers, is_reached)
-
       movers.push(Mover { child, from: adult, makes_way_for: none })
     }
   }
@@ -66,12 +62,7 @@ fn Groups.shrink_one(edit self, size: Size) -> Bool {
       }
     }
 
-    for earlier in at..end {
-      invariant @are_links(movers, is_reached)
-
-      @extend_chain(edit movers, earlier, edit is_reached)
-    }
-
+    for earlier in at..end { @extend_chain(edit movers, earlier, edit is_reached) }
     at = end
   }
 
@@ -85,13 +76,8 @@ fn Groups.extend_chain(self, edit movers: List<Mover>, at: Size, edit is_reached
 
   child = movers[at].child
   for adult, group in @members {
-    invariant @are_links(movers, is_reached) and at < movers.size and movers[at].child == child
-
     if is_reached[adult] { continue }
     for member in group {
-      invariant @are_links(movers, is_reached) and at < movers.size and movers[at].child == child
-      invariant every each in 0..at + 1 { movers[each].from != adult }
-
       if @can_join(child, adult, in_place_of: member) {
         movers.push(Mover { child: member, from: adult, makes_way_for: at })
         is_reached[adult] = true

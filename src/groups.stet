@@ -34,8 +34,6 @@ pub fn members_of(puzzle: Puzzle, grouping: [Size]) -> List<List<Size>> {
 
   var members = List.filled(puzzle.groups.size, List<Size>())
   for child, adult in grouping {
-    invariant members.size == puzzle.groups.size
-    invariant every each in 0..child { members[grouping[each]].has(each) }
     invariant every at, group in members {
       group.size == group_size(grouping[..child], at)
         and every member in group { member < child and grouping[member] == at }
@@ -53,17 +51,11 @@ pub fn grouping_of(puzzle: Puzzle, members: [List<Size>]) -> List<Size> {
 
   var grouping: List<Size> = List.filled(puzzle.children.size, 0)
   for adult, group in members {
-    invariant grouping.size == puzzle.children.size
     invariant every earlier in 0..adult {
       every child in members[earlier] { is_listed(members, child, grouping[child]) }
     }
 
     for at, child in group {
-      invariant grouping.size == puzzle.children.size
-      invariant every earlier in 0..adult {
-        every each in members[earlier] { is_listed(members, each, grouping[each]) }
-      }
-
       invariant every each in group[..at] { is_listed(members, each, grouping[each]) }
 
       grouping[child] = adult

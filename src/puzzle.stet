@@ -265,8 +265,6 @@ pub fn Puzzle.tighten(edit self) {
   claim @keeps_solutions_of(old self) and @is_within(old self)
 
   loop {
-    invariant @keeps_solutions_of(old self) and @is_within(old self)
-
     var has_changed = false
     for child in 0..@children.size {
       if @only_option(child) is some(adult) and @settle(child, adult) { has_changed = true }

@@ -142,7 +142,6 @@ fn plain_step(puzzle: Puzzle) -> Step {
 
   var forced = List<Size>()
   for child in 0..puzzle.children.size {
-    invariant forced.size == child
     invariant every grouping: List<Size> {
       if puzzle.is_solved_by(grouping) { grouping[..child] == forced }
     }
@@ -177,7 +176,6 @@ fn is_solution(puzzle: Puzzle, grouping: [Size]) -> Bool {
   if grouping.size != puzzle.children.size { return false }
   var sizes = List.filled(puzzle.groups.size, 0)
   for child, adult in grouping {
-    invariant sizes.size == puzzle.groups.size
     invariant every each, size in sizes { size == group_size(grouping[..child], each) }
 
     sizes[adult] += 1

@@ -88,9 +88,7 @@ fn Shuffle.cheapest_to_turn_out(self, adult: Size, child: Size) -> List<Size> {
   var others = @members[adult].filter(member => not rivals.has(member))
   largest = min(others.size + 1, @limit(child))
   if others.size < largest and others.all(member => @limit(member) >= largest) {
-    leaving = @members[adult].filter(member => rivals.has(member))
-    prove @members[adult].filter(member => not leaving.has(member)) == others
-    return leaving
+    return @members[adult].filter(member => rivals.has(member))
   }
 
   // Try each size that's someone's limit, keeping the heaviest children who can be in such a group.
