@@ -55,7 +55,7 @@ pub spec fn Remedy.is_enough_for(self, trip: Trip) -> Bool {
   any helped: Trip { @turns(trip, helped) and not is_impossible(helped) }
 }
 
-pub fn explain(trip: Trip) -> Explanation {
+pub fn explain(trip: Trip) -> Explanation uses nothing {
   proved require is_impossible(trip)
   claim result.conflicts.size > 0
   claim every conflict in result.conflicts { is_conflict_in(conflict, trip) }

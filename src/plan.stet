@@ -9,8 +9,9 @@ pub type Plan = grouped(List<Size>) | impossible
 // Nearly every trip is decided in this many turns of the search.
 const usual_turns = 4
 
-// Searches for as long as it takes, and calls `on_slow` if that's over `patience` turns.
-pub fn plan(trip: Trip, on_slow: fn(), patience: Int = usual_turns) -> Plan {
+// Searches for as long as it takes, and calls `on_slow` if that's over `patience` turns. It uses no
+// clock or outside randomness, so the same files always give the same rosters.
+pub fn plan(trip: Trip, on_slow: fn(), patience: Int = usual_turns) -> Plan uses nothing {
   claim if result is :grouped(grouping) { is_valid(trip, grouping) }
   claim if result is :impossible { is_impossible(trip) }
 
