@@ -5,12 +5,12 @@
 - **Does keeping people apart mean more than different groups?** Here it doesn't. Buses and schedules aren't planned.
 
 ## Rules that must always hold
-1. Every child is on exactly one roster.
+1. Every child is on exactly one roster, which shows their medications and the group's strictest ratio.
 2. No group is larger than the strictest ratio of anyone in it allows.
 3. People who must be kept apart never share a group, whether they're children or adults.
 4. A child who needs medication is with an adult who may give all of it.
-5. A trip is called impossible only when no valid grouping exists, and what's said to be in the way really is.
-6. A mistake in the files, such as a misspelled name in a separation, is refused and never skipped.
+5. A trip is called impossible only when no valid grouping exists, and what's said to be in the way really is. The adults who are suggested are enough.
+6. A mistake in the files, such as a misspelled name in a separation, is refused and never skipped. So is a student whose age has no ratio.
 
 ## Other rules
 - Where ratios overlap, the strictest applies. A ratio counts children, and not the adult.

@@ -47,11 +47,19 @@ All three are UTF-8, and example/ has one of each.
 Separate medications with semicolons. Everyone needs a name of their own, and every student's age needs a ratio.
 
 ## What's proved and what's tested
-All of this is about the trip as it was read. src/trip.stet defines a valid grouping.
+src/trip.stet defines a valid grouping. The proofs are about the trip as it was read, and about runs that finish.
 
-- **Proved:** a trip is called impossible only when no valid grouping exists. Each conflict that's found for the explanation is impossible by itself, too.
-- **Checked on every run,** by a check that's proved to match the definition: every child is in exactly one group, every ratio is met, separated people are apart, and each child's adult may give all of their medication. Rosters are printed only after that check. The extra adults that are suggested are tried out in the same way.
-- **Only tested:** reading the files; turning groups and conflicts into words; that a conflict holds only the trip's own demands; evening out the sizes; and that the search reaches an answer. Thousands of small trips are compared with trying every grouping.
+| About | Proved | Only tested |
+|-|-|-|
+| Reading | Every student's age has a ratio. Reading a cell of medications leaves none out, and reading a separation leaves out no name. | That every row and line is read, and into the right person or rule. Ages, ratios, matching spellings, and the other refusals. |
+| Searching | A trip is called impossible only when no valid grouping exists. Any grouping that's found is valid, and still is after evening out. | That the search ends, and that no index or sum in it panics. How even the sizes are. |
+| Rosters | Each adult has one roster, and each child is on exactly one. No roster breaks a ratio or a separation, and its adult may give all of its medications. Its ratio is the strictest that applies to anyone on it. | That the children are in the file's order. |
+| Printing rosters | The output is the head count and those rosters, and nothing else. Each has its adult's name and its ratio, and a row for each child with their name, their age and every medication that they need. | Laying the rows out as a table and making names safe to print, which libraries do. The wording of counts, and that a row names no other medication. |
+| Explaining | Each conflict has only this trip's own people, ratios, needs and separations, and is impossible by itself. The trip is possible with the suggested adults. | Putting those into words. That a conflict has nothing to spare, and that no fewer adults would do, on small trips. |
+
+A grouping is also checked against the definition on every run, though that check is proved never to fail.
+
+The tests write random trips out as files, in the forms that are allowed, and expect to read the same trips back. They run the command on such files, and check what it prints against a slow model of the rules. Thousands of small trips are compared with trying every grouping. The exit codes are only tested too.
 
 ## How long it takes
 Most trips of up to 500 students take well under a second, and 20,000 with some spare adults took 8 seconds. But no method is quick for every trip, and the search goes on until it knows. In random trips of up to 500 students that had few or no spare adults, about 1 in 100 took over 10 seconds. Tight trips of thousands, or tangled separations, can take minutes or far longer. It says so on standard error when a search is slow. Ctrl-C is safe, as nothing is saved.
@@ -59,9 +67,11 @@ Most trips of up to 500 students take well under a second, and 20,000 with some 
 ## The code
 | In src/ | Job |
 |-|-|
-| trip, input, report | The rules, the files, and the printed words |
+| trip, input | The rules, and the files |
+| roster, report | Who is with each adult, and the printed words |
 | plan | Searches, evens out and checks |
 | puzzle, search | The exhaustive search, and the choices that it makes |
 | shuffle | A quick search that finds most groupings first |
 | shortage, bottlenecks, seating | Counting seats to cut the search short: the proved check, and what proposes to it |
+| groups | Lists of each adult's children, for shuffle and balance |
 | balance, explain | Even sizes, and conflicts and remedies |
