@@ -55,6 +55,28 @@ test "every kind of space is the same" {
   expect trip.separations == [Separation { students: [2, 1] }]
 }
 
+test "an invisible mark doesn't make another person or medication" {
+  mark = each("\u{ad}", "\u{200b}", "\u{200d}", "\u{200e}", "\u{feff}")
+  expect mistake_in(students, "{adults}Ms Cho{mark},\n", ratios)
+    .starts_with("adults 4: two people are named")
+  expect mistake_in_student("{mark}Ann,5,").starts_with("students 4: two people are named")
+  expect mistake_in_student("{mark},5,") == "students 4: the name is blank"
+
+  trip = read_trip("{students}Cy,5,insu{mark}lin\n", "{adults}{mark},\n", ratios)
+  expect trip.adults.size == 2 and trip.adults[0].is_qualified(trip.students[2].needs[0])
+}
+
+test "a curly apostrophe or a dash matches a plain one" {
+  trip = read_trip(
+    "{students}Cy,5,Children’s Co–codamol\n",
+    "{adults}Ms O'Neil,children's co-codamol\n",
+    ratios,
+  )
+  expect trip.adults[2].is_qualified(trip.students[2].needs[0])
+  expect mistake_in(students, "{adults}Ms O'Neil,\nMs O’Neil,\n", ratios)
+    .starts_with("adults 5: two people are named")
+}
+
 test "a column that's missing or unknown is refused" {
   header = each("", "name,age", "name,age,medication", "name,age,medications,medications 2")
   expect mistake_in(header, adults, ratios)
