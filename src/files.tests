@@ -8,6 +8,10 @@ pub data Files { students: Text, adults: Text, rules: Text }
 
 const names: List<Text> = ["Al", "Díaz, Zoë", "Jo \"JJ\" Wu", "#1 O'Neil", "apart: Bo", "李 明"]
 
+// Both kinds are invisible, but the second changes how its neighbors are drawn.
+const stray_marks = "\u{ad}\u{61c}\u{200b}\u{200e}\u{200f}\u{202a}\u{202c}\u{2060}\u{3164}\u{feff}"
+const shaping_marks = "\u{200c}\u{200d}\u{fe0f}\u{e0100}"
+
 fn some_medications(edit rng: random.Rng, percent: Int) -> List<Medication> {
   var chosen = List<Medication>()
   for number in 0..5 {
@@ -67,7 +71,7 @@ pub fn files_of(edit rng: random.Rng, trip: Trip) -> Files {
 
   var adults: List<List<Text>> = [["name", "Medications"]]
   for adult in trip.adults {
-    may_give = adult.may_give.map(each => in_any_case(edit rng, each.name))
+    may_give = adult.may_give.map(each => retyped(edit rng, each.name))
     adults.push([adult.name, medications_cell(edit rng, may_give)])
   }
 
@@ -75,13 +79,13 @@ pub fn files_of(edit rng: random.Rng, trip: Trip) -> Files {
   for separation in trip.separations {
     people = separation.students.map(student => trip.students[student].name)
       + separation.adults.map(adult => trip.adults[adult].name)
-    rules.push(in_any_case(edit rng, "apart: {people.join("; ")}{one_of(edit rng, ["", ";"])}"))
+    rules.push(retyped(edit rng, "apart: {people.join("; ")}{one_of(edit rng, ["", ";"])}"))
   }
 
   var at = 0
   for ratio in trip.ratios {
     at = rng.between(at, rules.size)
-    rules.insert(at, in_any_case(edit rng, ratio_line(ratio)))
+    rules.insert(at, retyped(edit rng, ratio_line(ratio)))
     at += 1
   }
 
@@ -137,11 +141,29 @@ fn text_file(edit rng: random.Rng, lines: [Text], fillers: [Text]) -> Text {
 
 fn spaced(edit rng: random.Rng, text: Str) -> Text {
   if rng.chance(0.7) { return text }
-  " {text} ".replace(" ", one_of(edit rng, ["  ", "\t", "\u{a0}", " \u{202f}"]))
+  padded = " {text} ".replace(" ", one_of(edit rng, ["  ", "\t", "\u{a0}", " \u{202f}"]))
+  sprinkled(edit rng, padded, stray_marks)
 }
 
-fn in_any_case(edit rng: random.Rng, text: Str) -> Text {
-  one_of(edit rng, [text, unicode.upper(text), unicode.nfd(unicode.lower(text))])
+// Another way to type text that's only matched, and never printed.
+fn retyped(edit rng: random.Rng, text: Str) -> Text {
+  cased = one_of(edit rng, [text, unicode.upper(text), unicode.nfd(unicode.lower(text))])
+  punctuated = cased
+    .replace("'", one_of(edit rng, ["'", "‘", "’", "ʼ"]))
+    .replace("\"", one_of(edit rng, ["\"", "“", "”"]))
+    .replace("-", one_of(edit rng, ["-", "\u{2010}", "\u{2011}", "–", "—"]))
+  sprinkled(edit rng, punctuated, shaping_marks)
+}
+
+fn sprinkled(edit rng: random.Rng, text: Str, marks: Str) -> Text {
+  choices = marks.char_list()
+  var marked = ""
+  for char in text.chars {
+    if rng.chance(0.1) { marked.push_char(choices[rng.below(choices.size)]) }
+    marked.push_char(char)
+  }
+
+  marked
 }
 
 fn one_of(edit rng: random.Rng, choices: [Text]) -> Text { choices[rng.below(choices.size)] }
