@@ -14,7 +14,7 @@
 
 ## Other rules
 - Where ratios overlap, the strictest applies. A ratio counts children, and not the adult.
-- Names and medications match whatever their case and spacing. Medications that are spelled differently are different.
+- Names and medications match whatever their case, the space around and between their words, their invisible marks, and their style of quotes and dashes. Any other difference counts, as in `EpiPen` and `Epi Pen`, or Turkish İ and i.
 - A comma separates medications as a semicolon does. A blank, `none`, `n/a` or `-` means no medication.
 - An unknown column is refused, since it might hold a medication. A row whose cells are all blank is passed over.
 - A cell that goes on to another line is refused, since stray quotes might have swallowed a row.

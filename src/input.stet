@@ -48,7 +48,7 @@ pub fn read_trip(students_csv: Str, adults_csv: Str, rules: Str) -> Trip {
       fail Mistake { source: :rules, line: index + 1, message }
     }
 
-    text = tidy(line)
+    text = plain(line)
     if text.is_empty() or text.starts_with("#") { continue }
     at_line(:rules, index + 1, () => match read_rule(text, people) {
       :ratio(ratio) => trip.ratios.push(ratio)
@@ -70,8 +70,32 @@ fn at_line(source: Source, line: Int, read_line: fn() fails Problem) {
   read_line() catch problem { fail Mistake { source, line, message: problem.message } }
 }
 
-// Trims the text, and leaves one space between its words.
-fn tidy(text: Str) -> Text { unicode.words(text).join(" ") }
+// The text as it's printed: trimmed, with one space between its words and no stray invisible marks.
+fn tidy(text: Str) -> Text {
+  shown = text.chars.filter(char => is_shaping_mark(char) or not unicode.is_default_ignorable(char))
+  unicode.words(Text.from_chars(shown)).join(" ")
+}
+
+// Joiners and variation selectors are invisible, but some names are drawn wrongly without them.
+fn is_shaping_mark(char: Char) -> Bool {
+  char is '\u{200c}' | '\u{200d}' | '\u{180b}'..='\u{180f}' | '\u{fe00}'..='\u{fe0f}'
+    | '\u{e0100}'..='\u{e01ef}'
+}
+
+// The text as it's understood: tidy, with nothing invisible, and with plain quotes and dashes.
+fn plain(text: Str) -> Text {
+  tidy(Text.from_chars(text.chars.filter(char => not is_shaping_mark(char)).map(plain_char)))
+}
+
+table plain_char(char: Char) -> Char {
+  '‘' or '’' or 'ʼ'       => '\''
+  '“' or '”'              => '"'
+  '\u{2010}'..='\u{2015}' => '-'
+  else                    => char
+}
+
+// Two names, or two medications, are the same if their keys are.
+fn key_of(text: Str) -> Text { unicode.name_key(plain(text)) }
 
 fn has_line_break(text: Str) -> Bool {
   text.chars.any(char => char is '\n'..='\r' | '\u{85}' | '\u{2028}' | '\u{2029}')
@@ -81,7 +105,7 @@ fn read_rows(source: Source, text: Str, columns: [Str]) -> List<Row> {
   var rows = List<Row>()
   {
     var reader = csv.named_reader(text, ',')
-    reader.rename_columns(name => tidy(name).lower_ascii())
+    reader.rename_columns(name => key_of(name))
     if reader.names.size != columns.size or not columns.all(name => reader.names.has(name)) {
       message = "the first row has to name just these columns: {columns.join(", ")}"
       fail Mistake { source, line: 1, message }
@@ -95,7 +119,8 @@ fn read_rows(source: Source, text: Str, columns: [Str]) -> List<Row> {
       }
 
       cells = columns.map(name => tidy(reader.get(name) else panic("the header was checked")))
-      if cells.any(cell => not cell.is_empty()) { rows.push(Row { line: reader.line, cells }) }
+      if cells.all(cell => plain(cell).is_empty()) { continue }
+      rows.push(Row { line: reader.line, cells })
     }
   } catch csv.ParseError(e) {
     fail Mistake { source, line: e.line, message: "{e.kind.message()}" }
@@ -105,8 +130,8 @@ fn read_rows(source: Source, text: Str, columns: [Str]) -> List<Row> {
 }
 
 fn add_person(edit people: Map<Text, Person>, name: Str, person: Person) -> Text {
-  if name.is_empty() { fail Problem { message: "the name is blank" } }
-  key = unicode.name_key(name)
+  key = key_of(name)
+  if key.is_empty() { fail Problem { message: "the name is blank" } }
   if people.has(key) {
     fail Problem { message: "two people are named \"{name}\", so add something to tell them apart" }
   }
@@ -119,23 +144,22 @@ fn parse_age(text: Str) -> Age? { Age.of(try text.to_int()) }
 fn parse_limit(text: Str) -> GroupLimit? { GroupLimit.of(try text.to_int()) }
 
 fn read_age(text: Str) -> Age {
-  parse_age(text.trim())
+  parse_age(plain(text))
     else fail Problem { message: "an age is a whole number of years, not \"{text.trim()}\"" }
 }
 
 fn read_medications(cell: Str) -> List<Medication> {
   // No medication in the cell is left out.
   claim every piece in cell.replace(",", ";").split(';') {
-    key = unicode.name_key(tidy(piece))
-    words_for_nothing.has(key) or any medication in result { medication.key == key }
+    words_for_nothing.has(key_of(piece))
+      or any medication in result { medication.key == key_of(piece) }
   }
 
   var medications = List<Medication>()
   for piece in cell.replace(",", ";").split(';') {
-    name = tidy(piece)
-    key = unicode.name_key(name)
+    key = key_of(piece)
     if words_for_nothing.has(key) or medications.any(known => known.key == key) { continue }
-    medications.push(Medication { key, name })
+    medications.push(Medication { key, name: tidy(piece) })
   }
 
   medications
@@ -175,7 +199,7 @@ fn read_separation(names: Str, people: Map<Text, Person>) -> Separation {
   // No name is left out.
   claim if succeeds {
     every piece in names.split(';') {
-      tidy(piece).is_empty() or match people.get(unicode.name_key(tidy(piece))) {
+      key_of(piece).is_empty() or match people.get(key_of(piece)) {
         some(:student(student)) => result.students.has(student)
         some(:adult(adult)) => result.adults.has(adult)
         none => false
@@ -185,9 +209,8 @@ fn read_separation(names: Str, people: Map<Text, Person>) -> Separation {
 
   var separation = Separation { students: [] }, seen = Set<Text>()
   for piece in names.split(';') {
-    name = tidy(piece)
-    if name.is_empty() { continue }
-    key = unicode.name_key(name)
+    (name, key) = (tidy(piece), key_of(piece))
+    if key.is_empty() { continue }
     person = people.get(key) else fail Problem {
       message: "no student or adult is named \"{name}\" (names are separated by semicolons)",
     }

@@ -66,6 +66,12 @@ test "an invisible mark doesn't make another person or medication" {
   expect trip.adults.size == 2 and trip.adults[0].is_qualified(trip.students[2].needs[0])
 }
 
+test "a name is printed with the marks and punctuation that it's spelled with" {
+  name = each("علی\u{200c}رضا", "葛\u{e0100}城", "Jo O’Neil")
+  trip = read_trip("{students}\u{200f}{name},5,\n", adults, ratios)
+  expect trip.students[2].name == name
+}
+
 test "a curly apostrophe or a dash matches a plain one" {
   trip = read_trip(
     "{students}Cy,5,Children’s Co–codamol\n",
