@@ -89,6 +89,12 @@ test "a column that's missing or unknown is refused" {
     == "students 1: the first row has to name just these columns: name, age, medications"
 }
 
+test "a second header isn't taken for a person" {
+  header = each("name,medications", "\u{feff}Medications,Name", "Name,Meds", "Adult,Medications")
+  expect mistake_in(students, "{adults}{header}\nMs Fox,\n", ratios)
+    == "adults 4: this looks like a second header, so remove it and check the order of the columns"
+}
+
 test "a mistake in a person's row is refused" {
   expect mistake_in_student(",5,") == "students 4: the name is blank"
   expect mistake_in_student("Cy,,") == `students 4: an age is a whole number of years, not ""`
