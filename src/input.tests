@@ -180,6 +180,23 @@ test "any one name in a drawn trip's separations is refused if nobody has it" (s
   }
 }
 
+test "two drawn files that were joined are refused where the second begins" (seed: u64) {
+  var rng = random.new(seed)
+  trip = school_trip(edit rng, max_students: 5, max_adults: 5)
+  first = files_of(edit rng, trip)
+  second = files_of(edit rng, trip)
+  (source, top, bottom) =
+    each(("students", first.students, second.students), ("adults", first.adults, second.adults))
+  joined = top.lines().join("\n") + "\n" + bottom
+  mistake = if source == "students" {
+    mistake_in(joined, first.adults, first.rules)
+  } else {
+    mistake_in(first.students, joined, first.rules)
+  }
+
+  expect mistake.starts_with("{source} {top.lines().size + 1}: ")
+}
+
 test "a drawn trip is refused just when some student's age has no ratio" (seed: u64) {
   var rng = random.new(seed), trip = school_trip(edit rng, max_students: 4, max_adults: 2)
   trip.ratios.retain(ratio => ratio.youngest > 0)
