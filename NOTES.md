@@ -17,6 +17,7 @@
 - Names and medications match whatever their case, the space around and between their words, their invisible marks, and their style of quotes and dashes. Any other difference counts, as in `EpiPen` and `Epi Pen`, or Turkish İ and i.
 - A comma separates medications as a semicolon does. A blank, `none`, `n/a` or `-` means no medication.
 - An unknown column is refused, since it might hold a medication. A row whose cells are all blank is passed over.
+- A later row with a cell that's just `name` or `medications` is refused as a second header.
 - A cell that goes on to another line is refused, since stray quotes might have swallowed a row.
 - A line of the rules ends with LF or CR LF. Any other line break inside one is refused, even in a comment, since it might hide a rule.
 - Sizes are evened out until no child could move to a group that's smaller by two or more. That isn't always the most even grouping there is, and children of one age aren't kept together.

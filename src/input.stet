@@ -120,6 +120,13 @@ fn read_rows(source: Source, text: Str, columns: [Str]) -> List<Row> {
 
       cells = columns.map(name => tidy(reader.get(name) else panic("the header was checked")))
       if cells.all(cell => plain(cell).is_empty()) { continue }
+
+      // Where two lists were pasted together, the second's header would pass for an adult.
+      if cells.any(cell => key_of(cell) is "name" | "medications") {
+        message = "this looks like a second header, so remove it and check the order of the columns"
+        fail Mistake { source, line: reader.line, message }
+      }
+
       rows.push(Row { line: reader.line, cells })
     }
   } catch csv.ParseError(e) {
