@@ -114,6 +114,15 @@ test "a cell can't swallow the next row, or run two medications together" {
   expect mistake_in_student("Cy,5,\"insulin\n\"") == "no mistake"
 }
 
+test "a medication isn't cut in two at a comma in a number or in brackets" {
+  cell =
+    each("heparin 5,000 units", "Ritalin 2,5 mg", "inhaler (not epinephrine, insulin, or Valium)")
+  problem = "\"{cell}\" has a comma or semicolon in a number or after an open bracket, where it "
+    + "would cut a medication in two"
+  expect mistake_in_student("Cy,5,\"{cell}\"") == "students 4: {problem}"
+  expect mistake_in(students, "{adults}Ms Fox,\"{cell}\"\n", ratios) == "adults 4: {problem}"
+}
+
 test "a mistake in a rule is refused" {
   expect mistake_in_rule("apart: Ann; Bob")
     == `rules 2: no student or adult is named "Bob" (names are separated by semicolons)`
