@@ -144,6 +144,26 @@ test "a comment can't hide a rule behind an unusual line break" {
   expect mistake_in_rule("{line_break}apart: Ann; Bo{line_break}") == "no mistake"
 }
 
+test "a cell is read as just the medications that were written, or is refused" (seed: u64) {
+  var rng = random.new(seed), written = List<Text>(), is_unclear = false
+  clear_details = ["", " 2.5 mg", " B12", " (noon)", " [a (b) c]"]
+  unclear_details = [" 2,5 mg", " 1,000,000", " (a, b)", " (a; b; c)", " [a (b), c]", " \{a, b}"]
+  for number in 0..rng.between(1, 4) {
+    is_clear = rng.chance(0.8)
+    details: [Str] = if is_clear { clear_details } else { unclear_details }
+    written.push("drug {number}{details[rng.below(details.size)]}")
+    if not is_clear { is_unclear = true }
+  }
+
+  cell = written.join(each(";", "; ", ",", ", "))
+  file = "{students}Cy,5,\"{cell}\"\n"
+  if is_unclear {
+    expect read_trip(file, adults, ratios) fails Mistake { source: :students, line: 4, .. }
+  } else {
+    expect read_trip(file, adults, ratios).students[2].needs.map(need => need.name) == written
+  }
+}
+
 test "any text is read or refused, without a panic" (row: Text, rule: Text) {
   _ = mistake_in_student(row)
   _ = mistake_in_rule(each("", "ages ", "ages 5: ", "apart: ") + rule)
