@@ -15,7 +15,7 @@
 ## Other rules
 - Where ratios overlap, the strictest applies. A ratio counts children, and not the adult.
 - Names and medications match whatever their case, the space around and between their words, their invisible marks, and their style of quotes and dashes. Any other difference counts, as in `EpiPen` and `Epi Pen`, or Turkish İ and i.
-- A comma separates medications as a semicolon does. A blank, `none`, `n/a` or `-` means no medication.
+- A comma separates medications as a semicolon does. A comma between two digits is refused, and so is either one inside brackets. A blank, `none`, `n/a` or `-` means no medication.
 - An unknown column is refused, since it might hold a medication. A row whose cells are all blank is passed over.
 - A later row with a cell that's just `name` or `medications` is refused as a second header.
 - A cell that goes on to another line is refused, since stray quotes might have swallowed a row.

@@ -157,9 +157,18 @@ fn read_age(text: Str) -> Age {
 
 fn read_medications(cell: Str) -> List<Medication> {
   // No medication in the cell is left out.
-  claim every piece in cell.replace(",", ";").split(';') {
-    words_for_nothing.has(key_of(piece))
-      or any medication in result { medication.key == key_of(piece) }
+  claim if succeeds {
+    every piece in cell.replace(",", ";").split(';') {
+      words_for_nothing.has(key_of(piece))
+        or any medication in result { medication.key == key_of(piece) }
+    }
+  }
+
+  if has_inner_separator(plain(cell)) {
+    fail Problem {
+      message: "\"{cell}\" has a comma or semicolon in a number or after an open bracket, where it "
+        + "would cut a medication in two",
+    }
   }
 
   var medications = List<Medication>()
@@ -170,6 +179,23 @@ fn read_medications(cell: Str) -> List<Medication> {
   }
 
   medications
+}
+
+// As in "heparin 5,000 units" or "inhaler (blue, at noon)".
+fn has_inner_separator(cell: Str) -> Bool {
+  var depth = 0
+  for at, byte in cell.bytes {
+    match byte {
+      '(' | '[' | '{' => depth += 1
+      ')' | ']' | '}' => depth = max(depth - 1, 0)
+      ',' | ';' if depth > 0 => return true
+      ',' if cell.get(at - 1) is some('0'..='9') and cell.get(at + 1) is some('0'..='9') =>
+        return true
+      else => {}
+    }
+  }
+
+  false
 }
 
 fn read_rule(text: Str, people: Map<Text, Person>) -> Rule {
