@@ -89,6 +89,14 @@ test "a column that's missing or unknown is refused" {
     == "students 1: the first row has to name just these columns: name, age, medications"
 }
 
+test "a blank row is passed over, however many cells it has" {
+  blank = each(" ", "\t", ",", ",,", " ,,, ")
+  expect read_trip("{blank}\n{students}{blank}\n", adults, ratios)
+    == read_trip(students, adults, ratios)
+  expect mistake_in("{blank}\n\nname,age\n", adults, ratios)
+    .starts_with("students 3: the first row")
+}
+
 test "a second header isn't taken for a person" {
   header = each("name,medications", "\u{feff}Medications,Name", "Name,Meds", "Adult,Medications")
   expect mistake_in(students, "{adults}{header}\nMs Fox,\n", ratios)
