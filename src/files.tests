@@ -118,7 +118,8 @@ fn csv_file(edit rng: random.Rng, rows: [List<Text>]) -> Text {
   var columns = List.filled_by(rows[0].size, column => column)
   rng.shuffle(edit columns)
   lines = rows.map(row => columns.map(column => csv_cell(edit rng, row[column])).join(","))
-  text_file(edit rng, lines, ["", ",".repeat(columns.size - 1)])
+  blank_rows = List.filled_by(5, commas => spaced(edit rng, ",".repeat(commas)))
+  text_file(edit rng, lines, blank_rows)
 }
 
 fn csv_cell(edit rng: random.Rng, text: Str) -> Text {
@@ -130,6 +131,7 @@ fn csv_cell(edit rng: random.Rng, text: Str) -> Text {
 // Puts some lines that mean nothing among the others.
 fn text_file(edit rng: random.Rng, lines: [Text], fillers: [Text]) -> Text {
   var all = List<Text>()
+  if rng.chance(0.2) { all.push(one_of(edit rng, fillers)) }
   for line in lines {
     all.push(line)
     if rng.chance(0.2) { all.push(one_of(edit rng, fillers)) }

@@ -217,7 +217,7 @@ test "any one name in a drawn trip's separations is refused if nobody has it" (s
   }
 }
 
-test "two drawn files that were joined are refused where the second begins" (seed: u64) {
+test "two drawn files that were joined are refused at the second header" (seed: u64) {
   var rng = random.new(seed)
   trip = school_trip(edit rng, max_students: 5, max_adults: 5)
   first = files_of(edit rng, trip)
@@ -231,7 +231,9 @@ test "two drawn files that were joined are refused where the second begins" (see
     mistake_in(first.students, joined, first.rules)
   }
 
-  expect mistake.starts_with("{source} {top.lines().size + 1}: ")
+  header_at = bottom.lines().find_where(line => line.chars.any(char => char is 'a'..='z'))
+    else panic("a drawn file has a header")
+  expect mistake.starts_with("{source} {top.lines().size + header_at + 1}: ")
 }
 
 test "a drawn trip is refused just when some student's age has no ratio" (seed: u64) {
