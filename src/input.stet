@@ -12,7 +12,7 @@ pub data Mistake { source: Source, line: Int, message: Text }
 type Person = student(Size) | adult(Size)
 type Rule = ratio(Ratio) | apart(Separation)
 
-// A row of a CSV file, with its cells in the order that they were asked for.
+// A row of a CSV file, and the line that it starts on.
 type Row { line: Int, cells: List<Text> }
 
 // What's wrong with a line, before it's known which line that is.
@@ -101,16 +101,36 @@ fn has_line_break(text: Str) -> Bool {
   text.chars.any(char => char is '\n'..='\r' | '\u{85}' | '\u{2028}' | '\u{2029}')
 }
 
+// The rows below the header, with their cells in the order of `columns`.
 fn read_rows(source: Source, text: Str, columns: [Str]) -> List<Row> {
-  var rows = List<Row>()
-  {
-    var reader = csv.named_reader(text, ',')
-    reader.rename_columns(name => key_of(name))
-    if reader.names.size != columns.size or not columns.all(name => reader.names.has(name)) {
-      message = "the first row has to name just these columns: {columns.join(", ")}"
-      fail Mistake { source, line: 1, message }
+  all = filled_rows(source, text)
+  header = all.first() else Row { line: 1, cells: [] }
+  positions = columns.filter_map(name => header.cells.find_where(cell => key_of(cell) == name))
+  if header.cells.size != columns.size or positions.size != columns.size {
+    message = "the first row has to name just these columns: {columns.join(", ")}"
+    fail Mistake { source, line: header.line, message }
+  }
+
+  all[1..].map(row => {
+    if row.cells.size != columns.size {
+      message = "a row has a different number of cells than the header"
+      fail Mistake { source, line: row.line, message }
     }
 
+    // Where two lists were pasted together, the second's header would pass for an adult.
+    if row.cells.any(cell => key_of(cell) is "name" | "medications") {
+      message = "this looks like a second header, so remove it and check the order of the columns"
+      fail Mistake { source, line: row.line, message }
+    }
+
+    Row { line: row.line, cells: positions.map(at => row.cells[at]) }
+  })
+}
+
+// Every row that isn't blank, with its cells tidied.
+fn filled_rows(source: Source, text: Str) -> List<Row> {
+  var rows = List<Row>(), reader = csv.reader(text, ',')
+  {
     while reader.next() {
       // Two stray quotes, such as ditto marks, make one cell of all the rows between them.
       if reader.row.any(cell => has_line_break(cell.trim_end())) {
@@ -118,16 +138,8 @@ fn read_rows(source: Source, text: Str, columns: [Str]) -> List<Row> {
         fail Mistake { source, line: reader.line, message }
       }
 
-      cells = columns.map(name => tidy(reader.get(name) else panic("the header was checked")))
-      if cells.all(cell => plain(cell).is_empty()) { continue }
-
-      // Where two lists were pasted together, the second's header would pass for an adult.
-      if cells.any(cell => key_of(cell) is "name" | "medications") {
-        message = "this looks like a second header, so remove it and check the order of the columns"
-        fail Mistake { source, line: reader.line, message }
-      }
-
-      rows.push(Row { line: reader.line, cells })
+      if reader.row.all(cell => plain(cell).is_empty()) { continue }
+      rows.push(Row { line: reader.line, cells: reader.row.map(cell => tidy(cell)) })
     }
   } catch csv.ParseError(e) {
     fail Mistake { source, line: e.line, message: "{e.kind.message()}" }

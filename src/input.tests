@@ -84,7 +84,13 @@ test "a curly apostrophe or a dash matches a plain one" {
 }
 
 test "a column that's missing or unknown is refused" {
-  header = each("", "name,age", "name,age,medication", "name,age,medications,medications 2")
+  header = each(
+    "",
+    "name,age",
+    "name,age,medication",
+    "name,age,age",
+    "name,age,medications,medications 2",
+  )
   expect mistake_in(header, adults, ratios)
     == "students 1: the first row has to name just these columns: name, age, medications"
 }
@@ -112,7 +118,8 @@ test "a mistake in a person's row is refused" {
   expect mistake_in_student("ann,5,")
     == `students 4: two people are named "ann", so add something to tell them apart`
   expect mistake_in_student("Mr Dee,5,").starts_with("adults 3: two people are named")
-  expect mistake_in_student("Cy,5,insulin,inhaler").starts_with("students 4: ")
+  expect mistake_in_student(each("Cy", "Cy,5", "Cy,5,,", "Cy,5,insulin,inhaler"))
+    == "students 4: a row has a different number of cells than the header"
 }
 
 test "a cell can't swallow the next row, or run two medications together" {
