@@ -86,6 +86,28 @@ test "explains each student whom no adult can take, and too few adults as well" 
   })
 }
 
+test "explains both students whom one separation keeps from their only adult" with scenarios {
+  with_files(() => {
+    write_file("students", "name,age,medications\nBo,9,insulin\nCy,9,inhaler\n")
+    write_file("adults", "{adults}Mx Fox,\n")
+    write_file("rules", "{rules}apart: Bo; Cy; Mr Eng\n")
+    expect_impossible(
+      "2 students, 3 adults",
+      """
+        These can't all be met with 3 adults:
+          - Bo (age 9) needs insulin, which only Mr Eng may give.
+          - Bo, Cy and Mr Eng must be kept apart.
+
+        These can't all be met with 3 adults:
+          - Cy (age 9) needs inhaler, which only Mr Eng may give.
+          - Bo, Cy and Mr Eng must be kept apart.
+
+        It would be possible with 2 more adults who may give insulin and inhaler.
+        """,
+    )
+  })
+}
+
 test "explains a trip with no adults" with scenarios {
   with_files(() => {
     write_file("adults", "name,medications\n")
