@@ -40,6 +40,25 @@ pub spec fn is_conflict_in(part: Trip, trip: Trip) -> Bool {
   is_part_of(part, trip) and is_impossible(part)
 }
 
+// Whether each adult is kept apart from this student, or may not give something that they need.
+pub spec fn is_stranded(trip: Trip, student: Size) -> Bool {
+  student < trip.students.size and every at, adult in trip.adults {
+    (any needed in trip.students[student].needs { not adult.is_qualified(needed) })
+      or any separation in trip.separations {
+        separation.students.has(student) and separation.adults.has(at)
+      }
+  }
+}
+
+// Whether each student whom no adult can take has a conflict that shows why.
+pub spec fn explains_the_stranded(conflicts: [Trip], trip: Trip) -> Bool {
+  every student in 0..trip.students.size {
+    if is_stranded(trip, student) {
+      any conflict in conflicts { is_stranded(conflict, student) }
+    }
+  }
+}
+
 // Whether `helped` is the trip with the remedy's adults added, and no other change.
 pub spec fn Remedy.turns(self, trip: Trip, helped: Trip) -> Bool {
   helped.students == trip.students
@@ -59,6 +78,7 @@ pub fn explain(trip: Trip) -> Explanation uses nothing {
   proved require is_impossible(trip)
   claim result.conflicts.size > 0
   claim every conflict in result.conflicts { is_conflict_in(conflict, trip) }
+  claim explains_the_stranded(result.conflicts, trip)
   claim result.remedy.is_enough_for(trip)
 
   Explanation { conflicts: find_conflicts(trip), remedy: find_remedy(trip) }
@@ -68,6 +88,7 @@ pub fn explain(trip: Trip) -> Explanation uses nothing {
 fn find_conflicts(trip: Trip) -> List<Trip> {
   proved require is_impossible(trip)
   claim result.size > 0 and every conflict in result { is_conflict_in(conflict, trip) }
+  claim explains_the_stranded(result, trip)
 
   if trip.adults.is_empty() { return [trip] }
 
