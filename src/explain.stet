@@ -92,13 +92,10 @@ fn find_conflicts(trip: Trip) -> List<Trip> {
 
   if trip.adults.is_empty() { return [trip] }
 
-  puzzle = Puzzle.of(trip)
   var conflicts = List<Trip>(), rest = demands_of(trip)
   for student in 0..trip.students.size {
-    if not puzzle.options(student).is_empty() { continue }
-    own = rest.filter(demand => concerns(trip, demand, student))
-    :conflict(found) = try_demands(trip, own) else continue
-    conflict = narrow(trip, found)
+    if not strands(trip, student) or conflicts.any(part => strands(part, student)) { continue }
+    conflict = why_stranded(trip, student)
     conflicts.push(conflict.part)
     rest.retain(demand => not conflict.demands.has(demand))
   }
@@ -121,16 +118,51 @@ fn demands_of(trip: Trip) -> List<Demand> {
   demands + indexes(trip.separations.size).map(separation => Demand.separation(separation))
 }
 
-fn concerns(trip: Trip, demand: Demand, student: Size) -> Bool {
-  match demand {
-    :ratio(_) => false
-    :need(needer, _) => needer == student
-    :separation(index) => trip.separations[index].students.has(student)
+fn strands(trip: Trip, student: Size) -> Bool {
+  claim result == is_stranded(trip, student)
+
+  needs = trip.students[student].needs
+  for at, adult in trip.adults {
+    if needs.all(needed => adult.is_qualified(needed))
+        and not trip.separations.any(each => each.adults.has(at) and each.students.has(student)) {
+      return false
+    }
   }
+
+  true
+}
+
+// Some of the student's own needs and separations, which leave them no adult and have none to
+// spare. It doesn't search, since a whole school may be stranded.
+fn why_stranded(trip: Trip, student: Size) -> Conflict {
+  proved require is_stranded(trip, student)
+  claim is_stranded(result.part, student) and is_conflict_in(result.part, trip)
+
+  own = indexes(trip.students[student].needs.size).map(at => Demand.need(student, at))
+    + indexes(trip.separations.size)
+      .filter(at => trip.separations[at].students.has(student))
+      .map(at => Demand.separation(at))
+  var kept = Conflict { demands: own, part: with_only(trip, own) }
+  for spare in own {
+    demands = kept.demands.filter(demand => demand != spare)
+    part = with_only(trip, demands)
+    if strands(part, student) { kept = Conflict { demands, part } }
+  }
+
+  kept
 }
 
 fn with_only(trip: Trip, demands: [Demand]) -> Trip {
   claim is_part_of(result, trip)
+  claim every demand in demands {
+    match demand {
+      :ratio(index) => trip.ratios.get(index) is some(ratio) and result.ratios.has(ratio)
+      :need(student, index) => trip.students.get(student)?.needs.get(index) is some(need)
+        and result.students[student].needs.has(need)
+      :separation(index) =>
+        trip.separations.get(index) is some(separation) and result.separations.has(separation)
+    }
+  }
 
   students = trip.students.map(student => Student { name: student.name, age: student.age })
   var part = Trip { students, adults: trip.adults, ratios: [] }

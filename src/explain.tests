@@ -36,6 +36,25 @@ fn each_without_one(trip: Trip) -> List<Trip> {
   trips
 }
 
+// Whether no adult could take this student, even with nobody else in the group.
+fn has_no_adult(trip: Trip, student: Size) -> Bool {
+  separations = trip.separations
+    .filter(separation => separation.students.has(student))
+    .flat_map(separation => separation.adults.map(at => Separation { students: [0], adults: [at] }))
+  not has_grouping(Trip { ..trip, students: [trip.students[student]], separations })
+}
+
+// A student's own conflict keeps all that leaves them no adult, even if a part of that is
+// impossible for another reason.
+fn has_nothing_to_spare(conflict: Trip) -> Bool {
+  easier = each_without_one(conflict)
+  easier.all(each => has_grouping(each))
+    or indexes(conflict.students.size).any(
+      student => has_no_adult(conflict, student)
+        and easier.all(each => not has_no_adult(each, student))
+    )
+}
+
 test "a conflict is a part of the trip that's impossible, with nothing to spare" {
   for seed in 0..600 {
     trip = small_trip(u64(seed))
@@ -44,7 +63,7 @@ test "a conflict is a part of the trip that's impossible, with nothing to spare"
     expect not conflicts.is_empty()
     for conflict in conflicts {
       expect has_only_demands_of(conflict, trip) and not has_grouping(conflict)
-      expect each_without_one(conflict).all(easier => has_grouping(easier))
+      expect has_nothing_to_spare(conflict)
     }
 
     expect has_grouping(remedy.applied_to(trip))
