@@ -51,7 +51,7 @@ src/trip.stet defines a valid grouping. The proofs are about the trip as it was 
 
 | About | Proved | Only tested |
 |-|-|-|
-| Reading | Every student's age has a ratio. Reading a cell of medications leaves none out, and reading a separation leaves out no name. | That every row and line is read, and into the right person or rule. Ages, ratios, matching spellings, and the other refusals. |
+| Reading | Every student's age has a ratio. Reading a cell of medications leaves none out and makes none up, and reading a separation leaves out no name. | That every row and line is read, and into the right person or rule. Ages, ratios, where one medication ends, matching spellings, and the other refusals. |
 | Searching | A trip is called impossible only when no valid grouping exists. Any grouping that's found is valid, and still is after evening out. | That the search ends, and that no index or sum in it panics. How even the sizes are. |
 | Rosters | Each adult has one roster, and each child is on exactly one. No roster breaks a ratio or a separation, and its adult may give all of its medications. Its ratio is the strictest that applies to anyone on it. | That the children are in the file's order. |
 | Printing rosters | The output is the head count and those rosters, and nothing else. Each has its adult's name and its ratio, and a row for each child with their name, their age and every medication that they need. | Laying the rows out as a table and making names safe to print, which libraries do. The wording of counts, and that a row names no other medication. |

@@ -176,6 +176,15 @@ fn read_medications(cell: Str) -> List<Medication> {
     }
   }
 
+  // None is made up, which would qualify an adult to give it.
+  claim if succeeds {
+    every medication in result {
+      any piece in cell.replace(",", ";").split(';') {
+        medication == Medication { key: key_of(piece), name: tidy(piece) }
+      }
+    }
+  }
+
   if has_inner_separator(plain(cell)) {
     fail Problem {
       message: "\"{cell}\" has a comma or semicolon in a number or after an open bracket, where it "
