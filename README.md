@@ -55,14 +55,14 @@ src/trip.stet defines a valid grouping. The proofs are about the trip as it was 
 | Searching | A trip is called impossible only when no valid grouping exists. Any grouping that's found is valid, and still is after evening out. | That the search ends, and that no index or sum in it panics. How even the sizes are. |
 | Rosters | Each adult has one roster, and each child is on exactly one. No roster breaks a ratio or a separation, and its adult may give all of its medications. Its ratio is the strictest that applies to anyone on it. | That the children are in the file's order. |
 | Printing rosters | The output is the head count and those rosters, and nothing else. Each has its adult's name and its ratio, and a row for each child with their name, their age and every medication that they need. | Laying the rows out as a table and making names safe to print, which libraries do. The wording of counts, and that a row names no other medication. |
-| Explaining | Each conflict has only this trip's own people, ratios, needs and separations, and is impossible by itself. The trip is possible with the suggested adults. | Putting those into words. That a conflict has nothing to spare, and that no fewer adults would do, on small trips. |
+| Explaining | Each conflict has only this trip's own people, ratios, needs and separations, and is impossible by itself. For each student whom no adult can take, one of them shows why. The trip is possible with the suggested adults. | Putting those into words. That a conflict has nothing to spare, and that no fewer adults would do, on small trips. |
 
 A grouping is also checked against the definition on every run, though that check is proved never to fail.
 
 The tests write random trips out as files, in the forms that are allowed, and expect to read the same trips back. They run the command on such files, and check what it prints against a slow model of the rules. Thousands of small trips are compared with trying every grouping. The exit codes are only tested too.
 
 ## How long it takes
-Most trips of up to 500 students take well under a second, and 20,000 with some spare adults took 8 seconds. But no method is quick for every trip, and the search goes on until it knows. In random trips of up to 500 students that had few or no spare adults, about 1 in 100 took over 10 seconds. Tight trips of thousands, or tangled separations, can take minutes or far longer. It says so on standard error when a search is slow. Ctrl-C is safe, as nothing is saved.
+Most trips of up to 500 students take well under a second, and 20,000 with some spare adults took 8 seconds. But no method is quick for every trip, and the search goes on until it knows. In random trips of up to 500 students that had few or no spare adults, about 1 in 100 took over 10 seconds. Tight trips of thousands, or tangled separations, can take minutes or far longer. Two classes of 17 who are kept apart, with one adult too few, took 17 seconds, and two of 25 weren't decided in 9 minutes. It says so on standard error when a search is slow. Ctrl-C is safe, as nothing is saved.
 
 ## The code
 | In src/ | Job |

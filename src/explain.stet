@@ -1,5 +1,5 @@
 // Says why a trip is impossible, by finding a few of its demands that already can't be met
-// together, and what would help. Both come from searching variations of the trip.
+// together, and what would help. Both come from trying variations of the trip.
 import ./puzzle { Puzzle, indexes }
 import ./search
 import ./trip { Adult, Medication, Student, Trip, is_impossible }
