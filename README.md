@@ -62,7 +62,7 @@ A grouping is also checked against the definition on every run, though that chec
 The tests write random trips out as files, in the forms that are allowed, and expect to read the same trips back. They run the command on such files, and check what it prints against a slow model of the rules. Thousands of small trips are compared with trying every grouping. The exit codes are only tested too.
 
 ## How long it takes
-Most trips of up to 500 students take well under a second, and 20,000 with some spare adults took 8 seconds. But no method is quick for every trip, and the search goes on until it knows. In random trips of up to 500 students that had few or no spare adults, about 1 in 100 took over 10 seconds. Tight trips of thousands, or tangled separations, can take minutes or far longer. Two classes of 17 who are kept apart, with one adult too few, took 17 seconds, and two of 25 weren't decided in 9 minutes. It says so on standard error when a search is slow. Ctrl-C is safe, as nothing is saved.
+Most trips of up to 500 students take well under a second, and 20,000 with some spare adults took 8 seconds. But no method is quick for every trip, and the search goes on until it knows. In random trips of up to 500 students that had few or no spare adults, about 1 in 100 took over 10 seconds. Tight trips of thousands, or tangled separations, can take minutes or far longer. Two classes of 17 who are kept apart, with one adult too few, took 17 seconds, and two of 25 took over 9 minutes. It says so on standard error when a search is slow. Ctrl-C is safe, as nothing is saved.
 
 ## The code
 | In src/ | Job |
