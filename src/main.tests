@@ -133,6 +133,27 @@ test "a mistake exits with 2, and says where it is" with scenarios {
   })
 }
 
+test "a comma in a cell of medications is refused, in either file" with scenarios {
+  with_files(() => {
+    advice = "has a comma, so separate medications with semicolons and leave commas out of their "
+      + "names\n"
+    record = "\"Tylenol, extra strength; Motrin, children's\""
+    write_file("students", "name,age,medications\nAnn,7,\"Tylenol, children's\"\n")
+    write_file("adults", "name,medications\nDee,{record}\n")
+    expect run() == CommandResult {
+      exit_code: 2,
+      stderr: "chaperones: students, line 2: \"Tylenol, children's\" {advice}",
+    }
+
+    write_file("students", "name,age,medications\n\"Diaz, Ann\",7,insulin\n")
+    write_file("adults", "name,medications\nDee,\nEng,\"insulin, inhaler\"\n")
+    expect run() == CommandResult {
+      exit_code: 2,
+      stderr: "chaperones: adults, line 3: \"insulin, inhaler\" {advice}",
+    }
+  })
+}
+
 test "a name can't send the terminal an escape" with scenarios {
   with_files(() => {
     write_file("students", "name,age,medications\nA\u{1b}[2J,9,b\u{1b}\n")
