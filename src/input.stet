@@ -168,18 +168,21 @@ fn read_age(text: Str) -> Age {
 }
 
 fn read_medications(cell: Str) -> List<Medication> {
+  // Nobody can tell whether a comma is between two medications or in the name of one.
+  claim if cell.has(',') { fails }
+
   // No medication in the cell is left out.
   claim if succeeds {
-    every piece in cell.replace(",", ";").split(';') {
+    every piece in cell.split(';') {
       words_for_nothing.has(key_of(piece))
         or any medication in result { medication.key == key_of(piece) }
     }
   }
 
-  // None is made up, which would qualify an adult to give it.
+  // None is made up or cut out of a longer name, which would qualify an adult to give it.
   claim if succeeds {
     every medication in result {
-      any piece in cell.replace(",", ";").split(';') {
+      any piece in cell.split(';') {
         medication == Medication { key: key_of(piece), name: tidy(piece) }
       }
     }

@@ -162,7 +162,19 @@ test "a comment can't hide a rule behind an unusual line break" {
 test "a cell is read as just the medications that were written, or is refused" (seed: u64) {
   var rng = random.new(seed), written = List<Text>(), is_unclear = false
   clear_details = ["", " 2.5 mg", " B12", " (noon)", " [a (b) c]"]
-  unclear_details = [" 2,5 mg", " 1,000,000", " (a, b)", " (a; b; c)", " [a (b), c]", " \{a, b}"]
+  unclear_details = [
+    " 2,5 mg",
+    " 1,000,000",
+    " (a, b)",
+    " (a; b; c)",
+    " [a (b), c]",
+    " \{a, b}",
+    " [a (b); c]",
+    " \{a; b}",
+    ", children's",
+    " ,b",
+    ",",
+  ]
   for number in 0..rng.between(1, 4) {
     is_clear = rng.chance(0.8)
     details: [Str] = if is_clear { clear_details } else { unclear_details }
@@ -170,12 +182,16 @@ test "a cell is read as just the medications that were written, or is refused" (
     if not is_clear { is_unclear = true }
   }
 
-  cell = written.join(each(";", "; ", ",", ", "))
-  file = "{students}Cy,5,\"{cell}\"\n"
-  if is_unclear {
-    expect read_trip(file, adults, ratios) fails Mistake { source: :students, line: 4, .. }
+  separator = each(";", "; ", ",", ", ")
+  cell = written.join(separator)
+  (needing, giving) = ("{students}Cy,5,\"{cell}\"\n", "{adults}Ms Fox,\"{cell}\"\n")
+  if is_unclear or (written.size > 1 and separator.has(',')) {
+    expect read_trip(needing, adults, ratios) fails Mistake { source: :students, line: 4, .. }
+    expect read_trip(students, giving, ratios) fails Mistake { source: :adults, line: 4, .. }
   } else {
-    expect read_trip(file, adults, ratios).students[2].needs.map(need => need.name) == written
+    trip = read_trip(needing, giving, ratios)
+    expect trip.students[2].needs.map(need => need.name) == written
+    expect trip.adults[2].may_give.map(known => known.name) == written
   }
 }
 
