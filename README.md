@@ -44,7 +44,9 @@ All three are UTF-8, and example/ has one of each.
 | `ages 6-8: 4` | A group with anyone aged 6, 7 or 8 has at most 4 children. `age 5: 3` and `ages 9+: 6` work too. |
 | `apart: Jo Reyes; Gus Berg; Ms Reyes` | No two of these people, students or adults, share a group. |
 
-Separate medications with semicolons. Everyone needs a name of their own, and every student's age needs a ratio.
+Separate medications with semicolons, and leave commas out of their names. A cell of medications with a comma in it is refused, though a person's name may have one.
+
+Everyone needs a name of their own, and every student's age needs a ratio.
 
 ## What's proved and what's tested
 src/trip.stet defines a valid grouping. The proofs are about the trip as it was read, and about runs that finish.

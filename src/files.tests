@@ -107,7 +107,7 @@ fn medications_cell(edit rng: random.Rng, medications: [Text]) -> Text {
   if medications.is_empty() { return one_of(edit rng, ["", "None", "N/A", "-"]) }
   var cell = copy medications[0]
   for at in 1..medications.size {
-    cell.add(one_of(edit rng, [";", ", ", ";;", "; none; ", "; {unicode.upper(medications[0])},"]))
+    cell.add(one_of(edit rng, [";", "; ", ";;", "; none; ", "; {unicode.upper(medications[0])};"]))
     cell.add(medications[at])
   }
 

@@ -188,15 +188,22 @@ fn read_medications(cell: Str) -> List<Medication> {
     }
   }
 
-  if has_inner_separator(plain(cell)) {
+  if cell.has(',') {
     fail Problem {
-      message: "\"{cell}\" has a comma or semicolon in a number or after an open bracket, where it "
-        + "would cut a medication in two",
+      message: "\"{cell}\" has a comma, so separate medications with semicolons and leave commas "
+        + "out of their names",
+    }
+  }
+
+  if has_bracketed_semicolon(cell) {
+    fail Problem {
+      message: "\"{cell}\" has a semicolon after an open bracket, where it would cut a medication "
+        + "in two",
     }
   }
 
   var medications = List<Medication>()
-  for piece in cell.replace(",", ";").split(';') {
+  for piece in cell.split(';') {
     key = key_of(piece)
     if words_for_nothing.has(key) or medications.any(known => known.key == key) { continue }
     medications.push(Medication { key, name: tidy(piece) })
@@ -205,16 +212,14 @@ fn read_medications(cell: Str) -> List<Medication> {
   medications
 }
 
-// As in "heparin 5,000 units" or "inhaler (blue, at noon)".
-fn has_inner_separator(cell: Str) -> Bool {
+// As in "inhaler (blue; at noon)".
+fn has_bracketed_semicolon(cell: Str) -> Bool {
   var depth = 0
-  for at, byte in cell.bytes {
+  for byte in cell.bytes {
     match byte {
       '(' | '[' | '{' => depth += 1
       ')' | ']' | '}' => depth = max(depth - 1, 0)
-      ',' | ';' if depth > 0 => return true
-      ',' if cell.get(at - 1) is some('0'..='9') and cell.get(at + 1) is some('0'..='9') =>
-        return true
+      ';' if depth > 0 => return true
       else => {}
     }
   }

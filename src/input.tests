@@ -38,7 +38,7 @@ test "reads people and each form of rule" {
 
 test "reads what a spreadsheet saves, whatever the case and spacing" {
   trip = read_trip(
-    "\u{feff}Age, Name ,Medications\r\n 7 ,\"Díaz,  Zoë\",\"A, b; a\"\r\n,,\r\n8,Al,None\r\n",
+    "\u{feff}Age, Name ,Medications\r\n 7 ,\"Díaz,  Zoë\",\"A; b; a\"\r\n,,\r\n8,Al,None\r\n",
     adults,
     "\u{feff}ages 4+: 6\r\napart: DÍAZ, zoe\u{308} ;al;\r\n",
   )
@@ -132,10 +132,16 @@ test "a cell can't swallow the next row, or run two medications together" {
 test "a medication isn't cut in two at a comma in a number or in brackets" {
   cell =
     each("heparin 5,000 units", "Ritalin 2,5 mg", "inhaler (not epinephrine, insulin, or Valium)")
-  problem = "\"{cell}\" has a comma or semicolon in a number or after an open bracket, where it "
-    + "would cut a medication in two"
+  problem = "\"{cell}\" has a comma, so separate medications with semicolons and leave commas out "
+    + "of their names"
   expect mistake_in_student("Cy,5,\"{cell}\"") == "students 4: {problem}"
   expect mistake_in(students, "{adults}Ms Fox,\"{cell}\"\n", ratios) == "adults 4: {problem}"
+}
+
+test "a medication isn't cut in two at a semicolon in brackets" {
+  expect mistake_in_student("Cy,5,inhaler (blue; noon)")
+    == `students 4: "inhaler (blue; noon)" has a semicolon after an open bracket, where it would `
+      + "cut a medication in two"
 }
 
 test "a mistake in a rule is refused" {
