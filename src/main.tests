@@ -154,6 +154,56 @@ test "a comma in a cell of medications is refused, in either file" with scenario
   })
 }
 
+test "a form's no means no medication" with scenarios {
+  with_files(() => {
+    rows = "\"Diaz, Ana\",7,insulin; inhaler\nBo,7,No\nCy,7,n\nDi,7,NA\n"
+    write_file("students", "name,age,medications\n{rows}")
+    write_file("adults", "name,medications\n\"Eng, Dee\",inhaler; insulin; no\n")
+    stdout = """
+      4 students, 1 adult
+
+      Eng, Dee: 4 students (ratio 1:8)
+        Diaz, Ana  age 7  needs insulin and inhaler
+        Bo         age 7
+        Cy         age 7
+        Di         age 7
+
+      """
+    expect run() == CommandResult { stdout }
+  })
+}
+
+test "a medication may begin with no" with scenarios {
+  with_files(() => {
+    write_file("students", "name,age,medications\nAnn,7,No-Spa\nBo,7,no\n")
+    write_file("adults", "name,medications\nDee,No\n")
+    expect_impossible(
+      "2 students, 1 adult",
+      """
+        This can't be met with 1 adult:
+          - Ann (age 7) needs No-Spa, which no adult may give.
+
+        It would be possible with 1 more adult who may give No-Spa.
+        """,
+    )
+  })
+}
+
+test "a form's yes is refused, in either file" with scenarios {
+  with_files(() => {
+    advice = "doesn't say which medication, so name the medication instead\n"
+    write_file("students", "name,age,medications\nAnn,7,Yes\n")
+    write_file("adults", "name,medications\nDee,{each("yes", "insulin")}\n")
+    expect run()
+      == CommandResult { exit_code: 2, stderr: "chaperones: students, line 2: \"Yes\" {advice}" }
+
+    write_file("students", "name,age,medications\nAnn,7,\n")
+    write_file("adults", "name,medications\nDee,insulin; Y\n")
+    expect run()
+      == CommandResult { exit_code: 2, stderr: "chaperones: adults, line 2: \"Y\" {advice}" }
+  })
+}
+
 test "a name can't send the terminal an escape" with scenarios {
   with_files(() => {
     write_file("students", "name,age,medications\nA\u{1b}[2J,9,b\u{1b}\n")
