@@ -104,10 +104,20 @@ fn ratio_line(ratio: Ratio) -> Text {
 }
 
 fn medications_cell(edit rng: random.Rng, medications: [Text]) -> Text {
-  if medications.is_empty() { return one_of(edit rng, ["", "None", "N/A", "-"]) }
+  if medications.is_empty() {
+    return one_of(edit rng, ["", "None", "N/A", "-", "No", "n", "NA"])
+  }
+
   var cell = copy medications[0]
   for at in 1..medications.size {
-    cell.add(one_of(edit rng, [";", "; ", ";;", "; none; ", "; {unicode.upper(medications[0])};"]))
+    cell.add(one_of(edit rng, [
+      ";",
+      "; ",
+      ";;",
+      "; none; ",
+      ";NO;",
+      "; {unicode.upper(medications[0])};",
+    ]))
     cell.add(medications[at])
   }
 
@@ -141,14 +151,14 @@ fn text_file(edit rng: random.Rng, lines: [Text], fillers: [Text]) -> Text {
   one_of(edit rng, ["", "\u{feff}"]) + all.join(line_end) + one_of(edit rng, ["", line_end])
 }
 
-fn spaced(edit rng: random.Rng, text: Str) -> Text {
+pub fn spaced(edit rng: random.Rng, text: Str) -> Text {
   if rng.chance(0.7) { return text }
   padded = " {text} ".replace(" ", one_of(edit rng, ["  ", "\t", "\u{a0}", " \u{202f}"]))
   sprinkled(edit rng, padded, stray_marks)
 }
 
 // Another way to type text that's only matched, and never printed.
-fn retyped(edit rng: random.Rng, text: Str) -> Text {
+pub fn retyped(edit rng: random.Rng, text: Str) -> Text {
   cased = one_of(edit rng, [text, unicode.upper(text), unicode.nfd(unicode.lower(text))])
   punctuated = cased
     .replace("'", one_of(edit rng, ["'", "‘", "’", "ʼ"]))

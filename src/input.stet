@@ -171,6 +171,13 @@ fn read_medications(cell: Str) -> List<Medication> {
   // Nobody can tell whether a comma is between two medications or in the name of one.
   claim if cell.has(',') { fails }
 
+  // A form's answer is never taken for a medication, and a yes is never passed over.
+  claim if succeeds {
+    (every medication in result {
+      medication.key is not "" | "-" | "none" | "n/a" | "na" | "no" | "n" | "yes" | "y"
+    }) and every piece in cell.split(';') { key_of(piece) is not "yes" | "y" }
+  }
+
   // No medication in the cell is left out.
   claim if succeeds {
     every piece in cell.split(';') {

@@ -1,5 +1,5 @@
 import random
-import ./files { files_of, school_trip }
+import ./files { files_of, retyped, school_trip, spaced }
 
 const students = "name,age,medications\nAnn,5,\nBo,9,insulin\n"
 const adults = "name,medications\nMs Cho,Insulin\nMr Dee,\n"
@@ -198,6 +198,27 @@ test "a cell is read as just the medications that were written, or is refused" (
     trip = read_trip(needing, giving, ratios)
     expect trip.students[2].needs.map(need => need.name) == written
     expect trip.adults[2].may_give.map(known => known.name) == written
+  }
+}
+
+test "a form's answer counts only as a whole part of a cell, however it's typed" (seed: u64) {
+  var rng = random.new(seed)
+  var names: List<Text> = ["no-spa", "na cl", "n 2", "yesafili", "y-90", "not yes"]
+  rng.shuffle(edit names)
+  names.truncate(rng.below(3))
+
+  answer = each("no", "n", "na", "none", "n/a", "-", "yes", "y")
+  var parts = copy names
+  parts.insert(rng.between(0, names.size), answer)
+  cell = parts.map(part => spaced(edit rng, retyped(edit rng, part))).join(";")
+  (needing, giving) = ("{students}Cy,5,{cell}\n", "{adults}Ms Fox,{cell}\n")
+  if answer is "yes" | "y" {
+    expect read_trip(needing, adults, ratios) fails Mistake { source: :students, line: 4, .. }
+    expect read_trip(students, giving, ratios) fails Mistake { source: :adults, line: 4, .. }
+  } else {
+    trip = read_trip(needing, giving, ratios)
+    expect trip.students[2].needs.map(need => need.key) == names
+    expect trip.adults[2].may_give.map(known => known.key) == names
   }
 }
 
