@@ -17,7 +17,6 @@ None.
 - Where ratios overlap, the strictest applies. A ratio counts children, and not the adult.
 - Names and medications match whatever their case, the space around and between their words, their invisible marks, and their style of quotes and dashes. Any other difference counts, as in `EpiPen` and `Epi Pen`, or Turkish İ and i.
 - In a cell of medications, a semicolon inside brackets is refused.
-- A blank, `none`, `n/a` or `-` means no medication. Any other word, even `no`, is a medication.
 - A semicolon in a separation always ends a name, so someone with one in their name can't be kept apart.
 - An unknown column is refused, since it might hold a medication. A row whose cells are all blank is passed over.
 - A later row with a cell that's just `name` or `medications` is refused as a second header.

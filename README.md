@@ -46,6 +46,12 @@ All three are UTF-8, and example/ has one of each.
 
 Separate medications with semicolons, and leave commas out of their names. A cell of medications with a comma in it is refused, though a person's name may have one.
 
+| A whole cell, or a whole part between semicolons, in any case | Meaning |
+|-|-|
+| A blank, `none`, `no`, `n`, `n/a`, `na` or `-` | No medication. |
+| `yes` or `y` | It's refused. Name the medication instead. |
+| Anything else, such as `No-Spa` or `nope` | It's taken for a medication. |
+
 Everyone needs a name of their own, and every student's age needs a ratio.
 
 ## What's proved and what's tested

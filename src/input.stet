@@ -18,7 +18,8 @@ type Row { line: Int, cells: List<Text> }
 // What's wrong with a line, before it's known which line that is.
 type Problem { message: Text }
 
-const words_for_nothing: List<Text> = ["", "none", "n/a", "-"]
+const words_for_nothing: List<Text> = ["", "none", "no", "n", "n/a", "na", "-"]
+const words_for_yes: List<Text> = ["yes", "y"]
 
 pub fn read_trip(students_csv: Str, adults_csv: Str, rules: Str) -> Trip {
   claim if succeeds { has_ratios(result) }
@@ -212,6 +213,12 @@ fn read_medications(cell: Str) -> List<Medication> {
   var medications = List<Medication>()
   for piece in cell.split(';') {
     key = key_of(piece)
+    if words_for_yes.has(key) {
+      fail Problem {
+        message: "\"{tidy(piece)}\" doesn't say which medication, so name the medication instead",
+      }
+    }
+
     if words_for_nothing.has(key) or medications.any(known => known.key == key) { continue }
     medications.push(Medication { key, name: tidy(piece) })
   }

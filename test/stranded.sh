@@ -5,7 +5,7 @@ set -eu
 
 awk 'BEGIN {
   print "name,age,medications" > "students"
-  for (i = 0; i < 2000; i++) print "S" i "," 4 + i % 8 ",No" > "students"
+  for (i = 0; i < 2000; i++) print "S" i "," 4 + i % 8 ",insulin" > "students"
 
   print "name,medications" > "adults"
   for (i = 0; i < 400; i++) print "A" i "," > "adults"
@@ -16,4 +16,4 @@ awk 'BEGIN {
 code=0
 timeout 45 "$PROGRAM" students adults rules > out || code=$?
 [ "$code" = 1 ] || { echo "expected exit code 1, but got $code"; exit 1; }
-[ "$(grep -c 'needs No, which no adult may give' out)" = 2000 ]
+[ "$(grep -c 'needs insulin, which no adult may give' out)" = 2000 ]
