@@ -246,6 +246,42 @@ test "decides a trip that no count of seats rules out" with scenarios {
   })
 }
 
+// Two classes of eight-year-olds who are kept apart have one adult too few, and every pair counts.
+fn expect_two_classes_explained(class_size: Size, limit: Int, adult_count: Size) {
+  var rows = "", pairs = "", blamed = ""
+  for class in ["A", "B"] {
+    for number in 1..=class_size { rows.add("{class}{number},8,\n") }
+  }
+
+  for a in 1..=class_size {
+    for b in 1..=class_size {
+      pairs.add("apart: A{a}; B{b}\n")
+      blamed.add("  - A{a} and B{b} must be kept apart.\n")
+    }
+  }
+
+  teachers = List.filled_by(adult_count, number => "T{number + 1},\n").join("")
+  write_file("students", "name,age,medications\n{rows}")
+  write_file("adults", "name,medications\n{teachers}")
+  write_file("rules", "ages 4-5: 4\nages 6-8: {limit}\nages 9+: 10\n{pairs}")
+  output = run()
+  expect output.exit_code == 1
+  expect output.stdout == """
+    {2 * class_size} students, {adult_count} adults
+    This trip is impossible.
+
+    These can't all be met with {adult_count} adults:
+    {blamed}  - The {2 * class_size} students aged 6-8 can't be in a group of more than {limit}.
+
+    It would be possible with 1 more adult.
+
+    """
+}
+
+test "a ratio that covers no student isn't blamed" with scenarios {
+  with_files(() => expect_two_classes_explained(class_size: 9, limit: 4, adult_count: 5))
+}
+
 fn run_on(edit rng: random.Rng, trip: Trip) -> CommandResult {
   files = files_of(edit rng, trip)
   write_file("students", files.students)
