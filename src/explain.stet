@@ -40,6 +40,12 @@ pub spec fn is_conflict_in(part: Trip, trip: Trip) -> Bool {
   is_part_of(part, trip) and is_impossible(part)
 }
 
+pub spec fn has_no_idle_ratio(trip: Trip) -> Bool {
+  every ratio in trip.ratios {
+    any student in trip.students { ratio.covers(student.age) }
+  }
+}
+
 // Whether each adult is kept apart from this student, or may not give something that they need.
 pub spec fn is_stranded(trip: Trip, student: Size) -> Bool {
   student < trip.students.size and every at, adult in trip.adults {
@@ -78,6 +84,7 @@ pub fn explain(trip: Trip) -> Explanation uses nothing {
   proved require is_impossible(trip)
   claim result.conflicts.size > 0
   claim every conflict in result.conflicts { is_conflict_in(conflict, trip) }
+  claim every conflict in result.conflicts { has_no_idle_ratio(conflict) }
   claim explains_the_stranded(result.conflicts, trip)
   claim result.remedy.is_enough_for(trip)
 
