@@ -8,7 +8,7 @@ None.
 2. No group is larger than the strictest ratio of anyone in it allows.
 3. People who must be kept apart never share a group, whether they're children or adults.
 4. A child who needs medication is with an adult whose record names all of it, and is never matched by a piece of its name.
-5. A trip is called impossible only when no valid grouping exists, and what's said to be in the way really is. The adults who are suggested are enough.
+5. A trip is called impossible only when no valid grouping exists, and what's said to be in the way really is. No ratio is blamed that covers no student. The adults who are suggested are enough.
 6. A mistake in the files, such as a misspelled name in a separation, is refused and never skipped. So is a student whose age has no ratio.
 
 ## Other rules

@@ -63,7 +63,7 @@ src/trip.stet defines a valid grouping. The proofs are about the trip as it was 
 | Searching | A trip is called impossible only when no valid grouping exists. Any grouping that's found is valid, and still is after evening out. | That the search ends, and that no index or sum in it panics. How even the sizes are. |
 | Rosters | Each adult has one roster, and each child is on exactly one. No roster breaks a ratio or a separation, and its adult may give all of its medications. Its ratio is the strictest that applies to anyone on it. | That the children are in the file's order. |
 | Printing rosters | The output is the head count and those rosters, and nothing else. Each has its adult's name and its ratio, and a row for each child with their name, their age and every medication that they need. | Laying the rows out as a table and making names safe to print, which libraries do. The wording of counts, and that a row names no other medication. |
-| Explaining | Each conflict has only this trip's own people, ratios, needs and separations, and is impossible by itself. For each student whom no adult can take, one of them shows why. The trip is possible with the suggested adults. | Putting those into words. That a conflict has nothing to spare, and that no fewer adults would do, on small trips. |
+| Explaining | Each conflict has only this trip's own people, ratios, needs and separations, and is impossible by itself. Each of its ratios covers a student. For each student whom no adult can take, a conflict shows why. The trip is possible with the suggested adults. | Putting those into words. That a conflict has nothing to spare, and that no fewer adults would do, on small trips. |
 
 A grouping is also checked against the definition on every run, though that check is proved never to fail.
 

@@ -2,7 +2,7 @@
 // together, and what would help. Both come from trying variations of the trip.
 import ./puzzle { Puzzle, indexes }
 import ./search
-import ./trip { Adult, Medication, Student, Trip, is_impossible }
+import ./trip { Adult, Medication, Student, Trip, is_impossible, is_valid }
 
 // An explanation takes many searches, so each is kept short. One that stays undecided only makes
 // the explanation longer or less precise.
@@ -88,7 +88,23 @@ pub fn explain(trip: Trip) -> Explanation uses nothing {
   claim explains_the_stranded(result.conflicts, trip)
   claim result.remedy.is_enough_for(trip)
 
-  Explanation { conflicts: find_conflicts(trip), remedy: find_remedy(trip) }
+  var conflicts = find_conflicts(trip)
+  for edit conflict in conflicts { drop_idle_ratios(edit conflict) }
+  Explanation { conflicts, remedy: find_remedy(trip) }
+}
+
+// Narrowing drops these too, but on a hard trip it may give up first.
+fn drop_idle_ratios(edit conflict: Trip) {
+  claim has_no_idle_ratio(conflict)
+  claim conflict == Trip { ..old conflict, ratios: conflict.ratios }
+  claim every ratio in conflict.ratios { (old conflict).ratios.has(ratio) }
+  claim if is_impossible(old conflict) { is_impossible(conflict) }
+
+  conflict.ratios =
+    conflict.ratios.filter(ratio => conflict.students.any(student => ratio.covers(student.age)))
+  prove every grouping: List<Size> {
+    if is_valid(conflict, grouping) { is_valid(old conflict, grouping) }
+  }
 }
 
 // Gives a conflict for each student whom no adult can take, and one more if that isn't all.
