@@ -32,3 +32,62 @@ awk 'BEGIN {
 
 expect_impossible "two classes of 25"
 diff expected out
+
+# Draws two to four classes of up to 30, and prints the remedy that they need. The ratios needn't
+# rise with age, and the rows and lines may be in any order.
+draw() {
+  awk -v state="$1" '
+    function below(n) { state = state * 16807 % 2147483647; return state % n }
+    function write(lines, count, file,    at, pick) {
+      for (at = 0; at < count; at++) {
+        pick = is_shuffled ? at + below(count - at) : at
+        print lines[pick] > file
+        lines[pick] = lines[at]
+      }
+    }
+
+    BEGIN {
+      for (i = 0; i < 3; i++) below(2)
+      is_shuffled = below(3)
+      for (age = 4; age < 14; age++) {
+        limit[age] = 1 + below(12)
+        rules[rule_count++] = "age " age ": " limit[age]
+      }
+
+      classes = 2 + below(3)
+      for (class = 0; class < classes; class++) {
+        size[class] = below(4) ? 30 - below(6) : 1 + below(30)
+        spread = below(2) ? 1 + below(2) : 1 + below(10)
+        youngest = 4 + below(11 - spread)
+        for (i = 0; i < size[class]; i++) {
+          age = youngest + below(spread)
+          with_limit[class, limit[age]]++
+          rows[row_count++] = "C" class "-" i "," age ","
+          for (other = 0; other < class; other++) for (j = 0; j < size[other]; j++) {
+            rules[rule_count++] = "apart: C" other "-" j "; C" class "-" i
+          }
+        }
+
+        # The strictest children get adults first, and leave any spare seats to the next.
+        spare = 0
+        for (each = 1; each <= 12; each++) {
+          for (spare -= with_limit[class, each]; spare < 0; spare += each) needed++
+        }
+      }
+
+      short = below(3) ? 1 : 1 + below(needed - 1)
+      print "name,medications" > "adults"
+      for (i = 0; i < needed - short; i++) print "T" i "," > "adults"
+      print "name,age,medications" > "students"
+      write(rows, row_count, "students")
+      write(rules, rule_count, "rules")
+      print "It would be possible with " short " more adult" (short == 1 ? "." : "s.")
+    }'
+}
+
+for seed in $(seq 40); do
+  draw "$seed" > expected
+  expect_impossible "seed $seed"
+  tail -n 1 out | diff expected - || { echo "seed $seed: the remedy is wrong"; exit 1; }
+  if grep 'The 0 students' out; then echo "seed $seed: that ratio covers nobody"; exit 1; fi
+done
