@@ -1,5 +1,6 @@
 // Says why a trip is impossible, by finding a few of its demands that already can't be met
 // together, and what would help. Both come from trying variations of the trip.
+import ./classes
 import ./puzzle { Puzzle, indexes }
 import ./search
 import ./trip { Adult, Medication, Student, Trip, is_impossible, is_valid }
@@ -8,6 +9,10 @@ import ./trip { Adult, Medication, Student, Trip, is_impossible, is_valid }
 // the explanation longer or less precise.
 const turns_per_trial = 2
 const max_undecided_trials = 10
+
+// Classes take a separation for each pair of children, and each demand costs a search or two. So a
+// conflict between classes that has more demands than this is narrowed by counting instead.
+const max_searched_demands = 100
 
 // Each conflict is the trip with the same people, but only some of its ratios, needs and
 // separations.
@@ -219,6 +224,12 @@ fn narrow(trip: Trip, conflict: Conflict) -> Conflict {
   claim is_conflict_in(result.part, trip)
 
   var kept = of_one_kind(trip, conflict.demands) else conflict
+  if kept.demands.size > max_searched_demands
+      and between_classes(trip, kept.demands) is some(counted) {
+    kept = counted
+    if kept.demands.size > max_searched_demands { return kept }
+  }
+
   var run = kept.demands.size, undecided = 0
   while run > 0 {
     var at: Size = 0
@@ -254,6 +265,39 @@ fn of_one_kind(trip: Trip, demands: [Demand]) -> Conflict? {
   }
 
   none
+}
+
+// Just the ratios and separations that it takes to count more adults for some classes than there
+// are.
+fn between_classes(trip: Trip, demands: [Demand]) -> Conflict? {
+  claim if result is some(found) { is_conflict_in(found.part, trip) }
+
+  var counted = demands.filter(demand => demand is not :need(_, _))
+  var pairs = try pairs_that_count(trip, counted)
+  for spare in demands.filter(demand => demand is :ratio(_)) {
+    fewer = counted.filter(demand => demand != spare)
+    pairs = pairs_that_count(trip, fewer) else continue
+    counted = fewer
+  }
+
+  // A separation is kept if it parts one of the pairs, and no earlier one has.
+  var kept = counted.filter(demand => demand is :ratio(_))
+  for demand in counted {
+    :separation(index) = demand else continue
+    unparted = pairs.size
+    for one in trip.separations[index].students {
+      for other in trip.separations[index].students { _ = pairs.swap_remove((one, other)) }
+    }
+
+    if pairs.size < unparted { kept.push(demand) }
+  }
+
+  :conflict(found) = try_demands(trip, kept) else return none
+  found
+}
+
+fn pairs_that_count(trip: Trip, demands: [Demand]) -> Set<(Size, Size)>? {
+  classes.pairs_to_blame(Puzzle.of(with_only(trip, demands)))
 }
 
 fn needed_medications(trip: Trip) -> Map<Text, Medication> {

@@ -1,5 +1,5 @@
-import ./samples { has_grouping, medication, plain_trip, small_trip }
-import ./trip { Separation }
+import ./samples { classes_trip, has_grouping, medication, plain_trip, small_trip }
+import ./trip { Ratio, Separation }
 
 fn has_only_demands_of(part: Trip, trip: Trip) -> Bool {
   part.adults == trip.adults
@@ -87,4 +87,28 @@ test "one conflict is picked out of a large trip" {
   expect conflict.students.filter(each => each.needs.size > 0).map(each => each.name)
     == ["S40", "S41"]
   expect explanation.remedy == Remedy { adults: 1, may_give: [medication(0)] }
+}
+
+test "only the separations and ratios that make classes short of adults are blamed" {
+  // Three of these classes already need 6 adults, and still would with 11 children each.
+  var trip = classes_trip(List.filled(4, List.filled(12, 10)), 5)
+  trip.separations += trip.separations.reversed() + [Separation { students: [46, 47] }]
+  trip.ratios.push(Ratio { youngest: 0, oldest: none, limit: 20 })
+  trip.students[47].needs = [medication(0)]
+  trip.adults[0].may_give = [medication(0)]
+
+  explanation = explain(trip)
+  [conflict] = explanation.conflicts else panic("there's one conflict")
+  expect conflict.ratios == [trip.ratios[2]] and conflict.students[47].needs.is_empty()
+  expect conflict.separations.size == 3 * 11 * 11
+  expect explanation.remedy == Remedy { adults: 3, may_give: [] }
+}
+
+test "a child who has to go alone anyway has no separation blamed" {
+  var trip = classes_trip([[5, 5], List.filled(21, 10), List.filled(21, 10)], 7)
+  trip.ratios[0].limit = 1
+
+  [conflict] = explain(trip).conflicts else panic("there's one conflict")
+  expect conflict.ratios == [trip.ratios[0], trip.ratios[2]]
+  expect conflict.separations == trip.separations.filter(each => each.students[0] >= 2)
 }

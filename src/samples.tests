@@ -97,3 +97,20 @@ pub fn plain_trip(ages: [(Int, Int)], adult_count: Int) -> Trip {
     ],
   }
 }
+
+// A plain trip of classes with these ages, and a separation for each pair from different classes.
+pub fn classes_trip(classes: [List<Int>], adult_count: Int) -> Trip {
+  var trip = plain_trip([], adult_count)
+  for ages in classes {
+    earlier = trip.students.size
+    for age in ages {
+      student = trip.students.size
+      trip.students.push(Student { name: "S{student}", age })
+      for other in 0..earlier {
+        trip.separations.push(Separation { students: [other, student] })
+      }
+    }
+  }
+
+  trip
+}

@@ -2,6 +2,7 @@
 // nothing, it rules the choice out. Floors are chosen first, since once each group's ratio is
 // known, seating does all the rest apart from separating rivals.
 import ./bottlenecks { Bottlenecks }
+import ./classes
 import ./puzzle { Choice, Puzzle, indexes }
 import ./shuffle { Shuffle }
 import ./trip { group_size }
@@ -32,6 +33,8 @@ pub fn solve(puzzle: Puzzle, max_turns: Int? = none) -> Outcome {
   claim if result is :undecided { max_turns is not none }
   claim if result is :found(grouping) { puzzle.permits(grouping) }
   claim if result is :impossible { puzzle.has_no_solution() }
+
+  if classes.find_short_of_adults(puzzle) is not none { return :impossible }
 
   var search = Search.of(puzzle), shuffle = Shuffle(puzzle)
   var turns = 0, steps = max(first_turn_steps, puzzle.groups.size)

@@ -101,7 +101,7 @@ fn is_accurate_clique(puzzle: Puzzle, in_pool: [Bool], limit: Size, clique: [Siz
   ) and are_distinct(clique)
 }
 
-fn are_distinct(children: [Size]) -> Bool {
+pub fn are_distinct(children: [Size]) -> Bool {
   claim if result { children.all_distinct(child => child) }
 
   if children.size < 2 { return true }

@@ -1,0 +1,140 @@
+// Counts the adults that classes need. A class here is any set of children who can't share a group
+// with a child of another class, so each class needs adults of its own. The rules don't name
+// classes, and they're found from the separations.
+import ./puzzle { Puzzle, indexes }
+import ./shortage { are_distinct }
+
+// Its children, with the strictest first.
+pub type Class = List<Size>
+
+// Looks for classes who need more adults than there are.
+pub fn find_short_of_adults(puzzle: Puzzle) -> List<Class>? {
+  claim if result is not none { puzzle.has_no_solution() }
+
+  classes = try propose(puzzle)
+  if rule_out(puzzle, classes) { classes } else { none }
+}
+
+// If some classes are short of adults, gives pairs of rivals who are enough to make them so.
+pub fn pairs_to_blame(puzzle: Puzzle) -> Set<(Size, Size)>? {
+  var pairs = Set<(Size, Size)>(), earlier = List<Size>()
+  for class in trimmed(puzzle, try find_short_of_adults(puzzle)) {
+    children = class.filter(child => not goes_alone(puzzle, child))
+    for child in children { pairs.extend(earlier.map(other => (other, child))) }
+    earlier.append(children)
+  }
+
+  pairs
+}
+
+// Leaves out each child without whom the classes are still short of adults.
+fn trimmed(puzzle: Puzzle, take classes: List<Class>) -> List<Class> {
+  var needed = total_needed(puzzle, classes)
+  for edit class in classes {
+    for spare in copy class {
+      smaller = class.filter(child => child != spare)
+      saved = adults_needed(puzzle, class) - adults_needed(puzzle, smaller)
+      if needed - saved > puzzle.groups.size {
+        needed -= saved
+        class = smaller
+      }
+    }
+  }
+
+  classes
+}
+
+// Goes by the puzzle alone, so that a mistake in finding the classes can only cost time.
+fn rule_out(puzzle: Puzzle, classes: [Class]) -> Bool {
+  claim if result { puzzle.has_no_solution() }
+
+  var counted = List<Size>(), needed = 0
+  for class in classes {
+    if not is_class(puzzle, class, counted) { return false }
+    needed += adults_needed(puzzle, class)
+    counted.extend(class)
+  }
+
+  needed > puzzle.groups.size
+}
+
+fn is_class(puzzle: Puzzle, class: [Size], others: [Size]) -> Bool {
+  class.all(child => child < puzzle.children.size)
+    and are_distinct(class)
+    and class.map(child => puzzle.children[child].limit).is_sorted()
+    and class.all(child => others.all(other => is_kept_from(puzzle, child, other)))
+}
+
+fn is_kept_from(puzzle: Puzzle, child: Size, other: Size) -> Bool {
+  puzzle.children[child].rivals.has(other) or (goes_alone(puzzle, child) and other != child)
+}
+
+fn goes_alone(puzzle: Puzzle, child: Size) -> Bool { puzzle.children[child].limit == 1 }
+
+// The strictest child who's left starts each group, and the next ones fill it.
+fn adults_needed(puzzle: Puzzle, class: [Size]) -> Int {
+  var adults = 0, seats = 0
+  for at, child in class {
+    if at >= seats {
+      adults += 1
+      seats += puzzle.children[child].limit
+    }
+  }
+
+  adults
+}
+
+fn total_needed(puzzle: Puzzle, classes: [Class]) -> Int {
+  classes.sum(class => adults_needed(puzzle, class))
+}
+
+// Tries all the children who have rivals. One who's in none of the classes would run those
+// together, so it then tries each child's rivals, with whoever is a rival of them all.
+fn propose(puzzle: Puzzle) -> List<Class>? {
+  everyone = indexes(puzzle.children.size)
+  alone = everyone.filter(child => goes_alone(puzzle, child))
+  with_rivals = everyone.filter(child => not puzzle.children[child].rivals.is_empty())
+  if propose_among(puzzle, with_rivals, alone) is some(classes) { return classes }
+
+  for rivals in Set.of(with_rivals.map(child => puzzle.children[child].rivals)) {
+    children = rivals + rivals_of_all(puzzle, rivals)
+    if propose_among(puzzle, children, alone) is some(classes) { return classes }
+  }
+
+  none
+}
+
+// A child who has to go alone is a class of one, whatever the separations.
+fn propose_among(puzzle: Puzzle, children: [Size], alone: [Size]) -> List<Class>? {
+  classes = split(puzzle, children.filter(child => not goes_alone(puzzle, child)))
+  if total_needed(puzzle, classes) + alone.size <= puzzle.groups.size { return none }
+  classes + alone.map(child => List.filled(1, child))
+}
+
+fn rivals_of_all(puzzle: Puzzle, children: [Size]) -> List<Size> {
+  var counts = Map<Size, Int>()
+  for child in children {
+    for rival in puzzle.children[child].rivals { counts.increment(rival) }
+  }
+
+  counts.retain((_, count) => count == children.size)
+  counts.keys()
+}
+
+// Divides the children into as many classes as it can. Any two who aren't rivals are classmates.
+fn split(puzzle: Puzzle, take children: List<Size>) -> List<Class> {
+  var classes = List<Class>()
+  while children.pop() is some(first) {
+    var class: Class = [first], at: Size = 0
+    while at < class.size and not children.is_empty() {
+      rivals = Set.of(puzzle.children[class[at]].rivals)
+      class.append(children.filter(child => not rivals.has(child)))
+      children.retain(child => rivals.has(child))
+      at += 1
+    }
+
+    classes.push(class.sorted_by(child => (puzzle.children[child].limit, child)))
+  }
+
+  classes
+}
