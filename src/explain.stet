@@ -10,9 +10,10 @@ import ./trip { Adult, Medication, Student, Trip, is_impossible, is_valid }
 const turns_per_trial = 2
 const max_undecided_trials = 10
 
-// Classes take a separation for each pair of children, and each demand costs a search or two. So a
-// conflict between classes that has more demands than this is narrowed by counting instead.
-const max_searched_demands = 100
+// Classes who are kept apart can have thousands of separations, which is too many to try one by
+// one. A trial's work is the number of its demands, and many times that if it stays undecided.
+const max_work_on_classes = 60_000
+const undecided_work_factor = 100
 
 // Each conflict is the trip with the same people, but only some of its ratios, needs and
 // separations.
@@ -217,33 +218,44 @@ fn try_demands(trip: Trip, demands: [Demand]) -> Finding {
   }
 }
 
-// Drops every demand that the others are impossible without: large runs first, and then single
-// ones.
 fn narrow(trip: Trip, conflict: Conflict) -> Conflict {
   proved require is_conflict_in(conflict.part, trip)
   claim is_conflict_in(result.part, trip)
 
-  var kept = of_one_kind(trip, conflict.demands) else conflict
-  if kept.demands.size > max_searched_demands
-      and between_classes(trip, kept.demands) is some(counted) {
-    kept = counted
-    if kept.demands.size > max_searched_demands { return kept }
+  var searched = of_one_kind(trip, conflict.demands) else conflict
+  var counted = between_classes(trip, searched.demands) else {
+    _ = searched.drop_spares(trip, max_work: Int.max_value())
+    return searched
   }
 
-  var run = kept.demands.size, undecided = 0
+  if searched.drop_spares(trip, max_work_on_classes) { return searched }
+  _ = counted.drop_spares(trip, max_work_on_classes)
+  if searched.demands.size < counted.demands.size { searched } else { counted }
+}
+
+// Drops every demand that the others are impossible without: large runs first, and then single
+// ones. Returns whether it's sure to have dropped them all.
+fn Conflict.drop_spares(edit self, trip: Trip, max_work: Int) -> Bool {
+  proved require is_conflict_in(@part, trip)
+  claim is_conflict_in(@part, trip)
+
+  var run = @demands.size, undecided = 0, work = 0
   while run > 0 {
     var at: Size = 0
-    while at < kept.demands.size and undecided < max_undecided_trials {
-      end = min(at + run, kept.demands.size)
-      finding = try_demands(trip, kept.demands[..at] + kept.demands[end..])
+    while at < @demands.size {
+      if undecided >= max_undecided_trials or work >= max_work { return false }
+      end = min(at + run, @demands.size)
+      others = @demands[..at] + @demands[end..]
+      finding = try_demands(trip, others)
+      work += others.size * if finding is :undecided { undecided_work_factor } else { 1 }
       if finding is :undecided { undecided += 1 }
-      if finding is :conflict(smaller) { kept = smaller } else { at = end }
+      if finding is :conflict(smaller) { self = smaller } else { at = end }
     }
 
     run /= 2
   }
 
-  kept
+  undecided == 0
 }
 
 // A conflict is easier to follow, and quicker to narrow, if it's about one kind of thing: the

@@ -112,3 +112,15 @@ test "a child who has to go alone anyway has no separation blamed" {
   expect conflict.ratios == [trip.ratios[0], trip.ratios[2]]
   expect conflict.separations == trip.separations.filter(each => each.students[0] >= 2)
 }
+
+test "small classes get a conflict with nothing to spare, where a count would blame more" {
+  // The 13 young children take 7 adults whoever they're with, so their separations don't matter.
+  var trip = classes_trip([List.filled(7, 5), List.filled(6, 5), List.filled(5, 7), [7, 10]], 9)
+  trip.ratios[0].limit = 2
+  trip.ratios[1].limit = 3
+  trip.separations.sort_by(each => each.students[0])
+
+  [conflict] = explain(trip).conflicts else panic("there's one conflict")
+  expect conflict.separations.all(each => each.students[0] >= 13)
+  expect each_without_one(conflict).all(each => search.solve(Puzzle.of(each)) is :found(_))
+}
