@@ -2,7 +2,9 @@
 // with a child of another class, so each class needs adults of its own. The rules don't name
 // classes, and they're found from the separations.
 import ./puzzle { Puzzle, indexes }
-import ./shortage { are_distinct }
+import ./shortage { are_distinct, taken, taken_fit_in_group }
+
+part proofs/classes
 
 // Its children, with the strictest first.
 pub type Class = List<Size>
@@ -49,16 +51,41 @@ fn rule_out(puzzle: Puzzle, classes: [Class]) -> Bool {
   claim if result { puzzle.has_no_solution() }
 
   var counted = List<Size>(), needed = 0
+  prove every grouping: List<Size> { take_up(counted, grouping, 0) } by {
+    prove are_leaders(counted, grouping, [])
+  }
+
   for class in classes {
+    invariant every grouping: List<Size> {
+      if puzzle.is_solved_by(grouping) { take_up(counted, grouping, needed) }
+    }
+
     if not is_class(puzzle, class, counted) { return false }
-    needed += adults_needed(puzzle, class)
+    adults = adults_needed(puzzle, class)
+    prove every grouping: List<Size> {
+      if puzzle.is_solved_by(grouping) { take_up(counted + class, grouping, needed + adults) }
+    } by {
+      adults_add_up(puzzle, class, counted, grouping, adults, needed)
+    }
+
+    needed += adults
     counted.extend(class)
+  }
+
+  prove every grouping: List<Size> {
+    if puzzle.is_solved_by(grouping) { needed <= puzzle.groups.size }
+  } by {
+    no_more_than_there_are(puzzle, counted, grouping, needed)
   }
 
   needed > puzzle.groups.size
 }
 
 fn is_class(puzzle: Puzzle, class: [Size], others: [Size]) -> Bool {
+  claim if result {
+    is_in_order(puzzle, class) and are_apart(puzzle, class, others)
+  }
+
   class.all(child => child < puzzle.children.size)
     and are_distinct(class)
     and class.map(child => puzzle.children[child].limit).is_sorted()
@@ -73,9 +100,33 @@ fn goes_alone(puzzle: Puzzle, child: Size) -> Bool { puzzle.children[child].limi
 
 // The strictest child who's left starts each group, and the next ones fill it.
 fn adults_needed(puzzle: Puzzle, class: [Size]) -> Int {
+  claim every grouping: List<Size> {
+    if puzzle.is_solved_by(grouping) and is_in_order(puzzle, class) {
+      take_up(class, grouping, result)
+    }
+  }
+
   var adults = 0, seats = 0
+  prove every grouping: List<Size> { seat_at_most(class, grouping, 0, 0) } by {
+    prove are_leaders(class, grouping, []) and seated(class, grouping, []) == 0
+  }
+
   for at, child in class {
+    invariant every grouping: List<Size> {
+      if puzzle.is_solved_by(grouping) and is_in_order(puzzle, class) {
+        seat_at_most(class, grouping, adults, seats)
+      }
+    }
+
     if at >= seats {
+      prove every grouping: List<Size> {
+        if puzzle.is_solved_by(grouping) and is_in_order(puzzle, class) {
+          seat_at_most(class, grouping, adults + 1, seats + puzzle.children[child].limit)
+        }
+      } by {
+        one_more_adult(puzzle, class, grouping, adults, seats, at)
+      }
+
       adults += 1
       seats += puzzle.children[child].limit
     }

@@ -74,11 +74,11 @@ spec fn seats_at(tier: Tier, puzzle: Puzzle, in_pool: [Bool], adult: Int) -> Int
 }
 
 // How many of these children this adult has.
-spec fn taken(children: [Size], grouping: [Size], adult: Int) -> Int {
+pub spec fn taken(children: [Size], grouping: [Size], adult: Int) -> Int {
   children.count(child => child < grouping.size and grouping[child] == adult)
 }
 
-proof fn taken_fit_in_group(children: [Size], grouping: [Size], adult: Size) {
+pub proof fn taken_fit_in_group(children: [Size], grouping: [Size], adult: Size) {
   require children.all_distinct(child => child)
   claim taken(children, grouping, adult) <= group_size(grouping, adult)
   decreases children.size
