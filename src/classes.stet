@@ -51,10 +51,6 @@ fn rule_out(puzzle: Puzzle, classes: [Class]) -> Bool {
   claim if result { puzzle.has_no_solution() }
 
   var counted = List<Size>(), needed = 0
-  prove every grouping: List<Size> { take_up(counted, grouping, 0) } by {
-    prove are_leaders(counted, grouping, [])
-  }
-
   for class in classes {
     invariant every grouping: List<Size> {
       if puzzle.is_solved_by(grouping) { take_up(counted, grouping, needed) }

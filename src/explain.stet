@@ -3,7 +3,7 @@
 import ./classes
 import ./puzzle { Puzzle, indexes }
 import ./search
-import ./trip { Adult, Medication, Student, Trip, is_impossible, is_valid }
+import ./trip { Adult, Medication, Student, Trip, is_impossible }
 
 // An explanation takes many searches, so each is kept short. One that stays undecided only makes
 // the explanation longer or less precise.
@@ -108,9 +108,6 @@ fn drop_idle_ratios(edit conflict: Trip) {
 
   conflict.ratios =
     conflict.ratios.filter(ratio => conflict.students.any(student => ratio.covers(student.age)))
-  prove every grouping: List<Size> {
-    if is_valid(conflict, grouping) { is_valid(old conflict, grouping) }
-  }
 }
 
 // Gives a conflict for each student whom no adult can take, and one more if that isn't all.

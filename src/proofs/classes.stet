@@ -55,15 +55,6 @@ proof fn seated_by_one_more(class: [Size], grouping: [Size], adults: [Size], adu
     <= seated(class, grouping, adults) + taken(class, grouping, adult)
 }
 
-proof fn someone_is_left(class: [Size], grouping: [Size], adults: [Size], at: Size) {
-  require seated(class, grouping, adults) <= at < class.size
-  require every child in class { child < grouping.size }
-  claim any left in 0..=at { not adults.has(grouping[class[left]]) }
-
-  prove class == class[..at + 1] + class[at + 1..]
-  prove seated(class[..at + 1], grouping, adults) <= at
-}
-
 // These adults can't have all the children up to `at`. So one of those children has another adult,
 // whose group is no larger than the limit at `at`.
 proof fn one_more_adult(
@@ -87,7 +78,6 @@ proof fn one_more_adult(
       seat_at_most(class, grouping, count + 1, more_seats)
     }
   } by {
-    someone_is_left(class, grouping, adults, at)
     prove every left in 0..=at {
       if not adults.has(grouping[class[left]]) {
         seat_at_most(class, grouping, count + 1, more_seats)
@@ -96,23 +86,7 @@ proof fn one_more_adult(
       spec adult = grouping[class[left]]
       seated_by_one_more(class, grouping, adults, adult)
       taken_fit_in_group(class, grouping, adult)
-      prove leads(class, grouping, adult)
-      prove are_leaders(class, grouping, adults + [adult])
       pigeonhole_in_range(adults + [adult], each => each, 0, puzzle.groups.size)
-      prove seated(class, grouping, adults + [adult]) <= more_seats
-    }
-  }
-}
-
-proof fn no_adult_has_both(puzzle: Puzzle, class: [Size], others: [Size], grouping: [Size]) {
-  require puzzle.is_solved_by(grouping), are_apart(puzzle, class, others)
-  claim every child in class {
-    every other in others {
-      if other < grouping.size { grouping[child] != grouping[other] }
-    }
-  } by {
-    if other != child {
-      taken_fit_in_group([child, other], grouping, grouping[child])
     }
   }
 }
@@ -129,7 +103,6 @@ proof fn adults_add_up(
   require take_up(class, grouping, for_class), take_up(others, grouping, for_others)
   claim take_up(others + class, grouping, for_others + for_class)
 
-  no_adult_has_both(puzzle, class, others, grouping)
   prove every ours: List<Size> {
     every theirs: List<Size> {
       if are_leaders(class, grouping, ours) and are_leaders(others, grouping, theirs) {
@@ -137,8 +110,7 @@ proof fn adults_add_up(
       }
     }
   } by {
-    prove every adult in ours { not theirs.has(adult) }
-    prove are_leaders(others + class, grouping, theirs + ours)
+    prove every adult in ours { not theirs.has(adult) }  // Nobody has children from both sides.
     pigeonhole_in_range(theirs + ours, adult => adult, 0, puzzle.groups.size)
   }
 }
