@@ -241,7 +241,7 @@ test "decides a trip that no count of seats rules out" with scenarios {
     write_file("adults", "name,medications\nA,\nB,\nC,\nD,\n")
     write_file("rules", rules + pairs.map(((a, b)) => "apart: S{a}; S{b}\n").join(""))
     output = run()
-    expect output.exit_code == 1
+    expect output.exit_code == 1 and not output.stdout.contains("The 0 students")
     expect output.stdout.ends_with("\nIt would be possible with 1 more adult.\n")
   })
 }
