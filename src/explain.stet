@@ -11,7 +11,8 @@ const turns_per_trial = 2
 const max_undecided_trials = 10
 
 // Classes who are kept apart can have thousands of separations, which is too many to try one by
-// one. A trial's work is the number of its demands, and many times that if it stays undecided.
+// one. A trial's work is the number of its students and demands, and many times that if it stays
+// undecided.
 const max_work_on_classes = 60_000
 const undecided_work_factor = 100
 
@@ -215,6 +216,7 @@ fn try_demands(trip: Trip, demands: [Demand]) -> Finding {
   }
 }
 
+// A search that finishes leaves nothing to spare. Counting classes is quicker, but may leave some.
 fn narrow(trip: Trip, conflict: Conflict) -> Conflict {
   proved require is_conflict_in(conflict.part, trip)
   claim is_conflict_in(result.part, trip)
@@ -244,7 +246,8 @@ fn Conflict.drop_spares(edit self, trip: Trip, max_work: Int) -> Bool {
       end = min(at + run, @demands.size)
       others = @demands[..at] + @demands[end..]
       finding = try_demands(trip, others)
-      work += others.size * if finding is :undecided { undecided_work_factor } else { 1 }
+      factor = if finding is :undecided { undecided_work_factor } else { 1 }
+      work += factor * (trip.students.size + others.size)
       if finding is :undecided { undecided += 1 }
       if finding is :conflict(smaller) { self = smaller } else { at = end }
     }
