@@ -44,6 +44,8 @@ All three are UTF-8, and example/ has one of each.
 | `ages 6-8: 4` | A group with anyone aged 6, 7 or 8 has at most 4 children. `age 5: 3` and `ages 9+: 6` work too. |
 | `apart: Jo Reyes; Gus Berg; Ms Reyes` | No two of these people, students or adults, share a group. |
 
+To keep classes apart, write an `apart` line for each pair of children from different classes.
+
 Separate medications with semicolons, and leave commas out of their names. A cell of medications with a comma in it is refused, though a person's name may have one.
 
 | A whole cell, or a whole part between semicolons, in any case | Meaning |
@@ -59,18 +61,20 @@ src/trip.stet defines a valid grouping. The proofs are about the trip as it was 
 
 | About | Proved | Only tested |
 |-|-|-|
-| Reading | Every student's age has a ratio. Reading a cell of medications leaves none out and makes none up, and reading a separation leaves out no name. | That every row and line is read, and into the right person or rule. Ages, ratios, where one medication ends, matching spellings, and the other refusals. |
-| Searching | A trip is called impossible only when no valid grouping exists. Any grouping that's found is valid, and still is after evening out. | That the search ends, and that no index or sum in it panics. How even the sizes are. |
+| Reading | Every student's age has a ratio. Reading a cell of medications leaves none out and makes none up, and each is a whole part between semicolons. A cell with a comma or a yes is refused, and no word for none is taken for a medication. Reading a separation leaves out no name. | That every row and line is read, and into the right person or rule. That a good cell is accepted, and that no other word means none. Ages, ratios, matching spellings, and the other refusals. |
+| Searching | A trip is called impossible only when no valid grouping exists. Any grouping that's found is valid, and still is after evening out. | That the search ends, how long it takes, and that no index or sum in it panics. How even the sizes are. |
 | Rosters | Each adult has one roster, and each child is on exactly one. No roster breaks a ratio or a separation, and its adult may give all of its medications. Its ratio is the strictest that applies to anyone on it. | That the children are in the file's order. |
 | Printing rosters | The output is the head count and those rosters, and nothing else. Each has its adult's name and its ratio, and a row for each child with their name, their age and every medication that they need. | Laying the rows out as a table and making names safe to print, which libraries do. The wording of counts, and that a row names no other medication. |
-| Explaining | Each conflict has only this trip's own people, ratios, needs and separations, and is impossible by itself. Each of its ratios covers a student. For each student whom no adult can take, a conflict shows why. The trip is possible with the suggested adults. | Putting those into words. That a conflict has nothing to spare, and that no fewer adults would do, on small trips. |
+| Explaining | Each conflict has only this trip's own people, ratios, needs and separations, and is impossible by itself. Each of its ratios covers a student. For each student whom no adult can take, a conflict shows why. The trip is possible with the suggested adults. | Putting those into words. That a conflict has nothing to spare, on small trips. That no fewer adults would do, on those and on classes who are kept apart. |
 
 A grouping is also checked against the definition on every run, though that check is proved never to fail.
 
 The tests write random trips out as files, in the forms that are allowed, and expect to read the same trips back. They run the command on such files, and check what it prints against a slow model of the rules. Thousands of small trips are compared with trying every grouping. The exit codes are only tested too.
 
 ## How long it takes
-Most trips of up to 500 students take well under a second, and 20,000 with some spare adults took 8 seconds. But no method is quick for every trip, and the search goes on until it knows. In random trips of up to 500 students that had few or no spare adults, about 1 in 100 took over 10 seconds. Tight trips of thousands, or tangled separations, can take minutes or far longer. Two classes of 17 who are kept apart, with one adult too few, took 17 seconds, and two of 25 took over 9 minutes. It says so on standard error when a search is slow. Ctrl-C is safe, as nothing is saved.
+Most trips of up to 500 students take well under a second, and 20,000 with some spare adults took 8 seconds. But no method is quick for every trip, and the search goes on until it knows. In random trips of up to 500 students that had few or no spare adults, about 1 in 100 took over 10 seconds. Tight trips of thousands, or tangled separations, can take minutes or far longer. It says so on standard error when a search is slow. Ctrl-C is safe, as nothing is saved.
+
+Classes who are kept apart are counted one by one, by their ratios. If they need more adults than there are, the whole answer for up to four classes of up to 30 comes within 10 seconds, whatever their ages and order. The slowest random ones took about 3 seconds, or 5 with dozens of medications. Other hard trips may still be slow, even ones with classes, if that count doesn't rule them out.
 
 ## The code
 | In src/ | Job |
@@ -81,5 +85,6 @@ Most trips of up to 500 students take well under a second, and 20,000 with some 
 | puzzle, search | The exhaustive search, and the choices that it makes |
 | shuffle | A quick search that finds most groupings first |
 | shortage, bottlenecks, seating | Counting seats to cut the search short: the proved check, and what proposes to it |
+| classes | Finds classes who are kept apart, and counts the adults that they need |
 | groups | Lists of each adult's children, for shuffle and balance |
 | balance, explain | Even sizes, and conflicts and remedies |
