@@ -8,8 +8,9 @@ None.
 2. No group is larger than the strictest ratio of anyone in it allows.
 3. People who must be kept apart never share a group, whether they're children or adults.
 4. A child who needs medication is with an adult whose record names all of it, and is never matched by a piece of its name.
-5. A trip is called impossible only when no valid grouping exists, and what's said to be in the way really is. No ratio is blamed that covers no student. The adults who are suggested are enough.
+5. A trip is called impossible only when no valid grouping exists, and what's said to be in the way really is. No ratio is blamed that covers no student. The adults who are suggested are enough, and more adults are said to be no help just when no number of them would do, whatever they may give.
 6. A mistake in the files, such as a misspelled name in a separation, is refused and never skipped. So is a student whose age has no ratio.
+7. A tied set always shares one group, and an adult with an `only` rule has exactly those students. No ratio, separation or medication gives way to that.
 
 ## Other rules
 - A group has exactly one adult. So a child who needs two medications needs one adult who may give both, and two adults who must be kept apart always are.
@@ -17,12 +18,14 @@ None.
 - Where ratios overlap, the strictest applies. A ratio counts children, and not the adult.
 - Names and medications match whatever their case, the space around and between their words, their invisible marks, and their style of quotes and dashes. Any other difference counts, as in `EpiPen` and `Epi Pen`, or Turkish İ and i.
 - In a cell of medications, a semicolon inside brackets is refused.
-- A semicolon in a separation always ends a name, so someone with one in their name can't be kept apart.
+- A semicolon in a rule always ends a name, so someone with one in their name can't be kept apart or tied.
 - An unknown column is refused, since it might hold a medication. A row whose cells are all blank is passed over.
 - A later row with a cell that's just `name` or `medications` is refused as a second header.
 - A cell that goes on to another line is refused, since stray quotes might have swallowed a row.
 - A line of the rules ends with LF or CR LF. Any other line break inside one is refused, even in a comment, since it might hide a rule.
-- Sizes are evened out until no child could move to a group that's smaller by two or more. That isn't always the most even grouping there is, and children of one age aren't kept together.
+- Sizes are evened out until no child or tied set could move to another group, within the rules, and leave those two closer in size. That isn't always the most even grouping there is, and children of one age aren't kept together.
 - An adult who isn't given anyone is listed with "no students".
 - The same files always give the same output, with adults and students in the files' order.
-- Each student whom no adult can take is in a conflict that shows why, which they may share with others. There's at most one more conflict, so mending those may uncover another. On a hard trip, a conflict may list more than it needs to, and the remedy may ask for more adults than the fewest that would do.
+- A conflict lists medications, separations, ties (the `together` and `only` lines) and then ratios. Ties are in the file's order, with their students in the line's order and a `together`'s adult last.
+- Each tied set that can't be a group, whatever adults are added, has a conflict that shows why, even on a trip with no adults. Those come first. Each keeps all that it takes to show that more adults wouldn't help, even if a part of it is already too much for the adults that there are.
+- Each student whom no adult can take, going by their own medications and the lines that name them or reserve an adult, is in a conflict that shows why, which they may share with others. There's at most one more conflict, so mending those may uncover another. On a hard trip, a conflict may list more than it needs to, and the remedy may ask for more adults than the fewest that would do.
