@@ -1,6 +1,6 @@
 // Random trips, and a slow model of SPEC.md that calls none of the program's code.
 import random
-import ./trip { Adult, Medication, Ratio, Separation, Student, Trip }
+import ./trip { Adult, Medication, Ratio, Separation, Student, Tie, Trip }
 
 pub fn medication(number: Int) -> Medication {
   Medication { key: "drug {number}", name: "Drug {number}" }
@@ -49,6 +49,34 @@ pub fn small_trip(seed: u64) -> Trip {
   trip
 }
 
+// Adds up to this many ties, each of which a line of the rules could give.
+pub fn add_ties(edit rng: random.Rng, edit trip: Trip, most: Int) {
+  if trip.students.is_empty() { return }
+  for _ in 0..rng.between(1, most) {
+    var tie = Tie { students: [] }
+    if trip.adults.size > 0 and rng.chance(0.4) {
+      tie.adult = rng.below(trip.adults.size)
+      tie.is_only = rng.chance(0.3)
+    }
+
+    fewest = if tie.adult is none { 2 } else { 1 }
+    for _ in 0..fewest + rng.below(4) / 3 {
+      tie.students.push_unique(rng.below(trip.students.size))
+    }
+
+    if tie.students.size >= fewest { trip.ties.push(tie) }
+  }
+}
+
+// A small trip with ties. It's eased in other ways, or few would be possible.
+pub fn tied_trip(seed: u64) -> Trip {
+  var rng = random.new(~seed), trip = small_trip(seed)
+  trip.separations.truncate(rng.below(4))
+  for edit ratio in trip.ratios { ratio.limit += rng.below(3) }
+  add_ties(edit rng, edit trip, 4)
+  trip
+}
+
 // Whether the students who have been given adults so far break no rule.
 pub fn breaks_no_rule(trip: Trip, adult_of: [Size]) -> Bool {
   for student, adult in adult_of {
@@ -59,6 +87,15 @@ pub fn breaks_no_rule(trip: Trip, adult_of: [Size]) -> Bool {
     }
 
     if not needs.all(need => trip.adults[adult].may_give.has(need)) { return false }
+  }
+
+  for tie in trip.ties {
+    var groups = Set.of(tie.students.filter_map(student => adult_of.get(student)))
+    if tie.adult is some(adult) { groups.add(adult) }
+    if groups.size > 1 { return false }
+    for student, adult in adult_of {
+      if tie.is_only and tie.adult == adult and not tie.students.has(student) { return false }
+    }
   }
 
   trip.separations.all(separation => {

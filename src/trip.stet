@@ -18,11 +18,16 @@ pub data Ratio { youngest: Age, oldest: Age?, limit: GroupLimit }
 // No two of these people may share a group.
 pub data Separation { students: List<Size>, adults: List<Size> = [] }
 
+// These students share a group, which is this adult's if there is one. If the tie `is_only`, that
+// adult has nobody else.
+pub data Tie { students: List<Size>, adult: Size? = none, is_only: Bool = false }
+
 pub data Trip {
   students: List<Student>,
   adults: List<Adult>,
   ratios: List<Ratio>,
   separations: List<Separation> = [],
+  ties: List<Tie> = [],
 }
 
 pub fn Ratio.covers(self, age: Age) -> Bool {
@@ -35,6 +40,12 @@ pub fn Adult.is_qualified(self, needed: Medication) -> Bool {
   claim result == any known in @may_give { known.key == needed.key }
 
   @may_give.any(known => known.key == needed.key)
+}
+
+// Whether the student may go with this adult, as far as this tie is concerned.
+pub fn Tie.allows(self, student: Size, adult: Size) -> Bool {
+  if @students.has(student) { return @adult is none or @adult == adult }
+  not (@is_only and @adult == adult)
 }
 
 // The most children that a group with a student of this age may have, if any ratio covers it.
@@ -70,6 +81,15 @@ pub spec fn places_everyone(trip: Trip, grouping: [Size]) -> Bool {
   grouping.size == trip.students.size and every adult in grouping { adult < trip.adults.size }
 }
 
+pub spec fn Tie.is_kept_for(self, grouping: [Size], student: Size) -> Bool {
+  if student >= grouping.size { return false }
+  adult = grouping[student]
+  if not @students.has(student) { return not (@is_only and @adult == adult) }
+  (@adult is none or @adult == adult) and every other in @students {
+    if other < grouping.size { grouping[other] == adult }
+  }
+}
+
 // Whether all of the school's rules are kept for one student.
 pub spec fn is_safe(trip: Trip, grouping: [Size], student: Size) -> Bool {
   if not places_everyone(trip, grouping) or student >= grouping.size { return false }
@@ -90,7 +110,8 @@ pub spec fn is_safe(trip: Trip, grouping: [Size], student: Size) -> Bool {
     }
   }
 
-  meets_ratios and gets_medication and is_kept_apart
+  keeps_ties = every tie in trip.ties { tie.is_kept_for(grouping, student) }
+  meets_ratios and gets_medication and is_kept_apart and keeps_ties
 }
 
 pub spec fn is_valid(trip: Trip, grouping: [Size]) -> Bool {
@@ -126,6 +147,12 @@ fn Trip.protects(self, grouping: [Size], student: Size) -> Bool {
   if @limit_for(@students[student].age) is some(limit) and size > limit { return false }
   if not @students[student].needs.all(needed => @adults[adult].is_qualified(needed)) {
     return false
+  }
+
+  for tie in @ties {
+    is_split = tie.students.has(student)
+      and tie.students.any(other => other < grouping.size and grouping[other] != adult)
+    if is_split or not tie.allows(student, adult) { return false }
   }
 
   @separations.all(

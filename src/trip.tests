@@ -1,5 +1,5 @@
 import random
-import ./samples { breaks_no_rule, small_trip }
+import ./samples { breaks_no_rule, small_trip, tied_trip }
 
 const insulin = Medication { key: "insulin", name: "Insulin" }
 const inhaler = Medication { key: "inhaler", name: "inhaler" }
@@ -50,13 +50,30 @@ test "a separation holds between students, and between a student and an adult" {
   expect not trip.accepts([1, 1, 1]) and not trip.accepts([0, 1, 0])
 }
 
+test "tied students share a group, which others may join" {
+  var trip = trip_of([9, 9, 9])
+  trip.ties = [Tie { students: [0, 1] }]
+  expect trip.accepts([0, 0, 0]) and trip.accepts([1, 1, 0]) and not trip.accepts([0, 1, 1])
+
+  trip.ties[0].adult = 1
+  expect trip.accepts([1, 1, 1]) and not trip.accepts([0, 0, 1])
+}
+
+test "an adult with an only rule has exactly those students" {
+  var trip = trip_of([9, 9, 9])
+  trip.ties = [Tie { students: [0, 1], adult: 1, is_only: true }]
+  expect trip.accepts([1, 1, 0])
+  expect not trip.accepts([1, 1, 1]) and not trip.accepts([1, 0, 0]) and not trip.accepts([0, 0, 0])
+}
+
 test "the definition of a valid grouping agrees with the slow model" {
+  has_ties = each(false, true)
   var rng = random.new(1), valid = 0
   for seed in 0..2000 {
-    trip = small_trip(u64(seed))
+    trip = if has_ties { tied_trip(u64(seed)) } else { small_trip(u64(seed)) }
     if trip.adults.is_empty() { continue }
 
-    for _ in 0..10 {
+    for _ in 0..if has_ties { 20 } else { 10 } {
       grouping: List<Size> = trip.students.map(_ => rng.below(trip.adults.size))
       expect trip.accepts(grouping) == breaks_no_rule(trip, grouping)
       valid += Int(trip.students.size > 2 and trip.accepts(grouping))
