@@ -6,13 +6,14 @@ part proofs/balance
 
 type Groups { puzzle: read Puzzle, members: List<List<Size>> }
   // No move breaks a rule or loses a child.
-  claim @puzzle.has_mutual_rivals() and are_complete(@puzzle, @members)
+  claim @puzzle.is_well_formed() and are_complete(@puzzle, @members)
 
-// A child who could leave its group. `makes_way_for` is the earlier mover who'd take its place.
+// A child who's tied to no other, and could leave its group. `makes_way_for` is the earlier mover
+// who'd take its place.
 type Mover { child: Size, from: Size, makes_way_for: Size? }
 
 pub fn even_out(puzzle: Puzzle, grouping: [Size]) -> List<Size> {
-  proved require puzzle.has_mutual_rivals() and puzzle.permits(grouping)
+  proved require puzzle.is_well_formed() and puzzle.permits(grouping)
   claim puzzle.permits(result)
 
   var groups = Groups { puzzle, members: members_of(puzzle, grouping) }
@@ -43,6 +44,7 @@ fn Groups.shrink_one(edit self, size: Size) -> Bool {
   for adult, group in @members {
     if group.size != size { continue }
     for child in group {
+      if @is_tied(child) { continue }
       movers.push(Mover { child, from: adult, makes_way_for: none })
     }
   }
@@ -78,13 +80,15 @@ fn Groups.extend_chain(self, edit movers: List<Mover>, at: Size, edit is_reached
   for adult, group in @members {
     if is_reached[adult] { continue }
     for member in group {
-      if @can_join(child, adult, in_place_of: member) {
+      if @can_join(child, adult, in_place_of: member) and not @is_tied(member) {
         movers.push(Mover { child: member, from: adult, makes_way_for: at })
         is_reached[adult] = true
       }
     }
   }
 }
+
+fn Groups.is_tied(self, child: Size) -> Bool { @puzzle.children[child].tied.size > 1 }
 
 fn Groups.can_join(self, child: Size, adult: Size, in_place_of: Size?) -> Bool {
   proved require if in_place_of is some(leaver) {

@@ -10,7 +10,8 @@ pub spec fn fits(puzzle: Puzzle, adult: Int, group: [Size]) -> Bool {
   every child in group {
     puzzle.is_open(child, adult)
       and group.size <= puzzle.children[child].limit
-      and every other in group { not puzzle.children[child].rivals.has(other) }
+      and (every other in group { not puzzle.children[child].rivals.has(other) })
+      and every mate in puzzle.children[child].tied { group.has(mate) }
   }
 }
 

@@ -1,5 +1,6 @@
 // A trip reduced to numbers, as the search sees it. Each choice that the search makes narrows the
 // puzzle, so that fewer groupings solve it.
+import ./ties { label_sets, set_with }
 import ./trip { Adult, Student, Trip, group_size, is_valid }
 
 part proofs/puzzle
@@ -8,6 +9,7 @@ pub data Child {
   limit: Size,           // the size of the largest group that this child may be in
   rivals: List<Size>,    // the children who can't be in that group
   may_join: List<Bool>,  // for each adult
+  tied: List<Size>,      // the children who must be in that group, including this one
 }
 
 // One adult's group. It has at most `room` children, whose limits are all above `floor`.
@@ -29,20 +31,27 @@ pub spec fn Puzzle.is_solved_by(self, grouping: [Size]) -> Bool {
     and every child in 0..grouping.size {
       @is_open(child, grouping[child])
         and group_size(grouping, grouping[child]) <= @children[child].limit
-        and every rival in @children[child].rivals {
+        and (every rival in @children[child].rivals {
           if rival < grouping.size { grouping[rival] != grouping[child] }
+        })
+        and every mate in @children[child].tied {
+          if mate < grouping.size { grouping[mate] == grouping[child] }
         }
     }
 }
 
-// Whether each child has an open adult, a group that's small enough and no rival in it. Unlike a
-// solution, it needn't keep to the groups' room, which is only the search's own bookkeeping.
+// Whether each child has an open adult and a group that's small enough, with their tied set and no
+// rival in it. Unlike a solution, it needn't keep to the groups' room, which is only the search's
+// own bookkeeping.
 pub spec fn Puzzle.permits(self, grouping: [Size]) -> Bool {
   grouping.size == @children.size and every child in 0..grouping.size {
     @is_open(child, grouping[child])
       and group_size(grouping, grouping[child]) <= @children[child].limit
-      and every rival in @children[child].rivals {
+      and (every rival in @children[child].rivals {
         if rival < grouping.size { grouping[rival] != grouping[child] }
+      })
+      and every mate in @children[child].tied {
+        if mate < grouping.size { grouping[mate] == grouping[child] }
       }
   }
 }
@@ -55,6 +64,17 @@ pub spec fn Puzzle.has_mutual_rivals(self) -> Bool {
     }
   }
 }
+
+// The children of a tied set are alike in every way, so any one of them can stand for it.
+pub spec fn Puzzle.has_whole_sets(self) -> Bool {
+  every at, child in @children {
+    child.tied.has(at)
+      and (if child.may_join.has(true) { child.tied.size <= child.limit })
+      and every mate in child.tied { mate < @children.size and @children[mate] == child }
+  }
+}
+
+pub spec fn Puzzle.is_well_formed(self) -> Bool { @has_mutual_rivals() and @has_whole_sets() }
 
 pub spec fn Puzzle.has_no_solution(self) -> Bool {
   every grouping: List<Size> { not @is_solved_by(grouping) }
@@ -74,6 +94,7 @@ pub spec fn Puzzle.is_within(self, other: Puzzle) -> Bool {
     and every child in 0..@children.size {
       @children[child].limit == other.children[child].limit
         and @children[child].rivals == other.children[child].rivals
+        and @children[child].tied == other.children[child].tied
         and every adult in 0..@groups.size {
           if @is_open(child, adult) { other.is_open(child, adult) }
         }
@@ -118,14 +139,40 @@ pub fn Puzzle.of(trip: Trip) -> Puzzle {
     if result.permits(grouping) { is_valid(trip, grouping) }
   }
 
-  claim result.has_mutual_rivals()
+  claim result.is_well_formed()
 
-  Puzzle {
-    children: List.filled_by(trip.students.size, student => Frozen.of(child_of(trip, student))),
-    groups: List.filled(trip.adults.size, Group { room: trip.students.size }),
+  var children = List.filled_by(trip.students.size, student => Frozen.of(child_of(trip, student)))
+  if not trip.ties.is_empty() {
+    labels = label_sets(trip)
+    sets = List.filled_by(
+      labels.size,
+      label => Frozen.of(merged(children, labels, label, trip.adults.size)),
+    )
+    children = labels.map(label => sets[label])
+  }
+
+  Puzzle { children, groups: List.filled(trip.adults.size, Group { room: trip.students.size }) }
+}
+
+// The child who stands for everyone with this label, and has all of their rules.
+fn merged(children: [Frozen<Child>], labels: [Size], label: Size, adult_count: Size) -> Child {
+  tied = set_with(labels, label)
+  limit = tied.map(child => children[child].limit).min() else 0
+  rival_labels = Set.of(tied.flat_map(child => children[child].rivals).map(rival => labels[rival]))
+  can_be_a_group = tied.size <= limit and not rival_labels.has(label)
+  Child {
+    limit,
+    rivals: indexes(labels.size)
+      .filter(other => labels[other] != label and rival_labels.has(labels[other])),
+    may_join: List.filled_by(
+      adult_count,
+      adult => can_be_a_group and tied.all(child => children[child].may_join[adult]),
+    ),
+    tied,
   }
 }
 
+// A student by themselves, before they're joined to anyone.
 fn child_of(trip: Trip, index: Size) -> Child {
   claim every grouping: List<Size> {
     if is_valid(trip, grouping) {
@@ -144,17 +191,28 @@ fn child_of(trip: Trip, index: Size) -> Child {
   student = trip.students[index]
   everyone = trip.students.size
   separations = trip.separations.filter(separation => separation.students.has(index))
+  var may_join = List.filled_by(
+    trip.adults.size,
+    adult => can_medicate(trip.adults[adult], student)
+      and not separations.any(separation => separation.adults.has(adult)),
+  )
+  for tie in trip.ties {
+    adult = tie.adult else continue
+    if tie.students.has(index) {
+      may_join = List.filled_by(may_join.size, each => each == adult and may_join[each])
+    } else if tie.is_only {
+      may_join[adult] = false
+    }
+  }
+
   Child {
     // No group is larger than the trip, so a more generous ratio is the same as none.
     limit: min(trip.limit_for(student.age) else everyone, everyone),
     rivals: indexes(everyone).filter(
       other => other != index and separations.any(separation => separation.students.has(other))
     ),
-    may_join: List.filled_by(
-      trip.adults.size,
-      adult => can_medicate(trip.adults[adult], student)
-        and not separations.any(separation => separation.adults.has(adult)),
-    ),
+    may_join,
+    tied: [index],
   }
 }
 
@@ -267,6 +325,7 @@ pub fn Puzzle.tighten(edit self) {
   loop {
     var has_changed = false
     for child in 0..@children.size {
+      if @children[child].tied.size > 1 and @follow_set(child) { has_changed = true }
       if @only_option(child) is some(adult) and @settle(child, adult) { has_changed = true }
     }
 
@@ -274,6 +333,17 @@ pub fn Puzzle.tighten(edit self) {
   }
 
   for adult in 0..@groups.size { @shrink(adult, @most_lenient_limit(adult)) }
+}
+
+// Closes each adult to a child that's closed to another of its tied set. Returns whether any was.
+fn Puzzle.follow_set(edit self, child: Size) -> Bool {
+  claim @keeps_solutions_of(old self) and @is_within(old self)
+
+  closed =
+    @options(child).filter(adult => @children[child].tied.any(mate => not @allows(mate, adult)))
+  for adult in closed { @forbid(child, adult) }
+
+  not closed.is_empty()
 }
 
 fn Puzzle.only_option(self, child: Size) -> Size? {

@@ -1,6 +1,6 @@
 // An exhaustive search for a grouping. It makes a choice and explores what follows, and if that's
 // nothing, it rules the choice out. Floors are chosen first, since once each group's ratio is
-// known, seating does all the rest apart from separating rivals.
+// known, seating does all the rest apart from separating rivals and keeping tied sets whole.
 import ./bottlenecks { Bottlenecks }
 import ./classes
 import ./puzzle { Choice, Puzzle, indexes }
@@ -29,7 +29,7 @@ type Search {
 // Lets the quick search and the exhaustive one take turns, each twice as long as its last. It's
 // only undecided if it runs out of `max_turns`.
 pub fn solve(puzzle: Puzzle, max_turns: Int? = none) -> Outcome {
-  proved require puzzle.has_mutual_rivals()
+  proved require puzzle.is_well_formed()
   claim if result is :undecided { max_turns is not none }
   claim if result is :found(grouping) { puzzle.permits(grouping) }
   claim if result is :impossible { puzzle.has_no_solution() }
@@ -159,7 +159,8 @@ fn plain_step(puzzle: Puzzle) -> Step {
   if is_solution(puzzle, forced) { :solved(forced) } else { :dead_end }
 }
 
-// The adults who are most in demand, and then the children who were seated with a rival.
+// The adults who are most in demand, and then the children who were seated with a rival or
+// away from their tied set.
 fn by_urgency(puzzle: Puzzle, options: [List<Size>], grouping: [Size]) -> List<Subject> {
   var demand = List.filled(puzzle.groups.size, 0.0)
   for adults in options {
@@ -168,7 +169,7 @@ fn by_urgency(puzzle: Puzzle, options: [List<Size>], grouping: [Size]) -> List<S
 
   adults = indexes(demand.size).sorted_by(adult => -demand[adult])
   children = indexes(options.size)
-    .filter(child => puzzle.children[child].rivals.any(rival => grouping[rival] == grouping[child]))
+    .filter(child => not has_right_company(puzzle, grouping, child))
     .sorted_by(child => (options[child].size, -puzzle.children[child].rivals.size))
   adults.map(adult => Subject.adult(adult)) + children.map(child => Subject.child(child))
 }
@@ -187,8 +188,13 @@ fn is_solution(puzzle: Puzzle, grouping: [Size]) -> Bool {
   every child, adult in grouping {
     puzzle.allows(child, adult)
       and sizes[adult] <= puzzle.children[child].limit
-      and puzzle.children[child].rivals.all(rival => grouping[rival] != adult)
+      and has_right_company(puzzle, grouping, child)
   }
+}
+
+fn has_right_company(puzzle: Puzzle, grouping: [Size], child: Size) -> Bool {
+  puzzle.children[child].rivals.all(rival => grouping[rival] != grouping[child])
+    and puzzle.children[child].tied.all(mate => grouping[mate] == grouping[child])
 }
 
 // The floor that would let a group be as large as its room, unless it already may be.

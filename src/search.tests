@@ -1,13 +1,16 @@
 import random
 import ./files { school_trip }
-import ./samples { breaks_no_rule, has_grouping, medication, plain_trip, small_trip }
+import ./samples {
+  add_ties, breaks_no_rule, has_grouping, medication, plain_trip, small_trip, tied_trip,
+}
 import ./trip { Separation, Trip }
 
 test "finds a grouping just when trying every one does" {
   is_exhaustive_only = each(true, false)  // The quick search would hide the other's mistakes.
+  has_ties = each(false, true)
   var possible = 0
   for seed in 0..3000 {
-    trip = small_trip(u64(seed))
+    trip = if has_ties { tied_trip(u64(seed)) } else { small_trip(u64(seed)) }
     puzzle = Puzzle.of(trip)
     var search = Search.of(puzzle)
     match if is_exhaustive_only { search.run(puzzle, 100_000) } else { solve(puzzle) } {
@@ -123,8 +126,9 @@ fn has_grouping_by_plain_steps(take puzzle: Puzzle) -> Bool {
 }
 
 test "plain steps alone reach the right answer" {
+  has_ties = each(false, true)
   for seed in 0..500 {
-    trip = small_trip(u64(seed))
+    trip = if has_ties { tied_trip(u64(seed)) } else { small_trip(u64(seed)) }
     expect has_grouping_by_plain_steps(Puzzle.of(trip)) == has_grouping(trip)
   }
 }
@@ -132,7 +136,9 @@ test "plain steps alone reach the right answer" {
 // The search would get by without, but so slowly that it's a bug.
 test "a seating guides every step that a shortage doesn't end" (seed: u64) {
   var rng = random.new(seed)
-  var puzzle = Puzzle.of(school_trip(edit rng, max_students: 30, max_adults: 12))
+  var trip = school_trip(edit rng, max_students: 30, max_adults: 12)
+  if each(false, true) { add_ties(edit rng, edit trip, 8) }
+  var puzzle = Puzzle.of(trip)
   search = Search.of(puzzle)
   loop {
     puzzle.tighten()

@@ -1,6 +1,7 @@
 // A quick search that can find a grouping but never rule one out. Each child without a group pushes
 // into the one where it turns out the least. A child who's often turned out gains weight, so the
-// hard cases end up staying put while the easy ones move around them.
+// hard cases end up staying put while the easy ones move around them. A tied set comes and goes as
+// one.
 import random
 import ./groups { all_fit, fits, grouping_of, is_placed }
 import ./puzzle { Puzzle, indexes }
@@ -13,14 +14,14 @@ pub type Shuffle {
   rng: random.Rng,
 }
   // Every group keeps the rules at all times, and no child is ever lost.
-  claim @puzzle.has_mutual_rivals() and all_fit(@puzzle, @members)
+  claim @puzzle.is_well_formed() and all_fit(@puzzle, @members)
   claim every group in @members { group.all_distinct(child => child) }
   claim every child in 0..@puzzle.children.size {
     @waiting.has(child) or is_placed(@members, child)
   }
 
 pub fn Shuffle.new(puzzle: Puzzle) -> Shuffle {
-  proved require puzzle.has_mutual_rivals()
+  proved require puzzle.is_well_formed()
   claim result.puzzle == puzzle
 
   Shuffle {
@@ -68,26 +69,37 @@ fn Shuffle.push_in_next(edit self) {
   (adult, turned_out) = best else return
   _ = @waiting.pop()
   @members[adult].retain(member => not turned_out.has(member))
-  @members[adult].push_unique(child)
+  tied = @puzzle.children[child].tied
+  if tied.size > 1 { @waiting.retain(each => not tied.has(each)) }
+  for mate in tied {
+    @members[adult].push_unique(mate)
+    if not turned_out.is_empty() { @weights[mate] += 1 }
+  }
+
   @waiting.extend(turned_out)
-  if not turned_out.is_empty() { @weights[child] += 1 }
 }
 
-// Whether the child could join this adult's group once these others had left.
+// Whether the child's tied set could join this adult's group once these others had left.
 spec fn Shuffle.makes_room(self, adult: Size, child: Size, leaving: [Size]) -> Bool {
   adult < @members.size
-    and fits(@puzzle, adult, @members[adult].filter(member => not leaving.has(member)) + [child])
+    and fits(
+      @puzzle,
+      adult,
+      @members[adult].filter(member => not leaving.has(member)) + @puzzle.children[child].tied,
+    )
 }
 
-// Who has to leave for this child to join: its rivals, and enough others to keep the ratio.
+// Who has to leave for this child's tied set to join: its rivals, and enough others to keep the
+// ratio.
 fn Shuffle.cheapest_to_turn_out(self, adult: Size, child: Size) -> List<Size> {
   proved require @puzzle.is_open(child, adult)
   claim @makes_room(adult, child, result)
 
   rivals = @puzzle.children[child].rivals
   var others = @members[adult].filter(member => not rivals.has(member))
-  largest = min(others.size + 1, @limit(child))
-  if others.size < largest and others.all(member => @limit(member) >= largest) {
+  joining = @puzzle.children[child].tied.size
+  largest = min(others.size + joining, @limit(child))
+  if others.size + joining <= largest and others.all(member => @limit(member) >= largest) {
     return @members[adult].filter(member => rivals.has(member))
   }
 
@@ -98,11 +110,7 @@ fn Shuffle.cheapest_to_turn_out(self, adult: Size, child: Size) -> List<Size> {
   sizes.dedup()
   var staying = List<Size>()
   for size in sizes {
-    invariant staying.size < @limit(child)
-    invariant every member in staying { others.has(member) and staying.size < @limit(member) }
-
-    var kept = others.filter(member => @limit(member) >= size)
-    kept.truncate(size - 1)
+    kept = @first_sets(others.filter(member => @limit(member) >= size), seats: size - joining)
     if @weight_of(kept) >= @weight_of(staying) { staying = kept }
   }
 
@@ -110,6 +118,20 @@ fn Shuffle.cheapest_to_turn_out(self, adult: Size, child: Size) -> List<Size> {
   spec remaining = @members[adult].filter(member => not leaving.has(member))
   proof pigeonhole(remaining, member => member, staying)
   leaving
+}
+
+// Goes through these children, and picks each one's tied set if there are still seats for it.
+fn Shuffle.first_sets(self, children: [Size], seats: Int) -> List<Size> {
+  var picked = List<Size>()
+  picked.reserve(children.size)
+  for child in children {
+    tied = @puzzle.children[child].tied
+    if picked.size + tied.size <= seats and (tied.size == 1 or not picked.has(child)) {
+      picked.extend(tied)
+    }
+  }
+
+  picked
 }
 
 fn Shuffle.limit(self, child: Size) -> Size { @puzzle.children[child].limit }
