@@ -1,4 +1,5 @@
-// Evens out the sizes of valid groups, by moving children from large groups toward small ones.
+// Evens out the sizes of valid groups, by moving children and tied sets from large groups toward
+// small ones.
 import ./groups { are_complete, fits, grouping_of, members_of }
 import ./puzzle { Puzzle, indexes }
 
@@ -18,17 +19,39 @@ pub fn even_out(puzzle: Puzzle, grouping: [Size]) -> List<Size> {
 
   var groups = Groups { puzzle, members: members_of(puzzle, grouping) }
 
-  // Each chain of moves lowers the sum of the squares of the sizes, so this ends.
+  // Each chain of moves, and each move of a tied set, lowers the sum of the squares of the sizes,
+  // so this ends.
   loop {
     var has_moved = false
     for size in reverse 2..=(groups.members.map(group => group.size).max() else 0) {
       while groups.shrink_one(size) { has_moved = true }
     }
 
+    for child in 0..puzzle.children.size {
+      if groups.is_tied(child) and groups.move_set(child) { has_moved = true }
+    }
+
     if not has_moved { break }
   }
 
   grouping_of(puzzle, groups.members)
+}
+
+// Moves this child's tied set to the smallest group that it may join, if that leaves the two groups
+// closer in size.
+fn Groups.move_set(edit self, child: Size) -> Bool {
+  claim @puzzle == old @puzzle
+
+  tied = @puzzle.children[child].tied
+  from = @members.find_where(group => group.has(child)) else panic("every child is in a group")
+  target = indexes(@members.size)
+      .filter(adult => @members[adult].size + tied.size < @members[from].size)
+      .sorted_by(adult => @members[adult].size)
+      .first_where(adult => @can_join(child, adult, in_place_of: none))
+    else return false
+  @members[target].extend(tied)
+  @members[from].retain(member => not tied.has(member))
+  true
 }
 
 // Looks for a chain of moves that takes a child from a group of this size, and ends in one that's
@@ -90,6 +113,7 @@ fn Groups.extend_chain(self, edit movers: List<Mover>, at: Size, edit is_reached
 
 fn Groups.is_tied(self, child: Size) -> Bool { @puzzle.children[child].tied.size > 1 }
 
+// Whether the child's tied set could join this group. Only children who aren't tied trade places.
 fn Groups.can_join(self, child: Size, adult: Size, in_place_of: Size?) -> Bool {
   proved require if in_place_of is some(leaver) {
     adult < @members.size and @members[adult].has(leaver)
@@ -100,7 +124,7 @@ fn Groups.can_join(self, child: Size, adult: Size, in_place_of: Size?) -> Bool {
   }
 
   joiner = @puzzle.children[child]
-  size = @members[adult].size + Int(in_place_of is none)
+  size = @members[adult].size + joiner.tied.size - Int(in_place_of is not none)
   @puzzle.allows(child, adult)
     and size <= joiner.limit
     and @members[adult].all(

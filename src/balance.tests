@@ -1,6 +1,6 @@
-import ./samples { breaks_no_rule, plain_trip, small_trip }
+import ./samples { breaks_no_rule, plain_trip, set_of, small_trip, tied_trip }
 import ./search
-import ./trip { Separation, Trip }
+import ./trip { Separation, Tie, Trip }
 
 fn sizes(trip: Trip, grouping: [Size]) -> List<Int> {
   List.filled_by(trip.adults.size, adult => grouping.count(each => each == adult))
@@ -39,6 +39,33 @@ test "no rule is broken, and no single move would make the groups more even" {
         var moved = copy evened
         moved[student] = to
         expect size + 2 > size_of[from] or not breaks_no_rule(trip, moved)
+      }
+    }
+  }
+}
+
+test "a tied set moves as one, and only if that leaves the groups closer in size" {
+  var trip = plain_trip([(10, 6)], 2)
+  trip.ties = [Tie { students: [0, 1] }, Tie { students: [2, 3] }, Tie { students: [4, 5] }]
+  expect even_out(Puzzle.of(trip), [0, 0, 0, 0, 0, 0]) == [1, 1, 0, 0, 0, 0]
+}
+
+test "no tie is broken, and no child or tied set could leave two groups closer in size" {
+  for seed in 0..4000 {
+    trip = tied_trip(u64(seed))
+    puzzle = Puzzle.of(trip)
+    :found(grouping) = search.solve(puzzle) else continue
+    evened = even_out(puzzle, grouping)
+    expect evened.size == grouping.size and breaks_no_rule(trip, evened)
+
+    size_of = sizes(trip, evened)
+    for student, from in evened {
+      set = set_of(trip, student)
+      for to, size in size_of {
+        var moved = copy evened
+        for member in set { moved[member] = to }
+        gap = size_of[from] - size
+        expect (gap - 2 * set.size).abs() >= gap.abs() or not breaks_no_rule(trip, moved)
       }
     }
   }

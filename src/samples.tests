@@ -104,6 +104,21 @@ pub fn breaks_no_rule(trip: Trip, adult_of: [Size]) -> Bool {
   })
 }
 
+// The students of this one's tied set.
+pub fn set_of(trip: Trip, student: Size) -> List<Size> {
+  var students = Set.of([student]), adults = Set<Size>()
+  for _ in trip.ties {
+    for tie in trip.ties {
+      has_adult = tie.adult is some(adult) and adults.has(adult)
+      if not has_adult and not tie.students.any(each => students.has(each)) { continue }
+      students.extend(tie.students)
+      if tie.adult is some(adult) { adults.add(adult) }
+    }
+  }
+
+  students.keys().sorted()
+}
+
 pub fn has_grouping(trip: Trip, so_far: [Size] = []) -> Bool {
   if not breaks_no_rule(trip, so_far) { return false }
   if so_far.size == trip.students.size { return true }
