@@ -166,3 +166,26 @@ pub fn classes_trip(classes: [List<Int>], adult_count: Int) -> Trip {
 
   trip
 }
+
+// Whether this tied set could be a group, with one of the trip's adults or a new one who may give
+// anything. It tries the set alone, with the rules that are about its students.
+pub fn could_be_a_group(trip: Trip, set: [Size]) -> Bool {
+  nurse = Adult { name: "new", may_give: trip.students.flat_map(student => student.needs) }
+  has_grouping(Trip {
+    students: set.map(student => trip.students[student]),
+    adults: trip.adults + [nurse],
+    ratios: trip.ratios,
+    separations: trip.separations
+      .filter(each => each.students.any(student => set.has(student)))
+      .map(each => Separation { ..each, students: each.students.filter_map(one => set.find(one)) }),
+    ties: trip.ties.map(tie => Tie {
+      ..tie,
+      students: tie.students.filter_map(one => set.find(one)),
+    }),
+  })
+}
+
+// Nothing helps more than a new adult for each tied set.
+pub fn could_be_helped(trip: Trip) -> Bool {
+  every student in 0..trip.students.size { could_be_a_group(trip, set_of(trip, student)) }
+}

@@ -1,4 +1,4 @@
-import ./samples { plain_trip }
+import ./samples { could_be_helped, plain_trip, tied_trip }
 
 fn sets_of(ties: [Tie]) -> List<List<Size>> {
   labels = label_sets(Trip { ..plain_trip([(10, 5)], 2), ties })
@@ -20,4 +20,15 @@ test "students are joined through their adult" {
     Tie { students: [4], adult: 0, is_only: true },
   ]
   expect sets_of(ties) == [[0, 2, 4], [1], [3]]
+}
+
+test "a set is doomed just when no new adults would do" {
+  var doomed = 0
+  for seed in 0..2000 {
+    trip = tied_trip(u64(seed))
+    expect doomed_sets(trip).is_empty() == could_be_helped(trip)
+    doomed += Int(not could_be_helped(trip))
+  }
+
+  expect 400 < doomed < 1600  // Both answers have to be common, or this would show little.
 }

@@ -123,6 +123,28 @@ pub spec fn is_impossible(trip: Trip) -> Bool {
   every grouping: List<Size> { not is_valid(trip, grouping) }
 }
 
+// Whether `helped` is the trip with any number of new adults, and no other change.
+pub spec fn has_more_adults(helped: Trip, trip: Trip) -> Bool {
+  helped.students == trip.students
+    and helped.ratios == trip.ratios
+    and helped.separations == trip.separations
+    and helped.ties == trip.ties
+    and helped.adults.size >= trip.adults.size
+    and every at, adult in trip.adults { helped.adults[at] == adult }
+}
+
+pub spec fn is_beyond_help(trip: Trip) -> Bool {
+  every helped: Trip {
+    if has_more_adults(helped, trip) { is_impossible(helped) }
+  }
+}
+
+// Whether the adult may give all that the student needs, and isn't kept apart from them.
+pub fn Trip.may_take(self, adult: Size, student: Size) -> Bool {
+  @students[student].needs.all(needed => @adults[adult].is_qualified(needed))
+    and not @separations.any(each => each.adults.has(adult) and each.students.has(student))
+}
+
 // Checks a grouping against the trip itself, whatever made it.
 pub fn Trip.accepts(self, grouping: [Size]) -> Bool {
   claim result == is_valid(self, grouping)
