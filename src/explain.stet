@@ -3,7 +3,8 @@
 import ./classes
 import ./puzzle { Puzzle, indexes }
 import ./search
-import ./trip { Adult, Medication, Student, Trip, is_impossible }
+import ./ties { doomed_sets }
+import ./trip { Adult, Medication, Student, Trip, is_beyond_help, is_impossible }
 
 // An explanation takes many searches, so each is kept short. One that stays undecided only makes
 // the explanation longer or less precise.
@@ -16,14 +17,14 @@ const max_undecided_trials = 10
 const max_work_on_classes = 60_000
 const undecided_work_factor = 100
 
-// Each conflict is the trip with the same people, but only some of its ratios, needs and
-// separations.
-pub data Explanation { conflicts: List<Trip>, remedy: Remedy }
+// Each conflict is the trip with the same people, but only some of its ratios, needs, separations
+// and ties. There's no remedy if more adults wouldn't help.
+pub data Explanation { conflicts: List<Trip>, remedy: Remedy? }
 
 // With this many more adults, who may each give these medications, the trip is possible.
 pub data Remedy { adults: Size, may_give: List<Medication> }
 
-type Demand = ratio(Size) | need(student: Size, medication: Size) | separation(Size)
+type Demand = ratio(Size) | need(student: Size, medication: Size) | separation(Size) | tie(Size)
 
 // Some demands, and the trip that has only those.
 type Conflict { demands: List<Demand>, part: Trip }
@@ -35,6 +36,7 @@ pub spec fn is_part_of(part: Trip, trip: Trip) -> Bool {
   part.adults == trip.adults
     and (every ratio in part.ratios { trip.ratios.has(ratio) })
     and (every separation in part.separations { trip.separations.has(separation) })
+    and (every tie in part.ties { trip.ties.has(tie) })
     and part.students.size == trip.students.size
     and every at, student in part.students {
       student.name == trip.students[at].name
@@ -53,21 +55,23 @@ pub spec fn has_no_idle_ratio(trip: Trip) -> Bool {
   }
 }
 
-// Whether each adult is kept apart from this student, or may not give something that they need.
-pub spec fn is_stranded(trip: Trip, student: Size) -> Bool {
+// Whether each adult is kept apart from this student, or may not give something that they need. If
+// it's `with_ties`, an adult may also be ruled out by a tie.
+pub spec fn is_stranded(trip: Trip, student: Size, with_ties: Bool) -> Bool {
   student < trip.students.size and every at, adult in trip.adults {
     (any needed in trip.students[student].needs { not adult.is_qualified(needed) })
-      or any separation in trip.separations {
+      or (any separation in trip.separations {
         separation.students.has(student) and separation.adults.has(at)
-      }
+      })
+      or (with_ties and any tie in trip.ties { not tie.allows(student, at) })
   }
 }
 
 // Whether each student whom no adult can take has a conflict that shows why.
-pub spec fn explains_the_stranded(conflicts: [Trip], trip: Trip) -> Bool {
+pub spec fn explains_the_stranded(conflicts: [Trip], trip: Trip, with_ties: Bool) -> Bool {
   every student in 0..trip.students.size {
-    if is_stranded(trip, student) {
-      any conflict in conflicts { is_stranded(conflict, student) }
+    if is_stranded(trip, student, with_ties) {
+      any conflict in conflicts { is_stranded(conflict, student, with_ties) }
     }
   }
 }
@@ -77,6 +81,7 @@ pub spec fn Remedy.turns(self, trip: Trip, helped: Trip) -> Bool {
   helped.students == trip.students
     and helped.ratios == trip.ratios
     and helped.separations == trip.separations
+    and helped.ties == trip.ties
     and helped.adults.size == trip.adults.size + @adults
     and every at, adult in helped.adults {
       if at < trip.adults.size { adult == trip.adults[at] } else { adult.may_give == @may_give }
@@ -92,12 +97,17 @@ pub fn explain(trip: Trip) -> Explanation uses nothing {
   claim result.conflicts.size > 0
   claim every conflict in result.conflicts { is_conflict_in(conflict, trip) }
   claim every conflict in result.conflicts { has_no_idle_ratio(conflict) }
-  claim explains_the_stranded(result.conflicts, trip)
-  claim result.remedy.is_enough_for(trip)
+  claim every with_ties: Bool { explains_the_stranded(result.conflicts, trip, with_ties) }
+  claim if result.remedy is some(remedy) {
+    remedy.is_enough_for(trip)
+  } else {
+    is_beyond_help(trip)
+  }
 
-  var conflicts = find_conflicts(trip)
+  doomed = doomed_sets(trip)
+  var conflicts = find_conflicts(trip, doomed)
   for edit conflict in conflicts { drop_idle_ratios(edit conflict) }
-  Explanation { conflicts, remedy: find_remedy(trip) }
+  Explanation { conflicts, remedy: if doomed.is_empty() { find_remedy(trip) } else { none } }
 }
 
 // Narrowing drops these too, but on a hard trip it may give up first.
@@ -111,22 +121,25 @@ fn drop_idle_ratios(edit conflict: Trip) {
     conflict.ratios.filter(ratio => conflict.students.any(student => ratio.covers(student.age)))
 }
 
-// Gives a conflict for each student whom no adult can take, and one more if that isn't all.
-fn find_conflicts(trip: Trip) -> List<Trip> {
+// Gives a conflict for each doomed set and each student whom no adult can take, and one more if
+// that isn't all.
+fn find_conflicts(trip: Trip, doomed: [List<Size>]) -> List<Trip> {
   proved require is_impossible(trip)
   claim result.size > 0 and every conflict in result { is_conflict_in(conflict, trip) }
-  claim explains_the_stranded(result, trip)
+  claim every with_ties: Bool { explains_the_stranded(result, trip, with_ties) }
 
-  if trip.adults.is_empty() { return [trip] }
-
-  var conflicts = List<Trip>(), rest = demands_of(trip)
-  for student in 0..trip.students.size {
-    if not strands(trip, student) or conflicts.any(part => strands(part, student)) { continue }
-    conflict = why_stranded(trip, student)
-    conflicts.push(conflict.part)
-    rest.retain(demand => not conflict.demands.has(demand))
+  var known = doomed.map(set => why_doomed(trip, set))
+  if trip.adults.is_empty() {
+    return known.map(each => each.part) + [Trip { ..trip, ties: [] }]
   }
 
+  // A tie mustn't hide that a student would have no adult anyway.
+  add_stranded(edit known, trip, with_ties: false)
+  add_stranded(edit known, trip, with_ties: true)
+
+  blamed = Set.of(known.flat_map(each => each.demands))
+  rest = demands_of(trip).filter(demand => not blamed.has(demand))
+  var conflicts = known.map(each => each.part)
   if conflicts.is_empty() {
     conflicts.push(narrow(trip, Conflict { demands: rest, part: trip }).part)
   } else if try_demands(trip, rest) is :conflict(found) {
@@ -142,16 +155,58 @@ fn demands_of(trip: Trip) -> List<Demand> {
     for medication in 0..student.needs.size { demands.push(:need(index, medication)) }
   }
 
-  demands + indexes(trip.separations.size).map(separation => Demand.separation(separation))
+  demands
+    + indexes(trip.separations.size).map(separation => Demand.separation(separation))
+    + indexes(trip.ties.size).map(tie => Demand.tie(tie))
 }
 
-fn strands(trip: Trip, student: Size) -> Bool {
-  claim result == is_stranded(trip, student)
+// Some of the demands on a doomed set, which still doom it and have none to spare.
+fn why_doomed(trip: Trip, set: [Size]) -> Conflict {
+  claim is_conflict_in(result.part, trip) and is_beyond_help(result.part)
 
-  needs = trip.students[student].needs
-  for at, adult in trip.adults {
-    if needs.all(needed => adult.is_qualified(needed))
-        and not trip.separations.any(each => each.adults.has(at) and each.students.has(student)) {
+  var kept = demands_of(trip).filter(demand => match demand {
+    :ratio(_) => true
+    :need(student, _) => set.has(student)
+    :separation(at) => trip.separations[at].students.any(student => set.has(student))
+    :tie(at) => trip.ties[at].students.any(student => set.has(student))
+  })
+
+  for spare in copy kept {
+    demands = kept.filter(demand => demand != spare)
+    if not doomed_sets(with_only(trip, demands)).is_empty() { kept = demands }
+  }
+
+  part = with_only(trip, kept)
+  if doomed_sets(part).is_empty() { panic("a set is doomed by the demands on its own students") }
+  Conflict { demands: kept, part }
+}
+
+fn add_stranded(edit known: List<Conflict>, trip: Trip, with_ties: Bool) {
+  proved require every conflict in known { is_conflict_in(conflict.part, trip) }
+  claim every conflict in known { is_conflict_in(conflict.part, trip) }
+  claim every conflict in old known { known.has(conflict) }
+  claim every student in 0..trip.students.size {
+    if is_stranded(trip, student, with_ties) {
+      any conflict in known { is_stranded(conflict.part, student, with_ties) }
+    }
+  }
+
+  if with_ties and trip.ties.is_empty() { return }
+  for student in 0..trip.students.size {
+    if strands(trip, student, with_ties)
+        and not known.any(conflict => strands(conflict.part, student, with_ties)) {
+      known.push(why_stranded(trip, student, with_ties))
+    }
+  }
+}
+
+fn strands(trip: Trip, student: Size, with_ties: Bool) -> Bool {
+  claim result == is_stranded(trip, student, with_ties)
+
+  if student >= trip.students.size { return false }
+  for adult in 0..trip.adults.size {
+    if trip.may_take(adult, student)
+        and not (with_ties and trip.ties.any(tie => not tie.allows(student, adult))) {
       return false
     }
   }
@@ -159,21 +214,24 @@ fn strands(trip: Trip, student: Size) -> Bool {
   true
 }
 
-// Some of the student's own needs and separations, which leave them no adult and have none to
-// spare. It doesn't search, since a whole school may be stranded.
-fn why_stranded(trip: Trip, student: Size) -> Conflict {
-  proved require is_stranded(trip, student)
-  claim is_stranded(result.part, student) and is_conflict_in(result.part, trip)
+// Some of the student's own needs and separations, and of the ties, which leave them no adult and
+// have none to spare. It doesn't search, since a whole school may be stranded.
+fn why_stranded(trip: Trip, student: Size, with_ties: Bool) -> Conflict {
+  proved require is_stranded(trip, student, with_ties)
+  claim is_stranded(result.part, student, with_ties) and is_conflict_in(result.part, trip)
 
   own = indexes(trip.students[student].needs.size).map(at => Demand.need(student, at))
     + indexes(trip.separations.size)
       .filter(at => trip.separations[at].students.has(student))
       .map(at => Demand.separation(at))
+    + indexes(trip.ties.size)
+      .filter(at => with_ties and (trip.ties[at].is_only or trip.ties[at].students.has(student)))
+      .map(at => Demand.tie(at))
   var kept = Conflict { demands: own, part: with_only(trip, own) }
   for spare in own {
     demands = kept.demands.filter(demand => demand != spare)
     part = with_only(trip, demands)
-    if strands(part, student) { kept = Conflict { demands, part } }
+    if strands(part, student, with_ties) { kept = Conflict { demands, part } }
   }
 
   kept
@@ -188,6 +246,7 @@ fn with_only(trip: Trip, demands: [Demand]) -> Trip {
         and result.students[student].needs.has(need)
       :separation(index) =>
         trip.separations.get(index) is some(separation) and result.separations.has(separation)
+      :tie(index) => trip.ties.get(index) is some(tie) and result.ties.has(tie)
     }
   }
 
@@ -199,6 +258,7 @@ fn with_only(trip: Trip, demands: [Demand]) -> Trip {
       :need(student, index) =>
         part.students[student].needs.push(trip.students[student].needs[index])
       :separation(index) => part.separations.push(trip.separations[index])
+      :tie(index) => part.ties.push(trip.ties[index])
     }
   }
 
@@ -259,12 +319,14 @@ fn Conflict.drop_spares(edit self, trip: Trip, max_work: Int) -> Bool {
 }
 
 // A conflict is easier to follow, and quicker to narrow, if it's about one kind of thing: the
-// ratios, everything but the ratios, or the ratios and a single medication.
+// ratios, everything but the ratios, the ratios and ties, or the ratios and a single medication.
 fn of_one_kind(trip: Trip, demands: [Demand]) -> Conflict? {
   claim if result is some(found) { is_conflict_in(found.part, trip) }
 
   ratios = demands.filter(demand => demand is :ratio(_))
   var kinds: List<List<Demand>> = [ratios, demands.filter(demand => demand is not :ratio(_))]
+  ties = demands.filter(demand => demand is :tie(_))
+  if not ties.is_empty() { kinds.push(ratios + ties) }
   for key, _ in needed_medications(trip) {
     needs = demands.filter(
       demand => demand is :need(student, index) and trip.students[student].needs[index].key == key
@@ -280,7 +342,7 @@ fn of_one_kind(trip: Trip, demands: [Demand]) -> Conflict? {
 }
 
 // Just the ratios and separations that it takes to count more adults for some classes than there
-// are.
+// are, and the ties.
 fn between_classes(trip: Trip, demands: [Demand]) -> Conflict? {
   claim if result is some(found) { is_conflict_in(found.part, trip) }
 
@@ -293,7 +355,7 @@ fn between_classes(trip: Trip, demands: [Demand]) -> Conflict? {
   }
 
   // A separation is kept if it parts one of the pairs, and no earlier one has.
-  var kept = counted.filter(demand => demand is :ratio(_))
+  var kept = counted.filter(demand => demand is :ratio(_) | :tie(_))
   for demand in counted {
     :separation(index) = demand else continue
     unparted = pairs.size
@@ -321,7 +383,8 @@ fn find_remedy(trip: Trip) -> Remedy {
 
   needed = needed_medications(trip)
 
-  // The doubling ends, since with a new adult for each student, the quick search can't fail.
+  // The doubling ends, since if no set is doomed, the quick search can't fail with a new adult for
+  // each student.
   var remedy = Remedy { adults: 1, may_give: needed.values() }, too_few = 0
   while not remedy.works_for(trip) {
     too_few = remedy.adults

@@ -1,10 +1,14 @@
-import ./samples { classes_trip, has_grouping, medication, plain_trip, small_trip }
-import ./trip { Ratio, Separation }
+import ./samples {
+  classes_trip, could_be_a_group, could_be_helped, has_grouping, medication, plain_trip, set_of,
+  small_trip, tied_trip,
+}
+import ./trip { Ratio, Separation, Tie }
 
 fn has_only_demands_of(part: Trip, trip: Trip) -> Bool {
   part.adults == trip.adults
     and part.ratios.all(ratio => trip.ratios.has(ratio))
     and part.separations.all(separation => trip.separations.has(separation))
+    and part.ties.all(tie => trip.ties.has(tie))
     and part.students.size == trip.students.size
     and every at, student in part.students {
       whole = trip.students[at]
@@ -13,7 +17,7 @@ fn has_only_demands_of(part: Trip, trip: Trip) -> Bool {
     }
 }
 
-// The trip without each one of its ratios, needs and separations in turn.
+// The trip without each one of its ratios, needs, separations and ties in turn.
 fn each_without_one(trip: Trip) -> List<Trip> {
   var trips = List<Trip>()
   for at in 0..trip.ratios.size {
@@ -24,6 +28,11 @@ fn each_without_one(trip: Trip) -> List<Trip> {
   for at in 0..trip.separations.size {
     trips.push(trip)
     _ = trips[trips.size - 1].separations.remove(at)
+  }
+
+  for at in 0..trip.ties.size {
+    trips.push(trip)
+    _ = trips[trips.size - 1].ties.remove(at)
   }
 
   for index, student in trip.students {
@@ -41,7 +50,9 @@ fn has_no_adult(trip: Trip, student: Size) -> Bool {
   separations = trip.separations
     .filter(separation => separation.students.has(student))
     .flat_map(separation => separation.adults.map(at => Separation { students: [0], adults: [at] }))
-  not has_grouping(Trip { ..trip, students: [trip.students[student]], separations })
+  ties =
+    trip.ties.map(tie => Tie { ..tie, students: if tie.students.has(student) { [0] } else { [] } })
+  not has_grouping(Trip { ..trip, students: [trip.students[student]], separations, ties })
 }
 
 // A student's own conflict keeps all that leaves them no adult, even if a part of that is
@@ -59,7 +70,7 @@ test "a conflict is a part of the trip that's impossible, with nothing to spare"
   for seed in 0..600 {
     trip = small_trip(u64(seed))
     if trip.adults.is_empty() or trip.students.size > 6 or has_grouping(trip) { continue }
-    Explanation { conflicts, remedy } = explain(trip)
+    Explanation { conflicts, remedy: some(remedy) } = explain(trip) else panic("adults would help")
     expect not conflicts.is_empty()
     for conflict in conflicts {
       expect has_only_demands_of(conflict, trip) and not has_grouping(conflict)
@@ -69,6 +80,47 @@ test "a conflict is a part of the trip that's impossible, with nothing to spare"
     expect has_grouping(remedy.applied_to(trip))
     expect not has_grouping(Remedy { ..remedy, adults: remedy.adults - 1 }.applied_to(trip))
   }
+}
+
+fn without_ties(trip: Trip) -> Trip { Trip { ..trip, ties: [] } }
+
+// A doomed set's conflict keeps all that shows that more adults wouldn't help.
+fn just_dooms(conflict: Trip) -> Bool {
+  not could_be_helped(conflict) and each_without_one(conflict).all(each => could_be_helped(each))
+}
+
+test "with ties, each conflict has nothing to spare, and what's said of more adults is true" {
+  var helped = 0, beyond_help = 0
+  for seed in 0..4000 {
+    trip = tied_trip(u64(seed))
+    if trip.adults.is_empty() or has_grouping(trip) { continue }
+    Explanation { conflicts, remedy } = explain(trip)
+    for conflict in conflicts {
+      expect has_only_demands_of(conflict, trip) and not has_grouping(conflict)
+      expect has_nothing_to_spare(conflict) or just_dooms(conflict)
+    }
+
+    for student in 0..trip.students.size {
+      expect conflicts.any(each => has_no_adult(each, student)) == has_no_adult(trip, student)
+      expect conflicts.any(each => has_no_adult(without_ties(each), student))
+        == has_no_adult(without_ties(trip), student)
+
+      set = set_of(trip, student)
+      expect could_be_a_group(trip, set)
+        or conflicts.any(each => set.any(one => not could_be_a_group(each, set_of(each, one))))
+    }
+
+    expect (remedy is not none) == could_be_helped(trip)
+    if remedy is some(found) {
+      expect has_grouping(found.applied_to(trip))
+      expect not has_grouping(Remedy { ..found, adults: found.adults - 1 }.applied_to(trip))
+      helped += 1
+    } else {
+      beyond_help += 1
+    }
+  }
+
+  expect helped > 300 and beyond_help > 300  // Both have to be common, or this would show little.
 }
 
 test "one conflict is picked out of a large trip" {

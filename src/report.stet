@@ -3,7 +3,7 @@ import printf
 import unicode
 import ./explain { Explanation, Remedy }
 import ./roster { Roster, are_sound }
-import ./trip { Medication, Ratio, Separation, Student, Trip, is_impossible }
+import ./trip { Medication, Ratio, Separation, Student, Tie, Trip, is_impossible }
 
 // The rosters are in the order of the files.
 pub fn rosters(trip: Trip, all: [Roster]) -> Text {
@@ -59,10 +59,13 @@ pub fn obstacles(explanation: Explanation) -> Text {
 }
 
 fn describe_conflict(conflict: Trip) -> List<Text> {
-  if conflict.adults.is_empty() { return ["There is no adult to lead a group."] }
+  if conflict.adults.is_empty() and conflict.ties.is_empty() {
+    return ["There is no adult to lead a group."]
+  }
 
   demands = describe_needs(conflict)
     + conflict.separations.map(separation => describe_separation(conflict, separation))
+    + conflict.ties.map(tie => describe_tie(conflict, tie))
     + conflict.ratios.map(ratio => describe_ratio(conflict, ratio))
   heading = if demands.size == 1 { "This can't be met" } else { "These can't all be met" }
   var lines: List<Text> = ["{heading} with {count_adults(conflict.adults.size)}:"]
@@ -90,6 +93,20 @@ fn describe_separation(trip: Trip, separation: Separation) -> Text {
   "{list_words(names)} must be kept apart."
 }
 
+fn describe_tie(trip: Trip, tie: Tie) -> Text {
+  var names = tie.students.map(student => trip.students[student].name)
+  if tie.adult is some(adult) {
+    chaperone = trip.adults[adult].name
+    if tie.is_only {
+      return "{chaperone} must take {list_words(names)}, and nobody else."
+    }
+
+    names.push(chaperone)
+  }
+
+  "{list_words(names)} must be together."
+}
+
 fn describe_ratio(trip: Trip, ratio: Ratio) -> Text {
   ages = match ratio.oldest {
     none => "{ratio.youngest}+"
@@ -101,7 +118,8 @@ fn describe_ratio(trip: Trip, ratio: Ratio) -> Text {
   "The {covered} aged {ages} can't be in a group of more than {ratio.limit}."
 }
 
-fn describe_remedy(remedy: Remedy) -> Text {
+fn describe_remedy(found: Remedy?) -> Text {
+  remedy = found else return "More adults wouldn't make it possible."
   adults = remedy.adults.with_noun("more adult", "more adults")
   if remedy.may_give.is_empty() { return "It would be possible with {adults}." }
   "It would be possible with {adults} who may give {list_medications(remedy.may_give)}."
