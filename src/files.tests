@@ -2,7 +2,7 @@
 import random
 import unicode
 import ./samples { medication }
-import ./trip { Adult, Medication, Ratio, Separation, Student, Trip }
+import ./trip { Adult, Medication, Ratio, Separation, Student, Tie, Trip }
 
 pub data Files { students: Text, adults: Text, rules: Text }
 
@@ -83,6 +83,13 @@ pub fn files_of(edit rng: random.Rng, trip: Trip) -> Files {
   }
 
   var at = 0
+  for tie in trip.ties {
+    at = rng.between(at, rules.size)
+    rules.insert(at, retyped(edit rng, tie_line(edit rng, trip, tie)))
+    at += 1
+  }
+
+  at = 0
   for ratio in trip.ratios {
     at = rng.between(at, rules.size)
     rules.insert(at, retyped(edit rng, ratio_line(ratio)))
@@ -95,6 +102,15 @@ pub fn files_of(edit rng: random.Rng, trip: Trip) -> Files {
     adults: csv_file(edit rng, adults),
     rules: text_file(edit rng, spaced_rules, ["", " ", "# ages 0+: 1"]),
   }
+}
+
+fn tie_line(edit rng: random.Rng, trip: Trip, tie: Tie) -> Text {
+  var people = tie.students.map(student => trip.students[student].name)
+  if tie.adult is some(adult) {
+    people.insert(rng.between(0, people.size), trip.adults[adult].name)
+  }
+
+  "{if tie.is_only { "only" } else { "together" }}: {people.join("; ")}"
 }
 
 fn ratio_line(ratio: Ratio) -> Text {

@@ -1,16 +1,21 @@
 // Reads a trip from the text of its three files. README.md describes their formats.
 //
 // Whatever isn't understood is refused, since a line or a column that was skipped could have been
-// a separation or a medication.
+// a separation, a tie or a medication.
 import csv
 import unicode
-import ./trip { Adult, Age, GroupLimit, Medication, Ratio, Separation, Student, Trip, has_ratios }
+import ./trip {
+  Adult, Age, GroupLimit, Medication, Ratio, Separation, Student, Tie, Trip, has_ratios,
+}
 
 pub type Source = students | adults | rules
 pub data Mistake { source: Source, line: Int, message: Text }
 
 type Person = student(Size) | adult(Size)
-type Rule = ratio(Ratio) | apart(Separation)
+type Rule = ratio(Ratio) | apart(Separation) | tie(Tie)
+
+// The people on one line of the rules, each in the line's order.
+type Named { students: List<Size> = [], adults: List<Size> = [] }
 
 // A row of a CSV file, and the line that it starts on.
 type Row { line: Int, cells: List<Text> }
@@ -54,6 +59,7 @@ pub fn read_trip(students_csv: Str, adults_csv: Str, rules: Str) -> Trip {
     at_line(:rules, index + 1, () => match read_rule(text, people) {
       :ratio(ratio) => trip.ratios.push(ratio)
       :apart(separation) => trip.separations.push(separation)
+      :tie(tie) => trip.ties.push(tie)
     })
   }
 
@@ -247,6 +253,8 @@ fn read_rule(text: Str, people: Map<Text, Person>) -> Rule {
   match (keyword.lower_ascii(), ages, after_colon) {
     ("age" | "ages", some(range), some(limit)) => :ratio(read_ratio(range, limit.trim()))
     ("apart", none, some(names)) => :apart(read_separation(names, people))
+    ("together", none, some(names)) => :tie(read_together(names, people))
+    ("only", none, some(names)) => :tie(read_only(names, people))
     else => fail Problem {
       message: "expected a rule such as \"ages 5-7: 6\" or \"apart: Ann; Bo\"",
     }
@@ -271,19 +279,64 @@ fn read_ratio(ages: Str, children: Str) -> Ratio {
   Ratio { youngest, oldest, limit }
 }
 
-fn read_separation(names: Str, people: Map<Text, Person>) -> Separation {
-  // No name is left out.
-  claim if succeeds {
-    every piece in names.split(';') {
-      key_of(piece).is_empty() or match people.get(key_of(piece)) {
-        some(:student(student)) => result.students.has(student)
-        some(:adult(adult)) => result.adults.has(adult)
-        none => false
-      }
+// Whether everyone who's named in the text is among these students and adults.
+spec fn lists_all(names: Str, people: Map<Text, Person>, students: [Size], adults: [Size]) -> Bool {
+  every piece in names.split(';') {
+    key_of(piece).is_empty() or match people.get(key_of(piece)) {
+      some(:student(student)) => students.has(student)
+      some(:adult(adult)) => adults.has(adult)
+      none => false
     }
   }
+}
 
-  var separation = Separation { students: [] }, seen = Set<Text>()
+spec fn lists_all_in(names: Str, people: Map<Text, Person>, tie: Tie) -> Bool {
+  lists_all(names, people, tie.students, if tie.adult is some(adult) { [adult] } else { [] })
+}
+
+fn read_separation(names: Str, people: Map<Text, Person>) -> Separation {
+  claim if succeeds { lists_all(names, people, result.students, result.adults) }
+
+  Named { students, adults } = read_names(names, people)
+  if students.size + adults.size < 2 {
+    fail Problem { message: "it takes two or more people to be kept apart" }
+  }
+
+  Separation { students, adults }
+}
+
+fn read_together(names: Str, people: Map<Text, Person>) -> Tie {
+  claim if succeeds { lists_all_in(names, people, result) and not result.is_only }
+
+  Named { students, adults } = read_names(names, people)
+  if students.size + adults.size < 2 {
+    fail Problem { message: "it takes two or more people to be together" }
+  }
+
+  if adults.size > 1 {
+    fail Problem { message: "a group has one adult, so \"together\" can name at most one" }
+  }
+
+  Tie { students, adult: adults.first() }
+}
+
+fn read_only(names: Str, people: Map<Text, Person>) -> Tie {
+  claim if succeeds {
+    lists_all_in(names, people, result) and result.is_only and result.adult is not none
+  }
+
+  Named { students, adults } = read_names(names, people)
+  if adults.size != 1 or students.is_empty() {
+    fail Problem { message: "\"only\" has to name exactly one adult, and one or more students" }
+  }
+
+  Tie { students, adult: adults[0], is_only: true }
+}
+
+fn read_names(names: Str, people: Map<Text, Person>) -> Named {
+  claim if succeeds { lists_all(names, people, result.students, result.adults) }
+
+  var named = Named {}, seen = Set<Text>()
   for piece in names.split(';') {
     (name, key) = (tidy(piece), key_of(piece))
     if key.is_empty() { continue }
@@ -294,14 +347,10 @@ fn read_separation(names: Str, people: Map<Text, Person>) -> Separation {
     if seen.has(key) { fail Problem { message: "\"{name}\" is named twice" } }
     seen.add(key)
     match person {
-      :student(student) => separation.students.push(student)
-      :adult(adult) => separation.adults.push(adult)
+      :student(student) => named.students.push(student)
+      :adult(adult) => named.adults.push(adult)
     }
   }
 
-  if seen.size < 2 {
-    fail Problem { message: "it takes two or more people to be kept apart" }
-  }
-
-  separation
+  named
 }

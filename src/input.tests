@@ -1,5 +1,6 @@
 import random
 import ./files { files_of, retyped, school_trip, spaced }
+import ./samples { add_ties }
 
 const students = "name,age,medications\nAnn,5,\nBo,9,insulin\n"
 const adults = "name,medications\nMs Cho,Insulin\nMr Dee,\n"
@@ -158,6 +159,38 @@ test "a mistake in a rule is refused" {
     .starts_with("rules 2: expected a rule")
 }
 
+test "reads ties, with the names in any order" {
+  rules = "{ratios}together: Bo; Ann\nTogether:  MR DEE ;ann;\nONLY: Bo; Ms Cho; Ann\n"
+  expect read_trip(students, adults, rules).ties == [
+    Tie { students: [1, 0] },
+    Tie { students: [0], adult: 1 },
+    Tie { students: [1, 0], adult: 0, is_only: true },
+  ]
+}
+
+test "a tie's names are refused as a separation's are" {
+  rule = each("together", "only")
+  expect mistake_in_rule("{rule}: Ann; Mr Dee; Bob")
+    == `rules 2: no student or adult is named "Bob" (names are separated by semicolons)`
+  expect mistake_in_rule("{rule}: Ann; Mr Dee; ANN") == `rules 2: "ANN" is named twice`
+  expect mistake_in_rule("{rule}: Ann; Mr Dee; mr dee") == `rules 2: "mr dee" is named twice`
+  expect mistake_in_rule(each("{rule} Ann; Mr Dee", "{rule} Ann: Mr Dee"))
+    .starts_with("rules 2: expected a rule")
+}
+
+test "together is refused with too few names or too many adults" {
+  expect mistake_in_rule("together:{each("", "Ann", "Mr Dee;")}")
+    == "rules 2: it takes two or more people to be together"
+  expect mistake_in_rule("together: {each("", "Ann;")}Mr Dee; Ms Cho")
+    == `rules 2: a group has one adult, so "together" can name at most one`
+}
+
+test "only is refused without exactly one adult and a student" {
+  names = each("", "Ann", "Ann; Bo", "Mr Dee", "Mr Dee; Ms Cho", "Mr Dee; Ann; Ms Cho")
+  expect mistake_in_rule("only: {names}")
+    == `rules 2: "only" has to name exactly one adult, and one or more students`
+}
+
 test "a comment can't hide a rule behind an unusual line break" {
   line_break = each("\r", "\u{b}", "\u{c}", "\u{85}", "\u{2028}", "\u{2029}")
   expect mistake_in_rule("# New{line_break}apart: Ann; Bo")
@@ -224,7 +257,7 @@ test "a form's answer counts only as a whole part of a cell, however it's typed"
 
 test "any text is read or refused, without a panic" (row: Text, rule: Text) {
   _ = mistake_in_student(row)
-  _ = mistake_in_rule(each("", "ages ", "ages 5: ", "apart: ") + rule)
+  _ = mistake_in_rule(each("", "ages ", "ages 5: ", "apart: ", "together: ", "only: ") + rule)
 }
 
 // What an adult may give is only matched, and never printed, so its spelling doesn't matter.
@@ -238,7 +271,8 @@ fn without_adults_spellings(take trip: Trip) -> Trip {
 
 test "a drawn trip is read back in full, however its files are written" (seed: u64) {
   var rng = random.new(seed)
-  trip = school_trip(edit rng, max_students: 60, max_adults: 15)
+  var trip = school_trip(edit rng, max_students: 60, max_adults: 15)
+  if each(false, true) { add_ties(edit rng, edit trip, 12) }
   files = files_of(edit rng, trip)
   read_back = read_trip(files.students, files.adults, files.rules)
   expect without_adults_spellings(read_back) == without_adults_spellings(trip)

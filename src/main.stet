@@ -18,7 +18,9 @@ const slow_notice = "chaperones: this trip is very tight, so deciding it may tak
 data Options {
   students: cli.File,  // a CSV file with the columns name, age and medications
   adults: cli.File,    // a CSV file with the columns name and medications
-  rules: cli.File,     // lines such as "ages 5-7: 6", "ages 8+: 10" and "apart: Ann; Bo"
+  // lines such as "ages 5-7: 6", "ages 8+: 10", "apart: Ann; Bo", "together: Jo; Ms Reyes" and
+  // "only: Ms Shah; Sam"
+  rules: cli.File,
 }
 
 Options is cli.Cli { students as "STUDENTS", adults as "ADULTS", rules as "RULES" }

@@ -3,7 +3,7 @@ import random
 import server/scenarios { CommandResult, run_command, start_command, write_file }
 import ./files { files_of, school_trip }
 import ./printed { read_explanation, read_rosters }
-import ./samples { breaks_no_rule, has_grouping }
+import ./samples { add_ties, breaks_no_rule, could_be_helped, has_grouping }
 import ./trip { Adult }
 
 const students = "name,age,medications\nAnn,5,\nBo,9,insulin; inhaler\nCyrus,10,\n"
@@ -292,8 +292,8 @@ fn run_on(edit rng: random.Rng, trip: Trip) -> CommandResult {
 
 test "all that's printed for a small drawn trip is true" (seed: u64) with scenarios {
   with_files(() => {
-    var rng = random.new(seed)
-    trip = school_trip(edit rng, max_students: 7, max_adults: 4)
+    var rng = random.new(seed), trip = school_trip(edit rng, max_students: 7, max_adults: 4)
+    if each(false, true) { add_ties(edit rng, edit trip, 3) }
     output = run_on(edit rng, trip)
     expect output.stderr == ""
     if has_grouping(trip) {
@@ -301,7 +301,8 @@ test "all that's printed for a small drawn trip is true" (seed: u64) with scenar
     } else {
       expect output.exit_code == 1
       (conflicts, helped) = read_explanation(trip, output.stdout)
-      expect conflicts.all(conflict => not has_grouping(conflict)) and has_grouping(helped)
+      expect conflicts.all(conflict => not has_grouping(conflict))
+      expect if helped is some(larger) { has_grouping(larger) } else { not could_be_helped(trip) }
     }
   })
 }

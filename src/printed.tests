@@ -1,7 +1,7 @@
 // Reads what the command printed as a coordinator would, and calls none of the program's code. A
 // line that isn't true of the trip fails the test.
-import ./samples { medication }
-import ./trip { Adult, Ratio, Separation, Student, Trip }
+import ./samples { could_be_helped, medication }
+import ./trip { Adult, Ratio, Separation, Student, Tie, Trip }
 
 // Each student's adult, going by the rosters.
 pub fn read_rosters(trip: Trip, output: Str) -> List<Size> {
@@ -35,8 +35,8 @@ fn summary(trip: Trip, members: [Size]) -> Text {
 }
 
 // For each conflict, the trip with only the demands that are listed. And the trip with the adults
-// who are suggested.
-pub fn read_explanation(trip: Trip, output: Str) -> (List<Trip>, Trip) {
+// who are suggested, unless it's said that none would help.
+pub fn read_explanation(trip: Trip, output: Str) -> (List<Trip>, Trip?) {
   blocks = paragraphs(output)
   expect blocks[0] == [head_count(trip), "This trip is impossible."] and blocks.size >= 3
   [remedy] = blocks[blocks.size - 1] else panic("the remedy is one line")
@@ -46,10 +46,7 @@ pub fn read_explanation(trip: Trip, output: Str) -> (List<Trip>, Trip) {
 fn read_conflict(trip: Trip, lines: [Text]) -> Trip {
   students = trip.students.map(student => Student { ..student, needs: [] })
   var part = Trip { students, adults: trip.adults, ratios: [] }
-  if trip.adults.is_empty() {
-    expect lines == ["There is no adult to lead a group."]
-    return part
-  }
+  if trip.adults.is_empty() and lines == ["There is no adult to lead a group."] { return part }
 
   heading = if lines.size == 2 { "This can't be met" } else { "These can't all be met" }
   expect lines[0] == "{heading} with {counted(trip.adults.size, "adult")}:"
@@ -58,10 +55,15 @@ fn read_conflict(trip: Trip, lines: [Text]) -> Trip {
       part.ratios.push(ratio)
     } else if trip.separations.first_where(each => apart_line(trip, each) == line) is some(apart) {
       part.separations.push(apart)
+    } else if trip.ties.first_where(each => tie_line(trip, each) == line) is some(tie) {
+      part.ties.push(tie)
     } else {
       read_need(trip, line, edit part)
     }
   }
+
+  // With no adults, only a tied set that can't be a group has its demands listed.
+  expect not (trip.adults.is_empty() and could_be_helped(part))
 
   part
 }
@@ -77,6 +79,17 @@ fn apart_line(trip: Trip, separation: Separation) -> Text {
   people = separation.students.map(student => trip.students[student].name)
     + separation.adults.map(adult => trip.adults[adult].name)
   "- {listed(people)} must be kept apart."
+}
+
+fn tie_line(trip: Trip, tie: Tie) -> Text {
+  students = tie.students.map(student => trip.students[student].name)
+  adult =
+    tie.adult.map(at => trip.adults[at].name) else return "- {listed(students)} must be together."
+  if tie.is_only {
+    return "- {adult} must take {listed(students)}, and nobody else."
+  }
+
+  "- {listed(students + [adult])} must be together."
 }
 
 fn read_need(trip: Trip, line: Str, edit part: Trip) {
@@ -96,7 +109,8 @@ fn read_need(trip: Trip, line: Str, edit part: Trip) {
   expect line == "- {listed(needers)} {verb} {need.name}, which {who} may give."
 }
 
-fn read_remedy(trip: Trip, line: Str) -> Trip {
+fn read_remedy(trip: Trip, line: Str) -> Trip? {
+  if line == "More adults wouldn't make it possible." { return none }
   count = line.trim_prefix("It would be possible with ").cut(' ').0.to_int()
     else panic("\"{line}\" isn't a remedy")
   may_give = List.filled_by(5, medication).filter(each => line.contains(each.name))

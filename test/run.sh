@@ -31,3 +31,5 @@ expect_text err 'no such file or folder'
 
 expect_exit 0 --help
 expect_text out usage
+expect_text out 'together:'
+expect_text out 'only:'
