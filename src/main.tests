@@ -282,6 +282,216 @@ test "a ratio that covers no student isn't blamed" with scenarios {
   with_files(() => expect_two_classes_explained(class_size: 9, limit: 4, adult_count: 5))
 }
 
+fn write_trip(student_rows: Str, adult_rows: Str, more_rules: Str) {
+  write_file("students", "name,age,medications\n{student_rows}")
+  write_file("adults", "name,medications\n{adult_rows}")
+  write_file("rules", "ages 4-5: 3\nages 6+: 6\n{more_rules}")
+}
+
+test "a child is with whoever they're tied to, even through someone else" with scenarios {
+  with_files(() => {
+    write_trip(
+      "Ann,5,\nBo,5,\nCy,9,\nDi,9,insulin\nEd,9,\n",
+      "Dee,\nEng,insulin\n",
+      "apart: Ed; Ann\ntogether: Ann; Bo\nTogether:  DEE ;bo\ntogether: Cy; Di\n",
+    )
+    stdout = """
+      5 students, 2 adults
+
+      Dee: 2 students (ratio 1:3)
+        Ann  age 5
+        Bo   age 5
+
+      Eng: 3 students (ratio 1:6)
+        Cy  age 9
+        Di  age 9  needs insulin
+        Ed  age 9
+
+      """
+    expect run() == CommandResult { stdout }
+  })
+}
+
+test "an aide has only their own child, and the other groups are evened out" with scenarios {
+  with_files(() => {
+    write_trip(
+      "Ann,9,\nBo,9,\nCy,9,\nDi,9,\nEd,9,\nFlo,9,\nSam,7,\n",
+      "Mr Lund,\nMs Shah,\nMs Reyes,\n",
+      "only: Sam; Ms Shah\ntogether: Mr Lund; Ann; Bo; Ed\ntogether: Cy; Di\n",
+    )
+    stdout = """
+      7 students, 3 adults
+
+      Mr Lund: 3 students (ratio 1:6)
+        Ann  age 9
+        Bo   age 9
+        Ed   age 9
+
+      Ms Shah: 1 student (ratio 1:6)
+        Sam  age 7
+
+      Ms Reyes: 3 students (ratio 1:6)
+        Cy   age 9
+        Di   age 9
+        Flo  age 9
+
+      """
+    expect run() == CommandResult { stdout }
+  })
+}
+
+test "a parent must be qualified for their own child's medication" with scenarios {
+  with_files(() => {
+    write_trip("Ann,7,insulin\nBo,7,\n", "Dee,\nEng,insulin\n", "together: Dee; Ann\n")
+    expect_impossible(
+      "2 students, 2 adults",
+      """
+        These can't all be met with 2 adults:
+          - Ann (age 7) needs insulin, which only Eng may give.
+          - Ann and Dee must be together.
+
+        More adults wouldn't make it possible.
+        """,
+    )
+  })
+}
+
+test "a tied set can't outgrow its strictest ratio" with scenarios {
+  with_files(() => {
+    write_trip(
+      "Ann,5,\nBo,9,\nCy,9,\nDi,9,\nEd,9,\n",
+      "Dee,\nEng,\n",
+      "together: Ann; Bo\ntogether: Bo; Dee\ntogether: Dee; Di; Cy\n",
+    )
+    expect_impossible(
+      "5 students, 2 adults",
+      """
+        These can't all be met with 2 adults:
+          - Ann and Bo must be together.
+          - Bo and Dee must be together.
+          - Di, Cy and Dee must be together.
+          - The 1 student aged 4-5 can't be in a group of more than 3.
+
+        More adults wouldn't make it possible.
+        """,
+    )
+  })
+}
+
+test "a separation can't give way to a chain of ties" with scenarios {
+  with_files(() => {
+    write_trip(
+      "Ann,9,\nBo,9,\nCy,9,\n",
+      "Dee,\nEng,\n",
+      "apart: Ann; Cy\ntogether: Ann; Bo\ntogether: Bo; Cy\n",
+    )
+    expect_impossible(
+      "3 students, 2 adults",
+      """
+        These can't all be met with 2 adults:
+          - Ann and Cy must be kept apart.
+          - Ann and Bo must be together.
+          - Bo and Cy must be together.
+
+        More adults wouldn't make it possible.
+        """,
+    )
+  })
+}
+
+test "an adult with an only rule can't give anyone else's medication" with scenarios {
+  with_files(() => {
+    write_trip(
+      "Bo,9,insulin\nSam,7,\nTom,7,\n",
+      "Dee,\nMs Shah,insulin\n",
+      "only: Ms Shah; Sam; Tom\n",
+    )
+    expect_impossible(
+      "3 students, 2 adults",
+      """
+        These can't all be met with 2 adults:
+          - Bo (age 9) needs insulin, which only Ms Shah may give.
+          - Ms Shah must take Sam and Tom, and nobody else.
+
+        It would be possible with 1 more adult who may give insulin.
+        """,
+    )
+  })
+}
+
+test "pairs waste seats" with scenarios {
+  with_files(() => {
+    numbers = List.filled_by(13, at => at + 1)
+    write_trip(
+      numbers.map(n => "A{n},7,\nB{n},7,\n").join(""),
+      "T1,\nT2,\nT3,\nT4,\nT5,\nT6,\n",
+      "",
+    )
+    write_file("rules", "ages 6-8: 5\n" + numbers.map(n => "together: A{n}; B{n}\n").join(""))
+    blamed = numbers.map(n => "  - A{n} and B{n} must be together.\n").join("")
+    expect_impossible(
+      "26 students, 6 adults",
+      """
+        These can't all be met with 6 adults:
+        {blamed}  - The 26 students aged 6-8 can't be in a group of more than 5.
+
+        It would be possible with 1 more adult.
+        """,
+    )
+  })
+}
+
+test "a together with two adults is a mistake" with scenarios {
+  with_files(() => {
+    write_trip("Ann,7,\nBo,7,\n", "Dee,\nEng,\n", "together: Ann; Bo\ntogether: Ann; Dee; Eng\n")
+    stderr =
+      "chaperones: rules, line 4: a group has one adult, so \"together\" can name at most one\n"
+    expect run() == CommandResult { exit_code: 2, stderr }
+  })
+}
+
+test "explains each tied set whose lines clash" with scenarios {
+  with_files(() => {
+    write_trip(
+      "Ann,7,\nBo,7,\nSam,7,\nTom,7,\n",
+      "Dee,\nEng,\nFox,\nShah,\n",
+      "together: Ann; Dee\nonly: Shah; Tom; Sam\ntogether: Bo; Fox\ntogether: Eng; Ann\nonly: Shah; Sam\n",
+    )
+    expect_impossible(
+      "4 students, 4 adults",
+      """
+        These can't all be met with 4 adults:
+          - Ann and Dee must be together.
+          - Ann and Eng must be together.
+
+        These can't all be met with 4 adults:
+          - Shah must take Tom and Sam, and nobody else.
+          - Shah must take Sam, and nobody else.
+
+        More adults wouldn't make it possible.
+        """,
+    )
+  })
+}
+
+test "explains a tied set that can't be a group, even with no adults" with scenarios {
+  with_files(() => {
+    write_trip("Ann,7,\nBo,7,\n", "", "together: Bo; Ann\napart: Ann; Bo\n")
+    expect_impossible(
+      "2 students, 0 adults",
+      """
+        These can't all be met with 0 adults:
+          - Ann and Bo must be kept apart.
+          - Bo and Ann must be together.
+
+        There is no adult to lead a group.
+
+        More adults wouldn't make it possible.
+        """,
+    )
+  })
+}
+
 fn run_on(edit rng: random.Rng, trip: Trip) -> CommandResult {
   files = files_of(edit rng, trip)
   write_file("students", files.students)
