@@ -3,6 +3,7 @@
 // known, seating does all the rest apart from separating rivals and keeping tied sets whole.
 import ./bottlenecks { Bottlenecks }
 import ./classes
+import ./packing
 import ./puzzle { Choice, Puzzle, indexes }
 import ./shuffle { Shuffle }
 import ./trip { group_size }
@@ -107,6 +108,8 @@ fn Search.examine(self, puzzle: Puzzle) -> Step {
   claim if result is :dead_end { puzzle.has_no_solution() }
 
   options = List.filled_by(puzzle.children.size, child => puzzle.options(child))
+  if packing.rule_out(puzzle, options) { return :dead_end }
+
   floors = List.filled_by(puzzle.groups.size, adult => next_floor(puzzle, adult))
   if @bottlenecks.rule_out(puzzle, options, floors.map(floor => floor is not none)) {
     return :dead_end
