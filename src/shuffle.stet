@@ -24,10 +24,18 @@ pub fn Shuffle.new(puzzle: Puzzle) -> Shuffle {
   proved require puzzle.is_well_formed()
   claim result.puzzle == puzzle
 
+  // The last goes first. Tied sets are hard to fit in afterward, so they go before others who are
+  // as strict, and after the children who have only one adult.
+  has_sets = puzzle.children.any(child => child.tied.size > 1)
+  waiting = indexes(puzzle.children.size).sorted_by(at => {
+    child = puzzle.children[at]
+    (has_sets and child.may_join.count(may => may) == 1, -child.limit, child.tied.size)
+  })
+
   Shuffle {
     puzzle,
     members: List.filled(puzzle.groups.size, []),
-    waiting: indexes(puzzle.children.size).sorted_by(child => -puzzle.children[child].limit),
+    waiting,
     weights: List.filled(puzzle.children.size, 1),
     rng: random.new(1),  // The seed is fixed, so that the same files give the same rosters.
   }
@@ -51,7 +59,8 @@ fn Shuffle.push_in_next(edit self) {
   claim @puzzle == old @puzzle
 
   child = @waiting[@waiting.size - 1]
-  var best: (Size, List<Size>)? = none, best_rank = (Int.max_value(), false, 0)
+  tied = @puzzle.children[child].tied
+  var best: (Size, List<Size>)? = none, best_rank = (Int.max_value(), false, 0, 0)
   for adult in @puzzle.options(child) {
     invariant if best is some((chosen, leaving)) { @makes_room(chosen, child, leaving) }
 
@@ -59,7 +68,10 @@ fn Shuffle.push_in_next(edit self) {
 
     // Among equals, prefer a group that's strict already, to leave the others free to grow.
     tightens = @members[adult].all(member => @limit(member) > @limit(child))
-    rank = (@weight_of(turned_out), tightens, @rng.below(1 << 30))
+
+    // If a tied set makes a group strict, the emptiest has the most seats left for others like it.
+    crowding = if tightens and tied.size > 1 { @members[adult].size } else { 0 }
+    rank = (@weight_of(turned_out), tightens, crowding, @rng.below(1 << 30))
     if rank < best_rank {
       best = (adult, turned_out)
       best_rank = rank
@@ -69,7 +81,6 @@ fn Shuffle.push_in_next(edit self) {
   (adult, turned_out) = best else return
   _ = @waiting.pop()
   @members[adult].retain(member => not turned_out.has(member))
-  tied = @puzzle.children[child].tied
   if tied.size > 1 { @waiting.retain(each => not tied.has(each)) }
   for mate in tied {
     @members[adult].push_unique(mate)
