@@ -125,12 +125,14 @@ fn Groups.can_join(self, child: Size, adult: Size, in_place_of: Size?) -> Bool {
 
   joiner = @puzzle.children[child]
   size = @members[adult].size + joiner.tied.size - Int(in_place_of is not none)
-  @puzzle.allows(child, adult)
-    and size <= joiner.limit
+
+  // `allows` goes last, since on a large trip it's the one that misses the cache.
+  size <= joiner.limit
     and @members[adult].all(
       member => member == in_place_of
         or (size <= @puzzle.children[member].limit and not joiner.rivals.has(member))
     )
+    and @puzzle.allows(child, adult)
 }
 
 fn Groups.apply(edit self, movers: [Mover], last: Size, target: Size) {
