@@ -1,6 +1,6 @@
 // Evens out the sizes of valid groups, by moving children and tied sets from large groups toward
 // small ones.
-import ./groups { are_complete, fits, grouping_of, members_of }
+import ./groups { are_complete, fits, grouping_of, members_of, is_whole, set_joins, set_moves }
 import ./puzzle { Puzzle, indexes }
 
 part proofs/balance
@@ -49,8 +49,11 @@ fn Groups.move_set(edit self, child: Size) -> Bool {
       .sorted_by(adult => @members[adult].size)
       .first_where(adult => @can_join(child, adult, in_place_of: none))
     else return false
+  prove target != from and fits(@puzzle, target, @members[target] + tied)
+  spec before = @members
   @members[target].extend(tied)
   @members[from].retain(member => not tied.has(member))
+  proof set_moves(@puzzle, before, @members, child, from, target)
   true
 }
 
@@ -103,7 +106,7 @@ fn Groups.extend_chain(self, edit movers: List<Mover>, at: Size, edit is_reached
   for adult, group in @members {
     if is_reached[adult] { continue }
     for member in group {
-      if @can_join(child, adult, in_place_of: member) and not @is_tied(member) {
+      if not @is_tied(member) and @can_join(child, adult, in_place_of: member) {
         movers.push(Mover { child: member, from: adult, makes_way_for: at })
         is_reached[adult] = true
       }
@@ -111,16 +114,30 @@ fn Groups.extend_chain(self, edit movers: List<Mover>, at: Size, edit is_reached
   }
 }
 
-fn Groups.is_tied(self, child: Size) -> Bool { @puzzle.children[child].tied.size > 1 }
+fn Groups.is_tied(self, child: Size) -> Bool {
+  claim result == not is_single(@puzzle, child)
+
+  @puzzle.children[child].tied.size > 1
+}
 
 // Whether the child's tied set could join this group. Only children who aren't tied trade places.
 fn Groups.can_join(self, child: Size, adult: Size, in_place_of: Size?) -> Bool {
   proved require if in_place_of is some(leaver) {
-    adult < @members.size and @members[adult].has(leaver)
+    adult < @members.size and @members[adult].has(leaver) and is_single(@puzzle, leaver)
   }
 
   claim if result {
     has_place(@puzzle, adult, @members[adult], child, in_place_of)
+  } by {
+    spec staying = @members[adult].filter(member => member != in_place_of)
+    prove is_whole(@puzzle, staying)
+    set_joins(@puzzle, adult, staying, child)
+  }
+
+  claim if result and in_place_of is none {
+    fits(@puzzle, adult, @members[adult] + @puzzle.children[child].tied)
+  } by {
+    set_joins(@puzzle, adult, @members[adult], child)
   }
 
   joiner = @puzzle.children[child]
@@ -154,8 +171,10 @@ fn Groups.apply(edit self, movers: [Mover], last: Size, target: Size) {
     invariant fits(@puzzle, adult, @members[adult] + [movers[at].child])
 
     mover = movers[at]
+    spec before = @members
     @members[adult].push(mover.child)
     @members[mover.from].retain(member => member != mover.child)
+    proof set_moves(@puzzle, before, @members, mover.child, mover.from, adult)
     adult = mover.from
     at = mover.makes_way_for else return
   }

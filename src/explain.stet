@@ -135,7 +135,7 @@ fn find_conflicts(trip: Trip, doomed: [List<Size>]) -> List<Trip> {
 
   // A tie mustn't hide that a student would have no adult anyway.
   add_stranded(edit known, trip, with_ties: false)
-  add_stranded(edit known, trip, with_ties: true)
+  if not trip.ties.is_empty() { add_stranded(edit known, trip, with_ties: true) }
 
   blamed = Set.of(known.flat_map(each => each.demands))
   rest = demands_of(trip).filter(demand => not blamed.has(demand))
@@ -191,7 +191,6 @@ fn add_stranded(edit known: List<Conflict>, trip: Trip, with_ties: Bool) {
     }
   }
 
-  if with_ties and trip.ties.is_empty() { return }
   for student in 0..trip.students.size {
     if strands(trip, student, with_ties)
         and not known.any(conflict => strands(conflict.part, student, with_ties)) {
@@ -220,21 +219,42 @@ fn why_stranded(trip: Trip, student: Size, with_ties: Bool) -> Conflict {
   proved require is_stranded(trip, student, with_ties)
   claim is_stranded(result.part, student, with_ties) and is_conflict_in(result.part, trip)
 
-  own = indexes(trip.students[student].needs.size).map(at => Demand.need(student, at))
+  own = demands_on(trip, student, with_ties)
+  var kept = Conflict { demands: own, part: with_only(trip, own) }
+  for spare in own {
+    invariant is_stranded(kept.part, student, with_ties) and is_part_of(kept.part, trip)
+
+    demands = kept.demands.filter(demand => demand != spare)
+    part = with_only(trip, demands)
+    if strands(part, student, with_ties) { kept = Conflict { demands, part } }
+  }
+
+  proof stranded_is_impossible(kept.part, student, with_ties)
+  kept
+}
+
+fn demands_on(trip: Trip, student: Size, with_ties: Bool) -> List<Demand> {
+  claim every at in 0..trip.students[student].needs.size { result.has(:need(student, at)) }
+  claim every at, separation in trip.separations {
+    if separation.students.has(student) { result.has(:separation(at)) }
+  }
+
+  claim every at, tie in trip.ties {
+    if with_ties and (tie.is_only or tie.students.has(student)) { result.has(:tie(at)) }
+  }
+
+  indexes(trip.students[student].needs.size).map(at => Demand.need(student, at))
     + indexes(trip.separations.size)
       .filter(at => trip.separations[at].students.has(student))
       .map(at => Demand.separation(at))
     + indexes(trip.ties.size)
       .filter(at => with_ties and (trip.ties[at].is_only or trip.ties[at].students.has(student)))
       .map(at => Demand.tie(at))
-  var kept = Conflict { demands: own, part: with_only(trip, own) }
-  for spare in own {
-    demands = kept.demands.filter(demand => demand != spare)
-    part = with_only(trip, demands)
-    if strands(part, student, with_ties) { kept = Conflict { demands, part } }
-  }
+}
 
-  kept
+proof fn stranded_is_impossible(trip: Trip, student: Size, with_ties: Bool) {
+  require is_stranded(trip, student, with_ties)
+  claim is_impossible(trip)
 }
 
 fn with_only(trip: Trip, demands: [Demand]) -> Trip {

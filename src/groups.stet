@@ -5,13 +5,19 @@ import ./trip { group_size }
 
 part proofs/groups
 
+// Whether these children include the whole tied set of each.
+pub spec fn is_whole(puzzle: Puzzle, group: [Size]) -> Bool {
+  every child in group {
+    child < puzzle.children.size and every mate in puzzle.children[child].tied { group.has(mate) }
+  }
+}
+
 // Whether these children may be this adult's group.
 pub spec fn fits(puzzle: Puzzle, adult: Int, group: [Size]) -> Bool {
-  every child in group {
+  is_whole(puzzle, group) and every child in group {
     puzzle.is_open(child, adult)
       and group.size <= puzzle.children[child].limit
-      and (every other in group { not puzzle.children[child].rivals.has(other) })
-      and every mate in puzzle.children[child].tied { group.has(mate) }
+      and every other in group { not puzzle.children[child].rivals.has(other) }
   }
 }
 
@@ -30,7 +36,7 @@ pub spec fn are_complete(puzzle: Puzzle, members: [List<Size>]) -> Bool {
 }
 
 pub fn members_of(puzzle: Puzzle, grouping: [Size]) -> List<List<Size>> {
-  proved require puzzle.permits(grouping)
+  proved require puzzle.has_whole_sets() and puzzle.permits(grouping)
   claim are_complete(puzzle, result)
 
   var members = List.filled(puzzle.groups.size, List<Size>())
@@ -47,7 +53,7 @@ pub fn members_of(puzzle: Puzzle, grouping: [Size]) -> List<List<Size>> {
 }
 
 pub fn grouping_of(puzzle: Puzzle, members: [List<Size>]) -> List<Size> {
-  proved require are_complete(puzzle, members)
+  proved require puzzle.has_whole_sets() and are_complete(puzzle, members)
   claim puzzle.permits(result)
 
   var grouping: List<Size> = List.filled(puzzle.children.size, 0)
@@ -56,8 +62,13 @@ pub fn grouping_of(puzzle: Puzzle, members: [List<Size>]) -> List<Size> {
       every child in members[earlier] { is_listed(members, child, grouping[child]) }
     }
 
+    invariant keeps_sets(puzzle, grouping)
+
+    spec before = grouping
     for at, child in group {
-      invariant every each in group[..at] { is_listed(members, each, grouping[each]) }
+      invariant grouping.size == before.size and every each in 0..grouping.size {
+        grouping[each] == if group[..at].has(each) { adult } else { before[each] }
+      }
 
       grouping[child] = adult
     }

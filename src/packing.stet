@@ -4,7 +4,11 @@
 // The groups are filled from the strictest up, each with every mix of children that fits. If there
 // are just pairs, single children and ratios, this rules out every puzzle that has no solution.
 import ./puzzle { Puzzle, indexes }
-import ./shortage { are_distinct }
+import ./classes { seated }
+import ./shortage { are_distinct, taken, taken_fit_in_group }
+import ./trip { group_size }
+
+part proofs/packing
 
 // A count that would fill more cells than this is left out, as it would only slow the search.
 const max_cells = 20_000_000
@@ -94,27 +98,52 @@ fn Packing.rules_out(self, puzzle: Puzzle) -> Bool {
   }
 
   children = @blocks.flat_map(block => block) + @anchors + @loose
-  rooms = List.filled_by(puzzle.groups.size, adult => room_for(puzzle, children, adult))
+  room_of = List.filled_by(puzzle.groups.size, adult => room_for(puzzle, children, adult))
+  adults = indexes(room_of.size).sorted_by(adult => room_of[adult])
+  rooms = adults.map(adult => room_of[adult])
+  prove has_limits(self, puzzle, limits)
+  prove has_rooms(self, puzzle, adults, rooms)
+
   var table = limits.empty_table()
   table[0][0] = 0
-  for adult in indexes(rooms.size).sorted_by(adult => rooms[adult]) {
-    table = limits.add_adult(table, rooms[adult])
+  proof no_adults(self, puzzle, table)
+  for count, room in rooms {
+    invariant limits.has_shape(table)
+    invariant every grouping: List<Size> {
+      if puzzle.is_solved_by(grouping) { bounds_some(self, puzzle, grouping, table, count) }
+    }
+
+    next = limits.add_adult(table, room)
+    prove every grouping: List<Size> {
+      if puzzle.is_solved_by(grouping) { bounds_some(self, puzzle, grouping, next, count + 1) }
+    } by {
+      one_more_adult(self, puzzle, grouping, limits, adults, rooms, table, next, count)
+    }
+
+    table = next
+  }
+
+  prove every grouping: List<Size> {
+    if puzzle.is_solved_by(grouping) { @loose.size <= table[@anchors.size][@blocks.size] }
+  } by {
+    all_adults(self, puzzle, grouping, table)
   }
 
   table[@anchors.size][@blocks.size] < @loose.size
 }
 
 fn Packing.is_accurate(self, puzzle: Puzzle) -> Bool {
+  claim if result { describes(self, puzzle) }
+
   children = @blocks.flat_map(block => block) + @anchors + @loose
-  if not children.all(child => child < puzzle.children.size) { return false }
-  anchored = @anchors.flat_map(child => puzzle.options(child))
   @block_size > 0
+    and children.all(child => child < puzzle.children.size)
     and are_distinct(children)
-    and are_distinct(anchored)
     and @blocks.all(
       block => block.size == @block_size
         and block.all(child => puzzle.children[block[0]].tied.has(child))
     )
+    and indexes(puzzle.groups.size).all(adult => count_open(puzzle, @anchors, adult) <= 1)
 }
 
 fn limits_of(puzzle: Puzzle, children: [Size]) -> List<Size> {
@@ -123,7 +152,18 @@ fn limits_of(puzzle: Puzzle, children: [Size]) -> List<Size> {
 
 // The most of these children that the adult could take.
 fn room_for(puzzle: Puzzle, children: [Size], adult: Size) -> Size {
-  min(puzzle.groups[adult].room, children.count(child => puzzle.allows(child, adult)))
+  min(puzzle.groups[adult].room, count_open(puzzle, children, adult))
+}
+
+fn count_open(puzzle: Puzzle, children: [Size], adult: Size) -> Size {
+  claim result == open_to(puzzle, children, adult)
+
+  var count = 0
+  for child in children {
+    if puzzle.allows(child, adult) { count += 1 }
+  }
+
+  count
 }
 
 fn Limits.empty_table(self) -> Table {
@@ -131,9 +171,27 @@ fn Limits.empty_table(self) -> Table {
 }
 
 fn Limits.add_adult(self, table: Table, room: Size) -> Table {
+  proved require @has_shape(table) and @block_size > 0
+  claim @has_shape(result)
+  claim every anchors, row in table {
+    every blocks, loose in row { @leads_to(result, anchors, blocks, loose, room) }
+  }
+
   var next = @empty_table()
   for anchors, row in table {
+    invariant @has_shape(next)
+    invariant every earlier in 0..anchors {
+      every blocks, loose in table[earlier] { @leads_to(next, earlier, blocks, loose, room) }
+    }
+
     for blocks, loose in row {
+      invariant @has_shape(next)
+      invariant every earlier in 0..anchors {
+        every each, most in table[earlier] { @leads_to(next, earlier, each, most, room) }
+      }
+
+      invariant every each in 0..blocks { @leads_to(next, anchors, each, row[each], room) }
+
       if loose < 0 { continue }
       seats = @next_seats(anchors, blocks, loose, room)
       @fill(edit next[anchors], blocks, loose, seats)
@@ -147,6 +205,8 @@ fn Limits.add_adult(self, table: Table, room: Size) -> Table {
 // Once this many of each kind are seated, one of the groups that are left has the strictest child
 // who isn't, and one has the least room. So the next group can be taken to be no larger than this.
 fn Limits.next_seats(self, anchors: Int, blocks: Int, loose: Int, room: Size) -> Size {
+  claim result == @seats_after(anchors, blocks, loose, room)
+
   var seats = room
   if @anchors.get(anchors) is some(limit) { seats = min(seats, limit) }
   if @blocks.get(blocks) is some(limit) { seats = min(seats, limit) }
@@ -156,7 +216,16 @@ fn Limits.next_seats(self, anchors: Int, blocks: Int, loose: Int, room: Size) ->
 
 // Gives these seats to each number of blocks in turn, and the rest of them to loose children.
 fn Limits.fill(self, edit row: List<Int>, blocks: Size, loose: Int, seats: Int) {
+  proved require @block_size > 0
+  claim row.size == (old row).size and every at in 0..row.size { row[at] >= (old row)[at] }
+  claim @is_filled(row, blocks, loose, seats)
+
   for total in blocks..row.size {
+    invariant row.size == (old row).size and every at in 0..row.size { row[at] >= (old row)[at] }
+    invariant every each in blocks..min(total, row.size) {
+      row[each] >= loose + @seats_left(seats, each - blocks)
+    }
+
     left = seats - (total - blocks) * @block_size
     if left < 0 { break }
     row[total] = max(row[total], loose + left)

@@ -1,6 +1,6 @@
 // A trip reduced to numbers, as the search sees it. Each choice that the search makes narrows the
 // puzzle, so that fewer groupings solve it.
-import ./ties { label_sets, set_with }
+import ./ties { are_together, fits_in_its_group, keeps_ties, label_sets, set_with }
 import ./trip { Adult, Student, Trip, group_size, is_valid }
 
 part proofs/puzzle
@@ -69,6 +69,7 @@ pub spec fn Puzzle.has_mutual_rivals(self) -> Bool {
 pub spec fn Puzzle.has_whole_sets(self) -> Bool {
   every at, child in @children {
     child.tied.has(at)
+      and child.tied.all_distinct(mate => mate)
       and (if child.may_join.has(true) { child.tied.size <= child.limit })
       and every mate in child.tied { mate < @children.size and @children[mate] == child }
   }
@@ -141,32 +142,88 @@ pub fn Puzzle.of(trip: Trip) -> Puzzle {
 
   claim result.is_well_formed()
 
-  var children = List.filled_by(trip.students.size, student => Frozen.of(child_of(trip, student)))
-  if not trip.ties.is_empty() {
-    labels = label_sets(trip)
-    sets = List.filled_by(
-      labels.size,
-      label => Frozen.of(merged(children, labels, label, trip.adults.size)),
-    )
-    children = labels.map(label => sets[label])
+  unjoined = Puzzle.of_students(trip)
+  if trip.ties.is_empty() { return unjoined }
+  labels = label_sets(trip)
+  prove every grouping: List<Size> {
+    if is_valid(trip, grouping) { keeps_ties(trip, grouping) and follows(grouping, labels) }
   }
 
-  Puzzle { children, groups: List.filled(trip.adults.size, Group { room: trip.students.size }) }
+  prove every grouping: List<Size> {
+    if follows(grouping, labels) {
+      every tie in trip.ties { are_together(grouping, tie.students) }
+    }
+  }
+
+  unjoined.joined(labels)
+}
+
+// Has every rule, except that students who are tied needn't be with each other.
+fn Puzzle.of_students(trip: Trip) -> Puzzle {
+  claim every grouping: List<Size> {
+    if is_valid(trip, grouping) { result.is_solved_by(grouping) }
+  }
+
+  claim every grouping: List<Size> {
+    if result.permits(grouping)
+        and every tie in trip.ties { are_together(grouping, tie.students) } {
+      is_valid(trip, grouping)
+    }
+  }
+
+  claim result.has_mutual_rivals()
+    and result.is_unjoined()
+    and result.children.size == trip.students.size
+  claim result.has_whole_sets()
+
+  Puzzle {
+    children: List.filled_by(trip.students.size, student => Frozen.of(child_of(trip, student))),
+    groups: List.filled(trip.adults.size, Group { room: trip.students.size }),
+  }
+}
+
+// Ties together the children who have the same label.
+fn Puzzle.joined(self, labels: [Size]) -> Puzzle {
+  proved require @has_mutual_rivals() and @is_unjoined() and labels.size == @children.size
+  claim every grouping: List<Size> {
+    if @is_solved_by(grouping) and follows(grouping, labels) { result.is_solved_by(grouping) }
+  }
+
+  claim every grouping: List<Size> {
+    if result.permits(grouping) { @permits(grouping) and follows(grouping, labels) }
+  }
+
+  claim result.is_well_formed()
+
+  sets = List.filled_by(labels.size, label => Frozen.of(@merged(labels, label)))
+  joined = Puzzle { children: labels.map(label => sets[label]), groups: @groups }
+  prove joins(joined, self, labels)
+  proof joined_keeps_solutions(joined, self, labels)
+  proof joined_adds_no_solutions(joined, self, labels)
+  proof joined_is_well_formed(joined, self, labels)
+  joined
 }
 
 // The child who stands for everyone with this label, and has all of their rules.
-fn merged(children: [Frozen<Child>], labels: [Size], label: Size, adult_count: Size) -> Child {
+fn Puzzle.merged(self, labels: [Size], label: Size) -> Child {
+  proved require @has_mutual_rivals() and @is_unjoined() and labels.size == @children.size
+  claim if labels.has(label) { merges(result, self, labels, label) }
+
   tied = set_with(labels, label)
-  limit = tied.map(child => children[child].limit).min() else 0
-  rival_labels = Set.of(tied.flat_map(child => children[child].rivals).map(rival => labels[rival]))
+  limit = tied.map(child => @children[child].limit).min() else 0
+  rival_labels = Set.of(tied.flat_map(child => @children[child].rivals).map(rival => labels[rival]))
+  prove every other: Size {
+    rival_labels.has(other) == are_rival_labels(self, labels, label, other)
+  }
+
   can_be_a_group = tied.size <= limit and not rival_labels.has(label)
   Child {
     limit,
     rivals: indexes(labels.size)
       .filter(other => labels[other] != label and rival_labels.has(labels[other])),
     may_join: List.filled_by(
-      adult_count,
-      adult => can_be_a_group and tied.all(child => children[child].may_join[adult]),
+      @groups.size,
+      adult => can_be_a_group and tied.all(child => @children[child].may_join[adult]),
     ),
     tied,
   }
@@ -186,7 +243,7 @@ fn child_of(trip: Trip, index: Size) -> Child {
     }
   }
 
-  claim stands_for(result, trip, index)
+  claim stands_for(result, trip, index) and result.tied == [index] and result.limit > 0
 
   student = trip.students[index]
   everyone = trip.students.size

@@ -3,7 +3,10 @@
 // hard cases end up staying put while the easy ones move around them. A tied set comes and goes as
 // one.
 import random
-import ./groups { all_fit, fits, grouping_of, is_placed }
+import ./groups {
+  all_fit, fits, fits_in_any_order, have_same_children, grouping_of, is_placed, is_whole,
+  rivals_are_whole, set_joins, sets_leave,
+}
 import ./puzzle { Puzzle, indexes }
 
 pub type Shuffle {
@@ -80,14 +83,25 @@ fn Shuffle.push_in_next(edit self) {
 
   (adult, turned_out) = best else return
   _ = @waiting.pop()
-  @members[adult].retain(member => not turned_out.has(member))
   if tied.size > 1 { @waiting.retain(each => not tied.has(each)) }
-  for mate in tied {
-    @members[adult].push_unique(mate)
-    if not turned_out.is_empty() { @weights[mate] += 1 }
-  }
-
+  @members[adult].retain(member => not turned_out.has(member))
+  spec planned = @members[adult] + tied
+  add_to(edit @members[adult], tied)
+  proof fits_in_any_order(@puzzle, adult, planned, @members[adult])
   @waiting.extend(turned_out)
+  if not turned_out.is_empty() {
+    for mate in tied { @weights[mate] += 1 }
+  }
+}
+
+// Adds those who aren't in the group already.
+fn add_to(edit group: List<Size>, joining: [Size]) {
+  proved require group.all_distinct(child => child) and joining.all_distinct(child => child)
+  claim group.all_distinct(child => child) and group.size <= (old group).size + joining.size
+  claim have_same_children(group, old group + joining)
+
+  group.retain(member => not joining.has(member))
+  group.extend(joining)
 }
 
 // Whether the child's tied set could join this adult's group once these others had left.
@@ -108,34 +122,72 @@ fn Shuffle.cheapest_to_turn_out(self, adult: Size, child: Size) -> List<Size> {
 
   rivals = @puzzle.children[child].rivals
   var others = @members[adult].filter(member => not rivals.has(member))
+  proof rivals_are_whole(@puzzle, child)
+  proof sets_leave(@puzzle, adult, @members[adult], rivals)
+  prove every member in others { @members[adult].has(member) and not rivals.has(member) }
   joining = @puzzle.children[child].tied.size
   largest = min(others.size + joining, @limit(child))
   if others.size + joining <= largest and others.all(member => @limit(member) >= largest) {
-    return @members[adult].filter(member => rivals.has(member))
+    return @all_but(adult, child, others)
   }
 
   // Try each size that's someone's limit, keeping the heaviest children who can be in such a group.
   others.sort_by(member => -@weights[member])
+  prove is_whole(@puzzle, others)
   var sizes = [largest] + others.map(member => @limit(member)).filter(limit => limit < largest)
   sizes.sort()
   sizes.dedup()
   var staying = List<Size>()
   for size in sizes {
-    kept = @first_sets(others.filter(member => @limit(member) >= size), seats: size - joining)
+    invariant @may_stay(adult, child, staying)
+
+    lenient = others.filter(member => @limit(member) >= size)
+    prove every member in lenient {
+      every mate in @puzzle.children[member].tied {
+        others.has(mate) and @puzzle.children[mate].limit >= size
+      }
+    }
+
+    kept = @first_sets(lenient, seats: size - joining)
     if @weight_of(kept) >= @weight_of(staying) { staying = kept }
   }
+
+  @all_but(adult, child, staying)
+}
+
+// Whether these members of the group could stay if the child's tied set joined it.
+spec fn Shuffle.may_stay(self, adult: Size, child: Size, staying: [Size]) -> Bool {
+  if adult >= @members.size or not @puzzle.is_open(child, adult) { return false }
+  joiner = @puzzle.children[child]
+  size = staying.size + joiner.tied.size
+  size <= joiner.limit and is_whole(@puzzle, staying) and every member in staying {
+    @members[adult].has(member)
+      and not joiner.rivals.has(member)
+      and size <= @puzzle.children[member].limit
+  }
+}
+
+fn Shuffle.all_but(self, adult: Size, child: Size, staying: [Size]) -> List<Size> {
+  proved require @may_stay(adult, child, staying)
+  claim @makes_room(adult, child, result)
 
   leaving = @members[adult].filter(member => not staying.has(member))
   spec remaining = @members[adult].filter(member => not leaving.has(member))
   proof pigeonhole(remaining, member => member, staying)
+  proof set_joins(@puzzle, adult, remaining, child)
   leaving
 }
 
 // Goes through these children, and picks each one's tied set if there are still seats for it.
 fn Shuffle.first_sets(self, children: [Size], seats: Int) -> List<Size> {
+  proved require is_whole(@puzzle, children)
+  claim result.size <= max(seats, 0) and is_whole(@puzzle, result)
+  claim every child in result { children.has(child) }
+
   var picked = List<Size>()
   picked.reserve(children.size)
   for child in children {
+    if picked.size >= seats { break }
     tied = @puzzle.children[child].tied
     if picked.size + tied.size <= seats and (tied.size == 1 or not picked.has(child)) {
       picked.extend(tied)

@@ -30,7 +30,7 @@ spec fn are_leaders(children: [Size], grouping: [Size], adults: [Size]) -> Bool 
 }
 
 // How many of the class these adults have.
-spec fn seated(class: [Size], grouping: [Size], adults: [Size]) -> Int {
+pub spec fn seated(class: [Size], grouping: [Size], adults: [Size]) -> Int {
   class.count(child => child < grouping.size and adults.has(grouping[child]))
 }
 
