@@ -4,7 +4,7 @@ import ./classes
 import ./puzzle { Puzzle, indexes }
 import ./search
 import ./ties { doomed_sets }
-import ./trip { Adult, Medication, Student, Trip, is_beyond_help, is_impossible }
+import ./trip { Adult, Medication, Student, Trip, has_more_adults, is_beyond_help, is_impossible }
 
 // An explanation takes many searches, so each is kept short. One that stays undecided only makes
 // the explanation longer or less precise.
@@ -104,6 +104,8 @@ pub fn explain(trip: Trip) -> Explanation uses nothing {
     is_beyond_help(trip)
   }
 
+  claim result.remedy is not none or any conflict in result.conflicts { is_beyond_help(conflict) }
+
   doomed = doomed_sets(trip)
   var conflicts = find_conflicts(trip, doomed)
   for edit conflict in conflicts { drop_idle_ratios(edit conflict) }
@@ -116,9 +118,28 @@ fn drop_idle_ratios(edit conflict: Trip) {
   claim conflict == Trip { ..old conflict, ratios: conflict.ratios }
   claim every ratio in conflict.ratios { (old conflict).ratios.has(ratio) }
   claim if is_impossible(old conflict) { is_impossible(conflict) }
+  claim if is_beyond_help(old conflict) { is_beyond_help(conflict) } by {
+    idle_ratios_dont_doom(old conflict, conflict)
+  }
 
   conflict.ratios =
     conflict.ratios.filter(ratio => conflict.students.any(student => ratio.covers(student.age)))
+}
+
+proof fn idle_ratios_dont_doom(trip: Trip, trimmed: Trip) {
+  require trimmed == Trip { ..trip, ratios: trimmed.ratios }, is_beyond_help(trip)
+  require every ratio in trip.ratios {
+    if any student in trip.students { ratio.covers(student.age) } { trimmed.ratios.has(ratio) }
+  }
+
+  claim is_beyond_help(trimmed)
+
+  prove every helped: Trip {
+    if has_more_adults(helped, trimmed) { is_impossible(helped) }
+  } by {
+    spec untrimmed = Trip { ..helped, ratios: trip.ratios }
+    prove has_more_adults(untrimmed, trip) and is_impossible(untrimmed)
+  }
 }
 
 // Gives a conflict for each doomed set and each student whom no adult can take, and one more if
@@ -127,6 +148,7 @@ fn find_conflicts(trip: Trip, doomed: [List<Size>]) -> List<Trip> {
   proved require is_impossible(trip)
   claim result.size > 0 and every conflict in result { is_conflict_in(conflict, trip) }
   claim every with_ties: Bool { explains_the_stranded(result, trip, with_ties) }
+  claim result.size >= doomed.size and every at in 0..doomed.size { is_beyond_help(result[at]) }
 
   var known = doomed.map(set => why_doomed(trip, set))
   if trip.adults.is_empty() {
@@ -184,7 +206,7 @@ fn why_doomed(trip: Trip, set: [Size]) -> Conflict {
 fn add_stranded(edit known: List<Conflict>, trip: Trip, with_ties: Bool) {
   proved require every conflict in known { is_conflict_in(conflict.part, trip) }
   claim every conflict in known { is_conflict_in(conflict.part, trip) }
-  claim every conflict in old known { known.has(conflict) }
+  claim known.size >= (old known).size and every at, conflict in old known { known[at] == conflict }
   claim every student in 0..trip.students.size {
     if is_stranded(trip, student, with_ties) {
       any conflict in known { is_stranded(conflict.part, student, with_ties) }

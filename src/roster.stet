@@ -1,6 +1,6 @@
 // A grouping as the coordinator sees it: who is with each adult, and under what ratio.
 import ./puzzle { indexes }
-import ./trip { GroupLimit, Ratio, Trip, group_size, has_ratios, is_valid }
+import ./trip { GroupLimit, Ratio, Tie, Trip, group_size, has_ratios, is_valid }
 
 part proofs/roster
 
@@ -35,6 +35,16 @@ pub spec fn Roster.keeps_rules(self, trip: Trip) -> Bool {
   }
 }
 
+// Whether a roster with anyone from the tie, or its adult, has all of them. Under an `only` rule it
+// has nobody else.
+pub spec fn Roster.keeps_tie(self, trip: Trip, tie: Tie) -> Bool {
+  is_involved = tie.adult == @adult or any student in @students { tie.students.has(student) }
+  has_all = (tie.adult is none or tie.adult == @adult)
+    and every student in tie.students { student >= trip.students.size or @students.has(student) }
+  has_others = any student in @students { not tie.students.has(student) }
+  not is_involved or (has_all and not (tie.is_only and tie.adult == @adult and has_others))
+}
+
 pub spec fn Roster.falls_under(self, trip: Trip, ratio: Ratio) -> Bool {
   any student in @students {
     student < trip.students.size and ratio.covers(trip.students[student].age)
@@ -50,8 +60,11 @@ pub spec fn Roster.has_right_limit(self, trip: Trip) -> Bool {
 }
 
 pub spec fn are_sound(trip: Trip, rosters: [Roster]) -> Bool {
-  lists_everyone_once(trip, rosters)
-    and every roster in rosters { roster.keeps_rules(trip) and roster.has_right_limit(trip) }
+  lists_everyone_once(trip, rosters) and every roster in rosters {
+    roster.keeps_rules(trip)
+      and roster.has_right_limit(trip)
+      and every tie in trip.ties { roster.keeps_tie(trip, tie) }
+  }
 }
 
 pub fn rosters_of(trip: Trip, grouping: [Size]) -> List<Roster> {
@@ -71,6 +84,7 @@ pub fn rosters_of(trip: Trip, grouping: [Size]) -> List<Roster> {
 fn roster_of(trip: Trip, grouping: [Size], adult: Size) -> Roster {
   proved require has_ratios(trip) and is_valid(trip, grouping) and adult < trip.adults.size
   claim result.adult == adult and result.keeps_rules(trip) and result.has_right_limit(trip)
+  claim every tie in trip.ties { result.keeps_tie(trip, tie) }
   claim every student in 0..grouping.size {
     result.students.count_of(student) == Int(grouping[student] == adult)
   }
