@@ -11,6 +11,10 @@ import ./trip { Adult, Medication, Student, Trip, has_more_adults, is_beyond_hel
 const turns_per_trial = 2
 const max_undecided_trials = 10
 
+// Tied sets make even a small trip hard to decide, but its turns are cheap.
+const small_trip_size = 30
+const turns_per_small_tied_trial = 6
+
 // Classes who are kept apart can have thousands of separations, which is too many to try one by
 // one. A trial's work is the number of its students and demands, and many times that if it stays
 // undecided.
@@ -307,11 +311,16 @@ fn with_only(trip: Trip, demands: [Demand]) -> Trip {
   part
 }
 
+fn turns_for(trip: Trip) -> Int {
+  if trip.ties.is_empty() or trip.students.size > small_trip_size { return turns_per_trial }
+  turns_per_small_tied_trial
+}
+
 fn try_demands(trip: Trip, demands: [Demand]) -> Finding {
   claim if result is :conflict(found) { is_conflict_in(found.part, trip) }
 
   part = with_only(trip, demands)
-  match search.solve(Puzzle.of(part), max_turns: turns_per_trial) {
+  match search.solve(Puzzle.of(part), max_turns: turns_for(trip)) {
     :impossible => :conflict(Conflict { demands, part })
     :found(_) => :possible
     :undecided => :undecided
@@ -450,7 +459,7 @@ fn Remedy.works_for(self, trip: Trip) -> Bool {
   claim if result { @is_enough_for(trip) }
 
   helped = @applied_to(trip)
-  outcome = search.solve(Puzzle.of(helped), max_turns: turns_per_trial)
+  outcome = search.solve(Puzzle.of(helped), max_turns: turns_for(trip))
   outcome is :found(grouping) and helped.accepts(grouping)
 }
 

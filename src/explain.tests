@@ -123,6 +123,28 @@ test "with ties, each conflict has nothing to spare, and what's said of more adu
   expect helped > 300 and beyond_help > 300  // Both have to be common, or this would show little.
 }
 
+test "a small trip whose ties are hard to fit still has nothing to spare" {
+  ages = [5, 7, 7, 9, 9, 7, 9, 7, 9, 7, 5, 7, 9, 7, 9, 7, 7]
+  var trip = plain_trip(ages.map(age => (age, 1)), 5)
+  for at, limit in [3, 5, 4] { trip.ratios[at].limit = limit }
+  for student in [4, 9] { trip.students[student].needs = [medication(0)] }
+  for adult in [0, 2, 4] { trip.adults[adult].may_give = [medication(0)] }
+  trip.separations = [Separation { students: [3, 10] }, Separation { students: [11, 16] }]
+  trip.ties = [
+    Tie { students: [15], adult: 1, is_only: true },
+    Tie { students: [8], adult: 2 },
+    Tie { students: [1], adult: 4 },
+    Tie { students: [4, 14] },
+    Tie { students: [12, 6] },
+    Tie { students: [3, 13, 11] },
+    Tie { students: [5, 7] },
+    Tie { students: [2, 16] },
+  ]
+
+  [conflict] = explain(trip).conflicts else panic("there's one conflict")
+  expect each_without_one(conflict).all(each => search.solve(Puzzle.of(each)) is :found(_))
+}
+
 test "one conflict is picked out of a large trip" {
   var trip = plain_trip([(10, 100)], 12)
   for pair in 0..50 {
