@@ -1,6 +1,6 @@
 // Evens out the sizes of valid groups, by moving children and tied sets from large groups toward
 // small ones.
-import ./groups { are_complete, fits, grouping_of, members_of, is_whole, set_joins, set_moves }
+import ./groups { are_complete, fits, grouping_of, members_of, is_whole, set_moves }
 import ./puzzle { Puzzle, indexes }
 
 part proofs/balance
@@ -131,13 +131,10 @@ fn Groups.can_join(self, child: Size, adult: Size, in_place_of: Size?) -> Bool {
   } by {
     spec staying = @members[adult].filter(member => member != in_place_of)
     prove is_whole(@puzzle, staying)
-    set_joins(@puzzle, adult, staying, child)
   }
 
   claim if result and in_place_of is none {
     fits(@puzzle, adult, @members[adult] + @puzzle.children[child].tied)
-  } by {
-    set_joins(@puzzle, adult, @members[adult], child)
   }
 
   joiner = @puzzle.children[child]

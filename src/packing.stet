@@ -221,11 +221,6 @@ fn Limits.fill(self, edit row: List<Int>, blocks: Size, loose: Int, seats: Int) 
   claim @is_filled(row, blocks, loose, seats)
 
   for total in blocks..row.size {
-    invariant row.size == (old row).size and every at in 0..row.size { row[at] >= (old row)[at] }
-    invariant every each in blocks..min(total, row.size) {
-      row[each] >= loose + @seats_left(seats, each - blocks)
-    }
-
     left = seats - (total - blocks) * @block_size
     if left < 0 { break }
     row[total] = max(row[total], loose + left)

@@ -1,6 +1,6 @@
 // A trip reduced to numbers, as the search sees it. Each choice that the search makes narrows the
 // puzzle, so that fewer groupings solve it.
-import ./ties { are_together, fits_in_its_group, keeps_ties, label_sets, set_with }
+import ./ties { are_together, fits_in_its_group, label_sets, set_with }
 import ./trip { Adult, Student, Trip, group_size, is_valid }
 
 part proofs/puzzle
@@ -145,15 +145,6 @@ pub fn Puzzle.of(trip: Trip) -> Puzzle {
   unjoined = Puzzle.of_students(trip)
   if trip.ties.is_empty() { return unjoined }
   labels = label_sets(trip)
-  prove every grouping: List<Size> {
-    if is_valid(trip, grouping) { keeps_ties(trip, grouping) and follows(grouping, labels) }
-  }
-
-  prove every grouping: List<Size> {
-    if follows(grouping, labels) {
-      every tie in trip.ties { are_together(grouping, tie.students) }
-    }
-  }
 
   unjoined.joined(labels)
 }
@@ -197,7 +188,6 @@ fn Puzzle.joined(self, labels: [Size]) -> Puzzle {
 
   sets = List.filled_by(labels.size, label => Frozen.of(@merged(labels, label)))
   joined = Puzzle { children: labels.map(label => sets[label]), groups: @groups }
-  prove joins(joined, self, labels)
   proof joined_keeps_solutions(joined, self, labels)
   proof joined_adds_no_solutions(joined, self, labels)
   proof joined_is_well_formed(joined, self, labels)

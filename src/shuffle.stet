@@ -4,8 +4,8 @@
 // one.
 import random
 import ./groups {
-  all_fit, fits, fits_in_any_order, have_same_children, grouping_of, is_placed, is_whole,
-  rivals_are_whole, set_joins, sets_leave,
+  all_fit, fits, fits_in_any_order, grouping_of, have_same_children, is_placed, is_whole, set_joins,
+  sets_leave,
 }
 import ./puzzle { Puzzle, indexes }
 
@@ -122,7 +122,6 @@ fn Shuffle.cheapest_to_turn_out(self, adult: Size, child: Size) -> List<Size> {
 
   rivals = @puzzle.children[child].rivals
   var others = @members[adult].filter(member => not rivals.has(member))
-  proof rivals_are_whole(@puzzle, child)
   proof sets_leave(@puzzle, adult, @members[adult], rivals)
   prove every member in others { @members[adult].has(member) and not rivals.has(member) }
   joining = @puzzle.children[child].tied.size
@@ -167,6 +166,7 @@ spec fn Shuffle.may_stay(self, adult: Size, child: Size, staying: [Size]) -> Boo
   }
 }
 
+// The members who have to leave, if these ones stay.
 fn Shuffle.all_but(self, adult: Size, child: Size, staying: [Size]) -> List<Size> {
   proved require @may_stay(adult, child, staying)
   claim @makes_room(adult, child, result)

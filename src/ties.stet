@@ -1,10 +1,8 @@
 // Works out a trip's tied sets. Each is everyone whom the ties join, directly or through someone
 // else, who may be an adult. A student with no tie is a set of one.
 import ./puzzle { indexes }
-import ./shortage { taken, taken_fit_in_group }
-import ./trip {
-  Tie, Trip, has_more_adults, is_beyond_help, is_impossible, is_valid, is_safe, group_size,
-}
+import ./shortage { taken_fit_in_group }
+import ./trip { Tie, Trip, group_size, is_beyond_help }
 
 part proofs/ties
 
@@ -15,7 +13,6 @@ pub fn label_sets(trip: Trip) -> List<Size> {
 
   var labels = indexes(trip.students.size)
   for at, tie in trip.ties {
-    invariant joins_only_the_tied(labels, trip)
     invariant every earlier in trip.ties[..at] { have_one_label(labels, earlier.students) }
 
     join(edit labels, joined_by(trip, tie))
@@ -51,7 +48,6 @@ fn join(edit labels: List<Size>, students: [Size]) {
 
   joined = students.map(student => labels[student])
   for at, from in joined {
-    invariant labels.size == (old labels).size
     invariant every each, label in old labels {
       labels[each] == if joined[..at].has(label) { joined[0] } else { label }
     }
@@ -80,10 +76,7 @@ pub fn doomed_sets(trip: Trip) -> List<List<Size>> {
   labels = label_sets(trip)
   var doomed = List<List<Size>>()
   for label in Set.of(trip.ties.flat_map(tie => tie.students).map(student => labels[student])) {
-    invariant if not doomed.is_empty() { is_beyond_help(trip) }
-
     set = set_with(labels, label)
-    prove is_tied_set(trip, set)
     if is_too_large(trip, set) or has_rivals(trip, set) or has_wrong_adult(trip, set) {
       doomed.push(set)
     }

@@ -45,13 +45,6 @@ pub spec fn has_room_for(puzzle: Puzzle, adult: Size, group: [Size], child: Size
 pub proof fn set_joins(puzzle: Puzzle, adult: Size, group: [Size], child: Size) {
   require puzzle.is_well_formed(), has_room_for(puzzle, adult, group, child)
   claim fits(puzzle, adult, group + puzzle.children[child].tied)
-
-  spec tied = puzzle.children[child].tied
-  prove every mate in tied { puzzle.children[mate] == puzzle.children[child] }
-  prove every mate in tied { not puzzle.children[child].rivals.has(mate) }
-  prove every member in group {
-    every mate in tied { not puzzle.children[member].rivals.has(mate) }
-  }
 }
 
 pub proof fn sets_leave(puzzle: Puzzle, adult: Size, group: [Size], leaving: [Size]) {
@@ -60,15 +53,6 @@ pub proof fn sets_leave(puzzle: Puzzle, adult: Size, group: [Size], leaving: [Si
 
   prove every member in group {
     every mate in puzzle.children[member].tied { puzzle.children[mate].tied.has(member) }
-  }
-}
-
-pub proof fn rivals_are_whole(puzzle: Puzzle, child: Size) {
-  require puzzle.is_well_formed(), child < puzzle.children.size
-  claim is_whole(puzzle, puzzle.children[child].rivals)
-
-  prove every rival in puzzle.children[child].rivals {
-    every mate in puzzle.children[rival].tied { puzzle.children[mate].rivals.has(child) }
   }
 }
 
@@ -102,10 +86,5 @@ pub proof fn set_moves(
 
   claim are_complete(puzzle, after)
 
-  prove is_whole(puzzle, tied)
   sets_leave(puzzle, from, before[from], tied)
-  prove all_fit(puzzle, after)
-  prove every adult, group in before {
-    every member in group { after[adult].has(member) or after[to].has(member) }
-  }
 }

@@ -152,8 +152,6 @@ proof fn blocks_go_whole(
   prove every child in last {
     child < grouping.size and grouping[child] == grouping[last[0]]
   }
-
-  prove taken(last, grouping, adult) == if grouping[last[0]] == adult { size } else { 0 }
 }
 
 proof fn taken_are_open(puzzle: Puzzle, children: [Size], grouping: [Size], adult: Size) {
@@ -185,7 +183,6 @@ proof fn another_by_limit(
 
   if at >= limits.size { return }
   prove seated(children[..at + 1], grouping, adults) <= at
-  prove any left in 0..=at { not adults.has(grouping[children[left]]) }
   prove every left in 0..=at {
     if not adults.has(grouping[children[left]]) {
       has_another(packing, puzzle, grouping, adults, limits[at])
@@ -219,7 +216,6 @@ proof fn another_by_room(
     }
   } by {
     taken_fit_in_group(packing.everyone(), grouping, by_room[left])
-    taken_are_open(puzzle, packing.everyone(), grouping, by_room[left])
   }
 }
 
@@ -261,14 +257,6 @@ proof fn bounds_with(
 
   adds_up(packing, puzzle, grouping, adult)
   seated_exactly(packing.anchors, grouping, adults, adult)
-  seated_exactly(packing.heads(), grouping, adults, adult)
-  seated_exactly(packing.loose, grouping, adults, adult)
-  spec all_anchors = seated(packing.anchors, grouping, adults + [adult])
-  spec all_blocks = seated(packing.heads(), grouping, adults + [adult])
-  spec seats = limits.seats_after(anchors, blocks, loose, room) - (all_anchors - anchors)
-  prove all_anchors < next.size and all_blocks < next[all_anchors].size
-  prove limits.is_filled(next[all_anchors], blocks, loose, seats)
-  prove limits.seats_left(seats, all_blocks - blocks) >= taken(packing.loose, grouping, adult)
 }
 
 proof fn no_adults(packing: Packing, puzzle: Puzzle, table: [List<Int>]) {
@@ -315,14 +303,12 @@ proof fn one_more_adult(
     another_by_limit(packing, puzzle, grouping, adults, packing.anchors, limits.anchors, anchors)
     another_by_limit(packing, puzzle, grouping, adults, packing.heads(), limits.blocks, blocks)
     another_by_limit(packing, puzzle, grouping, adults, packing.loose, limits.loose, loose)
-    prove has_another(packing, puzzle, grouping, adults, seats)
     prove every adult in 0..puzzle.groups.size {
       if not adults.has(adult) and load(packing, grouping, adult) <= seats {
         bounds_some(packing, puzzle, grouping, next, count + 1)
       }
     } by {
       bounds_with(packing, puzzle, grouping, limits, next, adults, adult, loose, rooms[count])
-      prove are_adults(puzzle, adults + [adult])
       pigeonhole_in_range(adults + [adult], each => each, 0, puzzle.groups.size)
     }
   }

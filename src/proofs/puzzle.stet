@@ -106,11 +106,7 @@ proof fn merged_child_fits(
   claim every rival in child.rivals { grouping[rival] != grouping[at] }
   claim every mate in child.tied { grouping[mate] == grouping[at] }
 
-  prove every mate in child.tied { grouping[mate] == grouping[at] }
-  prove group_size(grouping, grouping[at]) <= child.limit
-
   fits_in_its_group(child.tied)
-  prove child.tied.size <= child.limit
   prove not are_rival_labels(puzzle, labels, labels[at], labels[at])
 }
 
@@ -138,8 +134,6 @@ proof fn joined_adds_no_solutions(joined: Puzzle, puzzle: Puzzle, labels: [Size]
     prove follows(grouping, labels)
     prove every at, child in puzzle.children {
       every rival in child.rivals { grouping[rival] != grouping[at] }
-    } by {
-      prove are_rival_labels(puzzle, labels, labels[at], labels[rival])
     }
   }
 }

@@ -48,6 +48,5 @@ pub proof fn fits_in_its_group(set: [Size]) {
     }
   } by {
     taken_fit_in_group(set, grouping, grouping[student])
-    prove taken(set, grouping, grouping[student]) == set.size
   }
 }
