@@ -43,8 +43,12 @@ All three are UTF-8, and example/ has one of each.
 |-|-|
 | `ages 6-8: 4` | A group with anyone aged 6, 7 or 8 has at most 4 children. `age 5: 3` and `ages 9+: 6` work too. |
 | `apart: Jo Reyes; Gus Berg; Ms Reyes` | No two of these people, students or adults, share a group. |
+| `together: Jo Reyes; Ms Reyes` | All of these people are in one group, which others may join. It names two or more people, and at most one adult. |
+| `only: Ms Shah; Sam Roy` | This adult has these students and nobody else. It names exactly one adult, and one or more students. |
 
 To keep classes apart, write an `apart` line for each pair of children from different classes.
+
+The names on a line may be in any order. `together` and `only` lines are called ties, and each holds by itself, so Ann with Bo, and Bo with Dee, puts Ann with Dee. A tied set is everyone who's joined like that, and evening out moves it as one. No ratio, separation or medication gives way to a tie: where lines clash, the trip is impossible. If a tied set can't be a group with any adults, as with four children under a ratio of 3, a conflict shows why, and the last line is "More adults wouldn't make it possible."
 
 Separate medications with semicolons, and leave commas out of their names. A cell of medications with a comma in it is refused, though a person's name may have one.
 
@@ -61,11 +65,11 @@ src/trip.stet defines a valid grouping. The proofs are about the trip as it was 
 
 | About | Proved | Only tested |
 |-|-|-|
-| Reading | Every student's age has a ratio. Reading a cell of medications leaves none out and makes none up, and each is a whole part between semicolons. A cell with a comma or a yes is refused, and no word for none is taken for a medication. Reading a separation leaves out no name. | That every row and line is read, and into the right person or rule. That a good cell is accepted, and that no other word means none. Ages, ratios, matching spellings, and the other refusals. |
+| Reading | Every student's age has a ratio. Reading a cell of medications leaves none out and makes none up, and each is a whole part between semicolons. A cell with a comma or a yes is refused, and no word for none is taken for a medication. Reading a separation or a tie leaves out no name. | That every row and line is read, and into the right person or rule. That a good cell is accepted, and that no other word means none. Ages, ratios, matching spellings, and the other refusals. |
 | Searching | A trip is called impossible only when no valid grouping exists. Any grouping that's found is valid, and still is after evening out. | That the search ends, how long it takes, and that no index or sum in it panics. How even the sizes are. |
-| Rosters | Each adult has one roster, and each child is on exactly one. No roster breaks a ratio or a separation, and its adult may give all of its medications. Its ratio is the strictest that applies to anyone on it. | That the children are in the file's order. |
+| Rosters | Each adult has one roster, and each child is on exactly one. No roster breaks a ratio or a separation, and its adult may give all of its medications. Everyone in a tie is on one roster, and an adult with an `only` rule has exactly those students. Its ratio is the strictest that applies to anyone on it. | That the children are in the file's order. |
 | Printing rosters | The output is the head count and those rosters, and nothing else. Each has its adult's name and its ratio, and a row for each child with their name, their age and every medication that they need. | Laying the rows out as a table and making names safe to print, which libraries do. The wording of counts, and that a row names no other medication. |
-| Explaining | Each conflict has only this trip's own people, ratios, needs and separations, and is impossible by itself. Each of its ratios covers a student. For each student whom no adult can take, a conflict shows why. The trip is possible with the suggested adults. | Putting those into words. That a conflict has nothing to spare, on small trips. That no fewer adults would do, on those and on classes who are kept apart. |
+| Explaining | Each conflict has only this trip's own people, ratios, needs, separations and ties, and is impossible by itself. Each of its ratios covers a student. For each student whom no adult can take, a conflict shows why. The trip is possible with the suggested adults. If none are suggested, no new adults would do, whatever they may give, and the same is true of one of the conflicts. | Putting those into words. That an explanation ends, and doesn't panic. That each tied set that can't be a group has its own conflict. That a conflict has nothing to spare, on small trips. That no fewer adults would do, on those, on children in pairs and on classes who are kept apart. |
 
 A grouping is also checked against the definition on every run, though that check is proved never to fail.
 
@@ -76,15 +80,19 @@ Most trips of up to 500 students take well under a second, and 20,000 with some 
 
 Classes who are kept apart are counted one by one, by their ratios. If they need more adults than there are, the whole answer for up to four classes of up to 30 comes within 10 seconds, whatever their ages and order. The slowest random ones took about 3 seconds, or 5 with dozens of medications. Other hard trips may still be slow, even ones with classes, if that count doesn't rule them out.
 
+Up to 120 children who are all in pairs, with no other rules but ratios, get the whole answer within 10 seconds, whether or not there are enough adults. The slowest of thousands of random ones took 3 seconds. A trip of 150 with a couple of adults to spare, where most adults have a child of their own, takes well under a second. Pairs waste seats, though: under a ratio of 4, a parent with a child of their own takes just one pair. A trip that mixes pairs with parents, larger sets or classes can be slow if it has just enough adults for that, or just too few.
+
 ## The code
 | In src/ | Job |
 |-|-|
 | trip, input | The rules, and the files |
+| ties | The tied sets, and which of them can't be a group |
 | roster, report | Who is with each adult, and the printed words |
 | plan | Searches, evens out and checks |
 | puzzle, search | The exhaustive search, and the choices that it makes |
 | shuffle | A quick search that finds most groupings first |
 | shortage, bottlenecks, seating | Counting seats to cut the search short: the proved check, and what proposes to it |
 | classes | Finds classes who are kept apart, and counts the adults that they need |
+| packing | Counts the seats that tied sets waste |
 | groups | Lists of each adult's children, for shuffle and balance |
 | balance, explain | Even sizes, and conflicts and remedies |
