@@ -501,6 +501,7 @@ fn run_on(edit rng: random.Rng, trip: Trip) -> CommandResult {
 }
 
 test "all that's printed for a small drawn trip is true" (seed: u64) with scenarios {
+  set_time_limit(120s)
   with_files(() => {
     var rng = random.new(seed), trip = school_trip(edit rng, max_students: 7, max_adults: 4)
     if each(false, true) { add_ties(edit rng, edit trip, 3) }
