@@ -1,16 +1,18 @@
 # Notes
 
 ## Open questions
-None.
+- May an aide whose own students are all absent take other children? The ticket on absences doesn't say, so rule 7 stands: they get "no students", even if that makes the trip impossible. The conflict then names them, and removing their `only` line frees them.
+- Does an absent student's age need a ratio? That ticket doesn't say either, so rule 6 stands, and the files are refused.
 
 ## Rules that must always hold
-1. Every child is on exactly one roster, which shows their medications and the group's strictest ratio.
+1. Every child who came is on exactly one roster, which shows their medications and the group's strictest ratio. Nobody who's absent is on one or leads one.
 2. No group is larger than the strictest ratio of anyone in it allows.
 3. People who must be kept apart never share a group, whether they're children or adults.
 4. A child who needs medication is with an adult whose record names all of it, and is never matched by a piece of its name.
 5. A trip is called impossible only when no valid grouping exists, and what's said to be in the way really is. No ratio is blamed that covers no student. The adults who are suggested are enough, and more adults are said to be no help just when no number of them would do, whatever they may give.
 6. A mistake in the files, such as a misspelled name in a separation, is refused and never skipped. So is a student whose age has no ratio.
-7. A tied set always shares one group, and an adult with an `only` rule has exactly those students. No ratio, separation or medication gives way to that.
+7. A tied set always shares one group, and an adult with an `only` rule has exactly those of its students who came. No ratio, separation or medication gives way to that.
+8. Everyone in the files is either in the head count or listed as absent, and never both.
 
 ## Other rules
 - A group has exactly one adult. So a child who needs two medications needs one adult who may give both, and two adults who must be kept apart always are.
@@ -18,7 +20,10 @@ None.
 - Where ratios overlap, the strictest applies. A ratio counts children, and not the adult.
 - Names and medications match whatever their case, the space around and between their words, their invisible marks, and their style of quotes and dashes. Any other difference counts, as in `EpiPen` and `Epi Pen`, or Turkish İ and i.
 - In a cell of medications, a semicolon inside brackets is refused.
-- A semicolon in a rule always ends a name, so someone with one in their name can't be kept apart or tied.
+- A semicolon in a rule always ends a name, so someone with one in their name can't be kept apart, tied or marked absent.
+- A line that names someone who's absent still has to be right as it's written, and holds among the others on it. Nobody is tied through an absent person, so with Bo absent, Ann with Bo and Bo with Dee doesn't put Ann with Dee.
+- An `only` line whose adult is absent is refused if any of its students came. That's checked once every line has been read, and the first such line is the one reported.
+- An explanation neither counts nor names anyone who's absent.
 - An unknown column is refused, since it might hold a medication. A row whose cells are all blank is passed over.
 - A later row with a cell that's just `name` or `medications` is refused as a second header.
 - A cell that goes on to another line is refused, since stray quotes might have swallowed a row.
