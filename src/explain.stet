@@ -194,7 +194,9 @@ fn why_doomed(trip: Trip, set: [Size]) -> Conflict {
     :ratio(_) => true
     :need(student, _) => set.has(student)
     :separation(at) => trip.separations[at].students.any(student => set.has(student))
-    :tie(at) => trip.ties[at].students.any(student => set.has(student))
+    // An `only` rule whose students are all absent is in no set, but may reserve this one's adult.
+    :tie(at) =>
+      trip.ties[at].students.is_empty() or trip.ties[at].students.any(student => set.has(student))
   })
 
   for spare in copy kept {

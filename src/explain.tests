@@ -1,6 +1,6 @@
 import ./samples {
-  classes_trip, could_be_a_group, could_be_helped, has_grouping, medication, plain_trip, set_of,
-  small_trip, tied_trip,
+  classes_trip, could_be_a_group, could_be_helped, has_grouping, idle_aide_trip, medication,
+  plain_trip, set_of, small_trip, tied_trip,
 }
 import ./trip { Ratio, Separation, Tie }
 
@@ -90,9 +90,10 @@ fn just_dooms(conflict: Trip) -> Bool {
 }
 
 test "with ties, each conflict has nothing to spare, and what's said of more adults is true" {
+  has_idle_aide = each(false, true)
   var helped = 0, beyond_help = 0
   for seed in 0..4000 {
-    trip = tied_trip(u64(seed))
+    trip = if has_idle_aide { idle_aide_trip(u64(seed)) } else { tied_trip(u64(seed)) }
     if trip.adults.is_empty() or has_grouping(trip) { continue }
     Explanation { conflicts, remedy } = explain(trip)
     for conflict in conflicts {

@@ -97,6 +97,10 @@ fn describe_tie(trip: Trip, tie: Tie) -> Text {
   var names = tie.students.map(student => trip.students[student].name)
   if tie.adult is some(adult) {
     chaperone = trip.adults[adult].name
+    if tie.is_only and names.is_empty() {
+      return "{chaperone} can't take anyone, as the students on their \"only\" line are absent."
+    }
+
     if tie.is_only {
       return "{chaperone} must take {list_words(names)}, and nobody else."
     }

@@ -77,6 +77,15 @@ pub fn tied_trip(seed: u64) -> Trip {
   trip
 }
 
+// A tied trip with an aide whose own students are all absent.
+pub fn idle_aide_trip(seed: u64) -> Trip {
+  var rng = random.new(seed), trip = tied_trip(seed)
+  if trip.adults.is_empty() { return trip }
+  tie = Tie { students: [], adult: rng.below(trip.adults.size), is_only: true }
+  trip.ties.insert(rng.between(0, trip.ties.size), tie)
+  trip
+}
+
 // Whether the students who have been given adults so far break no rule.
 pub fn breaks_no_rule(trip: Trip, adult_of: [Size]) -> Bool {
   for student, adult in adult_of {

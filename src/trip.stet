@@ -19,7 +19,7 @@ pub data Ratio { youngest: Age, oldest: Age?, limit: GroupLimit }
 pub data Separation { students: List<Size>, adults: List<Size> = [] }
 
 // These students share a group, which is this adult's if there is one. If the tie `is_only`, that
-// adult has nobody else.
+// adult has nobody else, even if the students are all absent and none is left here.
 pub data Tie { students: List<Size>, adult: Size? = none, is_only: Bool = false }
 
 pub data Trip {
