@@ -28,6 +28,8 @@ pub data Trip {
   ratios: List<Ratio>,
   separations: List<Separation> = [],
   ties: List<Tie> = [],
+  // the names of those who didn't come, and are in none of the other lists
+  absent: List<Text> = [],
 }
 
 pub fn Ratio.covers(self, age: Age) -> Bool {
