@@ -1,9 +1,10 @@
 // Reads a trip from the text of its three files. README.md describes their formats.
 //
 // Whatever isn't understood is refused, since a line or a column that was skipped could have been
-// a separation, a tie or a medication.
+// a separation, a tie, an absence or a medication.
 import csv
 import unicode
+import ./attendance { Absences, lacks_aide, without_absent }
 import ./trip {
   Adult, Age, GroupLimit, Medication, Ratio, Separation, Student, Tie, Trip, has_ratios,
 }
@@ -12,7 +13,7 @@ pub type Source = students | adults | rules
 pub data Mistake { source: Source, line: Int, message: Text }
 
 type Person = student(Size) | adult(Size)
-type Rule = ratio(Ratio) | apart(Separation) | tie(Tie)
+type Rule = ratio(Ratio) | apart(Separation) | tie(Tie) | absent(Named)
 
 // The people on one line of the rules, each in the line's order.
 type Named { students: List<Size> = [], adults: List<Size> = [] }
@@ -26,6 +27,7 @@ type Problem { message: Text }
 const words_for_nothing: List<Text> = ["", "none", "no", "n", "n/a", "na", "-"]
 const words_for_yes: List<Text> = ["yes", "y"]
 
+// The trip of those who came. Mistakes are looked for among everyone, absent or not.
 pub fn read_trip(students_csv: Str, adults_csv: Str, rules: Str) -> Trip {
   claim if succeeds { has_ratios(result) }
 
@@ -46,6 +48,7 @@ pub fn read_trip(students_csv: Str, adults_csv: Str, rules: Str) -> Trip {
     })
   }
 
+  var absent = Absences {}, tie_lines = List<Int>()
   for index, line in rules.trim_prefix("\u{feff}").lines() {
     // An editor may show two lines here, and a comment on the first would hide a rule on the
     // second.
@@ -59,7 +62,14 @@ pub fn read_trip(students_csv: Str, adults_csv: Str, rules: Str) -> Trip {
     at_line(:rules, index + 1, () => match read_rule(text, people) {
       :ratio(ratio) => trip.ratios.push(ratio)
       :apart(separation) => trip.separations.push(separation)
-      :tie(tie) => trip.ties.push(tie)
+      :tie(tie) => {
+        trip.ties.push(tie)
+        tie_lines.push(index + 1)
+      }
+      :absent(named) => {
+        absent.students.extend(named.students)
+        absent.adults.extend(named.adults)
+      }
     })
   }
 
@@ -70,7 +80,14 @@ pub fn read_trip(students_csv: Str, adults_csv: Str, rules: Str) -> Trip {
     }
   }
 
-  trip
+  for index, tie in trip.ties {
+    if tie.adult is some(aide) and lacks_aide(tie, absent) {
+      message = "{trip.adults[aide].name} is absent, so name the adult who stands in on this line"
+      fail Mistake { source: :rules, line: tie_lines[index], message }
+    }
+  }
+
+  without_absent(trip, absent)
 }
 
 fn at_line(source: Source, line: Int, read_line: fn() fails Problem) {
@@ -255,6 +272,7 @@ fn read_rule(text: Str, people: Map<Text, Person>) -> Rule {
     ("apart", none, some(names)) => :apart(read_separation(names, people))
     ("together", none, some(names)) => :tie(read_together(names, people))
     ("only", none, some(names)) => :tie(read_only(names, people))
+    ("absent", none, some(names)) => :absent(read_absent(names, people))
     else => fail Problem {
       message: "expected a rule such as \"ages 5-7: 6\" or \"apart: Ann; Bo\"",
     }
@@ -331,6 +349,17 @@ fn read_only(names: Str, people: Map<Text, Person>) -> Tie {
   }
 
   Tie { students, adult: adults[0], is_only: true }
+}
+
+fn read_absent(names: Str, people: Map<Text, Person>) -> Named {
+  claim if succeeds { lists_all(names, people, result.students, result.adults) }
+
+  named = read_names(names, people)
+  if named.students.is_empty() and named.adults.is_empty() {
+    fail Problem { message: "\"absent\" has to name one or more people" }
+  }
+
+  named
 }
 
 fn read_names(names: Str, people: Map<Text, Person>) -> Named {

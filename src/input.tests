@@ -191,6 +191,31 @@ test "only is refused without exactly one adult and a student" {
     == `rules 2: "only" has to name exactly one adult, and one or more students`
 }
 
+test "an absent line's names are refused as a separation's are" {
+  expect mistake_in_rule("absent:{each("", " ;")}")
+    == `rules 2: "absent" has to name one or more people`
+  expect mistake_in_rule("absent: Ann; Bob")
+    == `rules 2: no student or adult is named "Bob" (names are separated by semicolons)`
+  expect mistake_in_rule("absent: Mr Dee; Ann; mr dee") == `rules 2: "mr dee" is named twice`
+  expect mistake_in_rule(each("absent", "absent Ann", "absent Ann: Bo"))
+    .starts_with("rules 2: expected a rule")
+}
+
+test "an only line is refused if its adult is absent and one of its students came" {
+  only = "together: Ann; Bo\n\nonly: Ann; ms cho; Bo"
+  problem = "Ms Cho is absent, so name the adult who stands in on this line"
+  expect mistake_in_rule("{only}\nabsent: MS CHO; Ann") == "rules 4: {problem}"
+  expect mistake_in_rule("absent: Ms Cho\n{only}") == "rules 5: {problem}"
+  expect mistake_in_rule("absent: Ms Cho; Ann\n{only}\nabsent: Bo") == "no mistake"
+}
+
+test "an absence doesn't excuse a mistake" {
+  expect mistake_in_rule("absent: Mr Dee\ntogether: Ann; Mr Dee; Ms Cho")
+    == `rules 3: a group has one adult, so "together" can name at most one`
+  expect mistake_in("{students}Cy,3,\n", adults, "{ratios}absent: Ann; Cy\n")
+    == "students 4: Cy is 3, and the rules give no ratio for that age"
+}
+
 test "a comment can't hide a rule behind an unusual line break" {
   line_break = each("\r", "\u{b}", "\u{c}", "\u{85}", "\u{2028}", "\u{2029}")
   expect mistake_in_rule("# New{line_break}apart: Ann; Bo")
@@ -257,7 +282,9 @@ test "a form's answer counts only as a whole part of a cell, however it's typed"
 
 test "any text is read or refused, without a panic" (row: Text, rule: Text) {
   _ = mistake_in_student(row)
-  _ = mistake_in_rule(each("", "ages ", "ages 5: ", "apart: ", "together: ", "only: ") + rule)
+  _ = mistake_in_rule(
+    each("", "ages ", "ages 5: ", "apart: ", "together: ", "only: ", "absent: ") + rule
+  )
 }
 
 // What an adult may give is only matched, and never printed, so its spelling doesn't matter.

@@ -18,8 +18,8 @@ const slow_notice = "chaperones: this trip is very tight, so deciding it may tak
 data Options {
   students: cli.File,  // a CSV file with the columns name, age and medications
   adults: cli.File,    // a CSV file with the columns name and medications
-  // lines such as "ages 5-7: 6", "ages 8+: 10", "apart: Ann; Bo", "together: Jo; Ms Reyes" and
-  // "only: Ms Shah; Sam"
+  // lines such as "ages 5-7: 6", "ages 8+: 10", "apart: Ann; Bo", "together: Jo; Ms Reyes",
+  // "only: Ms Shah; Sam" and "absent: Bo; Mr Oak"
   rules: cli.File,
 }
 

@@ -492,6 +492,159 @@ test "explains a tied set that can't be a group, even with no adults" with scena
   })
 }
 
+// The youngest may be three to an adult.
+fn write_morning(student_rows: Str, adult_rows: Str, more_rules: Str) {
+  write_trip(student_rows, adult_rows, "")
+  write_file("rules", "ages 5-7: 3\nages 8+: 6\n{more_rules}")
+}
+
+test "an absent child takes no seat, and needs no medication" with scenarios {
+  with_files(() => {
+    write_morning("Ann,9,\nBo,6,insulin\nCy,9,\nDee,8,\nEve,10,\n", "Ms Shah,\n", "absent: Bo\n")
+    stdout = """
+      4 students, 1 adult
+      Absent: Bo
+
+      Ms Shah: 4 students (ratio 1:6)
+        Ann  age 9
+        Cy   age 9
+        Dee  age 8
+        Eve  age 10
+
+      """
+    expect run() == CommandResult { stdout }
+  })
+}
+
+test "the absent are listed once each, in their files' order and spelling" with scenarios {
+  with_files(() => {
+    write_trip("Ann Oak,6,\nBo Lund,7,\nCy Park,7,\nDee,6,\n", "Mr Oak,\nMs Shah,\n", "")
+    write_file(
+      "rules",
+      """
+        Absent: mr oak;  CY PARK
+        ages 5-7: 3
+        ages 8+: 6
+        together: Ann Oak; Mr Oak
+        absent: Bo Lund; Mr Oak
+        """,
+    )
+    stdout = """
+      2 students, 1 adult
+      Absent: Bo Lund, Cy Park and Mr Oak
+
+      Ms Shah: 2 students (ratio 1:3)
+        Ann Oak  age 6
+        Dee      age 6
+
+      """
+    expect run() == CommandResult { stdout }
+  })
+}
+
+test "nobody is kept with or apart from an absent child" with scenarios {
+  with_files(() => {
+    write_morning(
+      "Ann,6,\nBo,7,\nCy,7,\nDee,6,\n",
+      "Ms Shah,\n",
+      "apart: Ann; Bo\ntogether: Cy; Dee\nabsent: Dee; Bo\n",
+    )
+    stdout = """
+      2 students, 1 adult
+      Absent: Bo and Dee
+
+      Ms Shah: 2 students (ratio 1:3)
+        Ann  age 6
+        Cy   age 7
+
+      """
+    expect run() == CommandResult { stdout }
+  })
+}
+
+test "an impossible trip lists the absent, and its explanation leaves them out" with scenarios {
+  with_files(() => {
+    write_morning(
+      "Ann,6,\nBo,7,\nCy,7,\nDee,6,\nEve,5,\n",
+      "Mr Oak,\nMs Shah,\n",
+      "absent: Mr Oak; Eve\n",
+    )
+    expect_impossible(
+      "4 students, 1 adult\nAbsent: Eve and Mr Oak",
+      """
+        This can't be met with 1 adult:
+          - The 4 students aged 5-7 can't be in a group of more than 3.
+
+        It would be possible with 1 more adult.
+        """,
+    )
+  })
+}
+
+test "an aide may be absent only if their student is too" with scenarios {
+  with_files(() => {
+    only = "only: Ms Shah; Sam\n"
+    write_morning("Ann,6,\nSam,7,\n", "Mr Oak,\nMs Shah,\n", "{only}absent: Ms Shah; Sam\n")
+    stdout = """
+      1 student, 1 adult
+      Absent: Sam and Ms Shah
+
+      Mr Oak: 1 student (ratio 1:3)
+        Ann  age 6
+
+      """
+    expect run() == CommandResult { stdout }
+
+    write_morning("Ann,6,\nSam,7,\n", "Mr Oak,\nMs Shah,\n", "{only}absent: Ms Shah\n")
+    stderr =
+      "chaperones: rules, line 3: Ms Shah is absent, so name the adult who stands in on this line\n"
+    expect run() == CommandResult { exit_code: 2, stderr }
+  })
+}
+
+test "an aide whose student is absent is given nobody else" with scenarios {
+  with_files(() => {
+    lines = "only: Ms Shah; Sam\nabsent: Sam\n"
+    write_morning("Ann,6,\nBo,6,\nSam,7,\n", "Mr Oak,\nMs Shah,\n", lines)
+    expect run().stdout.ends_with("  Bo   age 6\n\nMs Shah: no students\n")
+
+    write_morning("Ann,6,\nSam,7,\n", "Mr Oak,\nMs Shah,\n", "{lines}together: Ann; Ms Shah\n")
+    expect_impossible(
+      "1 student, 2 adults\nAbsent: Sam",
+      """
+        These can't all be met with 2 adults:
+          - Ms Shah can't take anyone, as the students on their "only" line are absent.
+          - Ann and Ms Shah must be together.
+
+        More adults wouldn't make it possible.
+        """,
+    )
+  })
+}
+
+test "an absent line with an unknown name, or with none, is a mistake" with scenarios {
+  with_files(() => {
+    (line, problem) = each(
+      (
+        "absent: Ann; Zed",
+        `no student or adult is named "Zed" (names are separated by semicolons)`,
+      ),
+      ("absent:", `"absent" has to name one or more people`),
+    )
+    write_morning("Ann,6,\nSam,7,\n", "Mr Oak,\nMs Shah,\n", "{line}\n")
+    expect run() == CommandResult { exit_code: 2, stderr: "chaperones: rules, line 3: {problem}\n" }
+  })
+}
+
+test "everyone may be absent, and their names can't send the terminal an escape" with scenarios {
+  with_files(() => {
+    write_morning("A\u{1b}[2J,9,\n", "Dee,\n", "absent: Dee; A\u{1b}[2J\n")
+    output = run()
+    expect output.exit_code == 0 and output.stdout.starts_with("0 students, 0 adults\nAbsent: A")
+    expect output.stdout.ends_with("[2J and Dee\n") and not output.stdout.contains("\u{1b}")
+  })
+}
+
 fn run_on(edit rng: random.Rng, trip: Trip) -> CommandResult {
   files = files_of(edit rng, trip)
   write_file("students", files.students)

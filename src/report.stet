@@ -129,8 +129,11 @@ fn describe_remedy(found: Remedy?) -> Text {
   "It would be possible with {adults} who may give {list_medications(remedy.may_give)}."
 }
 
+// Counts those who came, and lists any others on the next line.
 fn head_count(trip: Trip) -> Text {
-  "{count_students(trip.students.size)}, {count_adults(trip.adults.size)}"
+  counts = "{count_students(trip.students.size)}, {count_adults(trip.adults.size)}"
+  if trip.absent.is_empty() { return counts }
+  "{counts}\nAbsent: {printf.replace_control_chars(list_words(trip.absent))}"
 }
 
 fn count_students(count: Int) -> Text { count.with_noun("student", "students") }

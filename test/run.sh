@@ -33,3 +33,4 @@ expect_exit 0 --help
 expect_text out usage
 expect_text out 'together:'
 expect_text out 'only:'
+expect_text out 'absent:'
