@@ -62,7 +62,7 @@ pub fn school_trip(edit rng: random.Rng, max_students: Int, max_adults: Int) -> 
 
 // Writes the trip in any of the ways that README.md and NOTES.md allow. What's printed on a roster
 // keeps its case.
-pub fn files_of(edit rng: random.Rng, trip: Trip) -> Files {
+pub fn files_of(edit rng: random.Rng, trip: Trip, absent: [Text] = []) -> Files {
   var students: List<List<Text>> = [["Name", "age", "MEDICATIONS"]]
   for student in trip.students {
     needs = student.needs.map(need => need.name)
@@ -96,6 +96,10 @@ pub fn files_of(edit rng: random.Rng, trip: Trip) -> Files {
     at += 1
   }
 
+  for line in absent_lines(edit rng, absent) {
+    rules.insert(rng.between(0, rules.size), retyped(edit rng, line))
+  }
+
   spaced_rules = rules.map(rule => spaced(edit rng, rule))
   Files {
     students: csv_file(edit rng, students),
@@ -111,6 +115,17 @@ fn tie_line(edit rng: random.Rng, trip: Trip, tie: Tie) -> Text {
   }
 
   "{if tie.is_only { "only" } else { "together" }}: {people.join("; ")}"
+}
+
+// Each name is on one or two of the lines.
+fn absent_lines(edit rng: random.Rng, absent: [Text]) -> List<Text> {
+  var lines = List.filled(3, List<Text>())
+  for name in absent {
+    for _ in 0..rng.between(1, 2) { lines[rng.below(lines.size)].push_unique(name) }
+  }
+
+  for edit line in lines { rng.shuffle(edit line) }
+  lines.filter(line => not line.is_empty()).map(line => "absent: {line.join("; ")}")
 }
 
 fn ratio_line(ratio: Ratio) -> Text {

@@ -3,7 +3,9 @@ import random
 import server/scenarios { CommandResult, run_command, start_command, write_file }
 import ./files { files_of, school_trip }
 import ./printed { read_explanation, read_rosters }
-import ./samples { add_ties, breaks_no_rule, could_be_helped, has_grouping }
+import ./samples {
+  add_ties, breaks_no_rule, could_be_helped, crossed_out, has_grouping, missing_aide, some_absent,
+}
 import ./trip { Adult }
 
 const students = "name,age,medications\nAnn,5,\nBo,9,insulin; inhaler\nCyrus,10,\n"
@@ -645,12 +647,24 @@ test "everyone may be absent, and their names can't send the terminal an escape"
   })
 }
 
-fn run_on(edit rng: random.Rng, trip: Trip) -> CommandResult {
-  files = files_of(edit rng, trip)
+fn run_on(edit rng: random.Rng, trip: Trip, absent: [Text] = []) -> CommandResult {
+  files = files_of(edit rng, trip, absent)
   write_file("students", files.students)
   write_file("adults", files.adults)
   write_file("rules", files.rules)
   run()
+}
+
+fn expect_all_true(trip: Trip, output: CommandResult) {
+  expect output.stderr == ""
+  if has_grouping(trip) {
+    expect output.exit_code == 0 and breaks_no_rule(trip, read_rosters(trip, output.stdout))
+  } else {
+    expect output.exit_code == 1
+    (conflicts, helped) = read_explanation(trip, output.stdout)
+    expect conflicts.all(conflict => not has_grouping(conflict))
+    expect if helped is some(larger) { has_grouping(larger) } else { not could_be_helped(trip) }
+  }
 }
 
 test "all that's printed for a small drawn trip is true" (seed: u64) with scenarios {
@@ -658,15 +672,23 @@ test "all that's printed for a small drawn trip is true" (seed: u64) with scenar
   with_files(() => {
     var rng = random.new(seed), trip = school_trip(edit rng, max_students: 7, max_adults: 4)
     if each(false, true) { add_ties(edit rng, edit trip, 3) }
-    output = run_on(edit rng, trip)
-    expect output.stderr == ""
-    if has_grouping(trip) {
-      expect output.exit_code == 0 and breaks_no_rule(trip, read_rosters(trip, output.stdout))
+    expect_all_true(trip, run_on(edit rng, trip))
+  })
+}
+
+test "all that's printed for a small drawn trip with absences is true of those who came" (seed: u64)
+    with scenarios {
+  set_time_limit(120s)
+  with_files(() => {
+    var rng = random.new(seed), trip = school_trip(edit rng, max_students: 8, max_adults: 5)
+    add_ties(edit rng, edit trip, 4)
+    absent = some_absent(edit rng, trip)
+    output = run_on(edit rng, trip, absent)
+    if missing_aide(trip, absent) is some(aide) {
+      expect output.exit_code == 2 and output.stdout == ""
+      expect output.stderr.contains(": {aide} is absent, ")
     } else {
-      expect output.exit_code == 1
-      (conflicts, helped) = read_explanation(trip, output.stdout)
-      expect conflicts.all(conflict => not has_grouping(conflict))
-      expect if helped is some(larger) { has_grouping(larger) } else { not could_be_helped(trip) }
+      expect_all_true(crossed_out(trip, absent), output)
     }
   })
 }

@@ -6,7 +6,7 @@ import ./trip { Adult, Ratio, Separation, Student, Tie, Trip }
 // Each student's adult, going by the rosters.
 pub fn read_rosters(trip: Trip, output: Str) -> List<Size> {
   blocks = paragraphs(output)
-  expect blocks[0] == [head_count(trip)] and blocks.size == 1 + trip.adults.size
+  expect blocks[0] == head_count(trip) and blocks.size == 1 + trip.adults.size
 
   var listed_under = List.filled(trip.students.size, List<Size>())
   for adult, block in blocks[1..] {
@@ -38,7 +38,7 @@ fn summary(trip: Trip, members: [Size]) -> Text {
 // who are suggested, unless it's said that none would help.
 pub fn read_explanation(trip: Trip, output: Str) -> (List<Trip>, Trip?) {
   blocks = paragraphs(output)
-  expect blocks[0] == [head_count(trip), "This trip is impossible."] and blocks.size >= 3
+  expect blocks[0] == head_count(trip) + ["This trip is impossible."] and blocks.size >= 3
   [remedy] = blocks[blocks.size - 1] else panic("the remedy is one line")
   (blocks[1..blocks.size - 1].map(block => read_conflict(trip, block)), read_remedy(trip, remedy))
 }
@@ -85,6 +85,10 @@ fn tie_line(trip: Trip, tie: Tie) -> Text {
   students = tie.students.map(student => trip.students[student].name)
   adult =
     tie.adult.map(at => trip.adults[at].name) else return "- {listed(students)} must be together."
+  if tie.is_only and students.is_empty() {
+    return "- {adult} can't take anyone, as the students on their \"only\" line are absent."
+  }
+
   if tie.is_only {
     return "- {adult} must take {listed(students)}, and nobody else."
   }
@@ -126,8 +130,9 @@ fn covers(ratio: Ratio, student: Student) -> Bool {
   ratio.youngest <= student.age <= (ratio.oldest else Int.max_value())
 }
 
-fn head_count(trip: Trip) -> Text {
-  "{counted(trip.students.size, "student")}, {counted(trip.adults.size, "adult")}"
+fn head_count(trip: Trip) -> List<Text> {
+  counts = "{counted(trip.students.size, "student")}, {counted(trip.adults.size, "adult")}"
+  if trip.absent.is_empty() { [counts] } else { [counts, "Absent: {listed(trip.absent)}"] }
 }
 
 fn counted(count: Int, noun: Str) -> Text {

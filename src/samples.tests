@@ -86,6 +86,50 @@ pub fn idle_aide_trip(seed: u64) -> Trip {
   trip
 }
 
+// The names of some of the trip's people, in the files' order.
+pub fn some_absent(edit rng: random.Rng, trip: Trip) -> List<Text> {
+  percent = 15 * rng.between(1, 3)
+  names = trip.students.map(student => student.name) + trip.adults.map(adult => adult.name)
+  var absent = List<Text>()
+  for name in names {
+    if rng.below(100) < percent { absent.push(name) }
+  }
+
+  absent
+}
+
+// The adult of the first `only` line who is absent, though one of its students came.
+pub fn missing_aide(trip: Trip, absent: [Text]) -> Text? {
+  for tie in trip.ties {
+    aide = tie.adult.map(at => trip.adults[at].name) else continue
+    came = tie.students.filter(at => not absent.has(trip.students[at].name))
+    if tie.is_only and absent.has(aide) and came.size > 0 { return aide }
+  }
+
+  none
+}
+
+// Crosses these names out wherever they are. Every line stays, even if it's left saying nothing.
+pub fn crossed_out(trip: Trip, absent: [Text]) -> Trip {
+  students = trip.students.filter(student => not absent.has(student.name))
+  adults = trip.adults.filter(adult => not absent.has(adult.name))
+  Trip {
+    students,
+    adults,
+    ratios: trip.ratios,
+    separations: trip.separations.map(separation => Separation {
+      students: separation.students.filter_map(at => students.find(trip.students[at])),
+      adults: separation.adults.filter_map(at => adults.find(trip.adults[at])),
+    }),
+    ties: trip.ties.map(tie => Tie {
+      students: tie.students.filter_map(at => students.find(trip.students[at])),
+      adult: if tie.adult is some(at) { adults.find(trip.adults[at]) } else { none },
+      is_only: tie.is_only,
+    }),
+    absent: copy absent,
+  }
+}
+
 // Whether the students who have been given adults so far break no rule.
 pub fn breaks_no_rule(trip: Trip, adult_of: [Size]) -> Bool {
   for student, adult in adult_of {
