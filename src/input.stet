@@ -4,7 +4,7 @@
 // a separation, a tie, an absence or a medication.
 import csv
 import unicode
-import ./attendance { Absences, lacks_aide, without_absent }
+import ./attendance { Absences, lacks_aide, times_counted, without_absent }
 import ./trip {
   Adult, Age, GroupLimit, Medication, Ratio, Separation, Student, Tie, Trip, has_ratios,
 }
@@ -31,9 +31,18 @@ const words_for_yes: List<Text> = ["yes", "y"]
 pub fn read_trip(students_csv: Str, adults_csv: Str, rules: Str) -> Trip {
   claim if succeeds { has_ratios(result) }
 
+  // No name is in the head count twice, or both there and among the absent.
+  claim if succeeds {
+    every name: Text {
+      times_counted(result, name) + result.absent.count_of(name) <= 1
+    }
+  }
+
   var trip = Trip { students: [], adults: [], ratios: [] }, people = Map<Text, Person>()
   student_rows = read_rows(:students, students_csv, ["name", "age", "medications"])
   for row in student_rows {
+    invariant has_each_once(trip, people)
+
     at_line(:students, row.line, () => {
       name = add_person(edit people, row.cells[0], :student(trip.students.size))
       age = read_age(row.cells[1])
@@ -42,6 +51,8 @@ pub fn read_trip(students_csv: Str, adults_csv: Str, rules: Str) -> Trip {
   }
 
   for row in read_rows(:adults, adults_csv, ["name", "medications"]) {
+    invariant has_each_once(trip, people)
+
     at_line(:adults, row.line, () => {
       name = add_person(edit people, row.cells[0], :adult(trip.adults.size))
       trip.adults.push(Adult { name, may_give: read_medications(row.cells[1]) })
@@ -88,6 +99,10 @@ pub fn read_trip(students_csv: Str, adults_csv: Str, rules: Str) -> Trip {
   }
 
   without_absent(trip, absent)
+}
+
+spec fn has_each_once(trip: Trip, people: Map<Text, Person>) -> Bool {
+  every name: Text { times_counted(trip, name) <= Int(people.has(key_of(name))) }
 }
 
 fn at_line(source: Source, line: Int, read_line: fn() fails Problem) {
