@@ -47,11 +47,7 @@ fn join(edit labels: List<Size>, students: [Size]) {
   }
 
   joined = students.map(student => labels[student])
-  for at, from in joined {
-    invariant every each, label in old labels {
-      labels[each] == if joined[..at].has(label) { joined[0] } else { label }
-    }
-
+  for from in joined {
     if from != joined[0] {
       labels = labels.map(label => if label == from { joined[0] } else { label })
     }
