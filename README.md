@@ -45,10 +45,20 @@ All three are UTF-8, and example/ has one of each.
 | `apart: Jo Reyes; Gus Berg; Ms Reyes` | No two of these people, students or adults, share a group. |
 | `together: Jo Reyes; Ms Reyes` | All of these people are in one group, which others may join. It names two or more people, and at most one adult. |
 | `only: Ms Shah; Sam Roy` | This adult has these students and nobody else. It names exactly one adult, and one or more students. |
+| `absent: Bo Lund; Mr Oak` | These people, students or adults, didn't come. It names one or more. |
 
 To keep classes apart, write an `apart` line for each pair of children from different classes.
 
 The names on a line may be in any order. `together` and `only` lines are called ties, and each holds by itself, so Ann with Bo, and Bo with Dee, puts Ann with Dee. A tied set is everyone who's joined like that, and evening out moves it as one. No ratio, separation or medication gives way to a tie: where lines clash, the trip is impossible. If a tied set can't be a group with any adults, as with four children under a ratio of 3, a conflict shows why, and the last line is "More adults wouldn't make it possible."
+
+The trip is planned for the people who came. There may be several `absent` lines, anywhere in the file, and someone may be on two of them. The head count is of those who came, and the next line lists the others, students first:
+
+```text
+22 students, 4 adults
+Absent: Bo Lund, Cy Park and Mr Oak
+```
+
+Leave the other lines that name them as they are. Each still holds among those on it who came. The exception is an `only` line whose adult is absent while any of its students came, which is refused until you name who stands in. An aide whose own students are all absent is given nobody else, unless you remove their `only` line.
 
 Separate medications with semicolons, and leave commas out of their names. A cell of medications with a comma in it is refused, though a person's name may have one.
 
@@ -58,22 +68,23 @@ Separate medications with semicolons, and leave commas out of their names. A cel
 | `yes` or `y` | It's refused. Name the medication instead. |
 | Anything else, such as `No-Spa` or `nope` | It's taken for a medication. |
 
-Everyone needs a name of their own, and every student's age needs a ratio.
+Everyone needs a name of their own, and every student's age needs a ratio, even if they're absent.
 
 ## What's proved and what's tested
-src/trip.stet defines a valid grouping. The proofs are about the trip as it was read, and about runs that finish.
+src/trip.stet defines a valid grouping. The proofs are about the trip as it was read, and about runs that finish. From Searching down, that's the trip of those who came.
 
 | About | Proved | Only tested |
 |-|-|-|
-| Reading | Every student's age has a ratio. Reading a cell of medications leaves none out and makes none up, and each is a whole part between semicolons. A cell with a comma or a yes is refused, and no word for none is taken for a medication. Reading a separation or a tie leaves out no name. | That every row and line is read, and into the right person or rule. That a good cell is accepted, and that no other word means none. Ages, ratios, matching spellings, and the other refusals. |
+| Reading | The age of every student who came has a ratio. Reading a cell of medications leaves none out and makes none up, and each is a whole part between semicolons. A cell with a comma or a yes is refused, and no word for none is taken for a medication. Reading a separation, a tie or an `absent` line leaves out no name. | That every row and line is read, and into the right person or rule. That a good cell is accepted, and that no other word means none. Ages, ratios, matching spellings, and the other refusals. |
+| Absences | The trip has just the people who weren't read as absent, and the rest are in its list of the absent, in order. Nobody is in both. Each separation and tie holds among those who came, and none is made up. No trip is planned if an aide is absent and one of their students came. | That the right people are read as absent. That an `only` line is refused only then, and the message. Printing the list. |
 | Searching | A trip is called impossible only when no valid grouping exists. Any grouping that's found is valid, and still is after evening out. | That the search ends, how long it takes, and that no index or sum in it panics. How even the sizes are. |
 | Rosters | Each adult has one roster, and each child is on exactly one. No roster breaks a ratio or a separation, and its adult may give all of its medications. Everyone in a tie is on one roster, and an adult with an `only` rule has exactly those students. Its ratio is the strictest that applies to anyone on it. | That the children are in the file's order. |
-| Printing rosters | The output is the head count and those rosters, and nothing else. Each has its adult's name and its ratio, and a row for each child with their name, their age and every medication that they need. | Laying the rows out as a table and making names safe to print, which libraries do. The wording of counts, and that a row names no other medication. |
+| Printing rosters | The output is the head count, any line of the absent and those rosters, and nothing else. Each has its adult's name and its ratio, and a row for each child with their name, their age and every medication that they need. | Laying the rows out as a table and making names safe to print, which libraries do. The wording of counts, and that a row names no other medication. |
 | Explaining | Each conflict has only this trip's own people, ratios, needs, separations and ties, and is impossible by itself. Each of its ratios covers a student. For each student whom no adult can take, a conflict shows why. The trip is possible with the suggested adults. If none are suggested, no new adults would do, whatever they may give, and the same is true of one of the conflicts. | Putting those into words. That an explanation ends, and doesn't panic. That each tied set that can't be a group has its own conflict. That a conflict has nothing to spare, on small trips. That no fewer adults would do, on those, on children in pairs and on classes who are kept apart. |
 
 A grouping is also checked against the definition on every run, though that check is proved never to fail.
 
-The tests write random trips out as files, in the forms that are allowed, and expect to read the same trips back. They run the command on such files, and check what it prints against a slow model of the rules. Thousands of small trips are compared with trying every grouping. The exit codes are only tested too.
+The tests write random trips out as files, in the forms that are allowed, and expect to read the same trips back. They run the command on such files, with and without absences, and check what it prints against a slow model of the rules. Thousands of small trips are compared with trying every grouping. The exit codes are only tested too.
 
 ## How long it takes
 Most trips of up to 500 students take well under a second, and 20,000 with some spare adults took 8 seconds. But no method is quick for every trip, and the search goes on until it knows. In random trips of up to 500 students that had few or no spare adults, about 1 in 100 took over 10 seconds. Tight trips of thousands, or tangled separations, can take minutes or far longer. It says so on standard error when a search is slow. Ctrl-C is safe, as nothing is saved.
@@ -86,6 +97,7 @@ Up to 120 children who are all in pairs, with no other rules but ratios, get the
 | In src/ | Job |
 |-|-|
 | trip, input | The rules, and the files |
+| attendance | Takes whoever is absent off the trip |
 | ties | The tied sets, and which of them can't be a group |
 | roster, report | Who is with each adult, and the printed words |
 | plan | Searches, evens out and checks |
