@@ -30,6 +30,9 @@ const words_for_yes: List<Text> = ["yes", "y"]
 // The trip of those who came. Mistakes are looked for among everyone, absent or not.
 pub fn read_trip(students_csv: Str, adults_csv: Str, rules: Str) -> Trip {
   claim if succeeds { has_ratios(result) }
+  claim if succeeds {
+    any without_absent(_, _) returned came { result == came }
+  }
 
   // No name is in the head count twice, or both there and among the absent.
   claim if succeeds {
