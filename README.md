@@ -71,18 +71,18 @@ Separate medications with semicolons, and leave commas out of their names. A cel
 Everyone needs a name of their own, and every student's age needs a ratio, even if they're absent.
 
 ## What's proved and what's tested
-src/trip.stet defines a valid grouping. The proofs are about the trip as it was read, and about runs that finish. From Searching down, that's the trip of those who came.
+src/trip.stet defines a valid grouping. The proofs are about the trip as it was read, and about runs that finish. The rows after Absences are about just the people who came.
 
 | About | Proved | Only tested |
 |-|-|-|
 | Reading | The age of every student who came has a ratio. Reading a cell of medications leaves none out and makes none up, and each is a whole part between semicolons. A cell with a comma or a yes is refused, and no word for none is taken for a medication. Reading a separation, a tie or an `absent` line leaves out no name. | That every row and line is read, and into the right person or rule. That a good cell is accepted, and that no other word means none. Ages, ratios, matching spellings, and the other refusals. |
-| Absences | The trip has just the people who weren't read as absent, and the rest are in its list of the absent, in order. Nobody is in both. Each separation and tie holds among those who came, and none is made up. No trip is planned if an aide is absent and one of their students came. | That the right people are read as absent. That an `only` line is refused only then, and the message. Printing the list. |
+| Absences | The trip has just the people who weren't read as absent, and the rest are in its list of the absent, in order. Nobody is in both. Each separation and tie holds among those who came, and none is made up. No trip is planned if an aide is absent and one of their students came. | That the right people are read as absent. That an `only` line is refused only then, and the message. |
 | Searching | A trip is called impossible only when no valid grouping exists. Any grouping that's found is valid, and still is after evening out. | That the search ends, how long it takes, and that no index or sum in it panics. How even the sizes are. |
 | Rosters | Each adult has one roster, and each child is on exactly one. No roster breaks a ratio or a separation, and its adult may give all of its medications. Everyone in a tie is on one roster, and an adult with an `only` rule has exactly those students. Its ratio is the strictest that applies to anyone on it. | That the children are in the file's order. |
-| Printing rosters | The output is the head count, any line of the absent and those rosters, and nothing else. Each has its adult's name and its ratio, and a row for each child with their name, their age and every medication that they need. | Laying the rows out as a table and making names safe to print, which libraries do. The wording of counts, and that a row names no other medication. |
-| Explaining | Each conflict has only this trip's own people, ratios, needs, separations and ties, and is impossible by itself. Each of its ratios covers a student. For each student whom no adult can take, a conflict shows why. The trip is possible with the suggested adults. If none are suggested, no new adults would do, whatever they may give, and the same is true of one of the conflicts. | Putting those into words. That an explanation ends, and doesn't panic. That each tied set that can't be a group has its own conflict. That a conflict has nothing to spare, on small trips. That no fewer adults would do, on those, on children in pairs and on classes who are kept apart. |
+| Printing rosters | The output is a heading and those rosters, and nothing else. Each roster has its adult's name and its ratio, and a row for each child with their name, their age and every medication that they need. | That the heading has the right head count and Absent line, and that each roster's count is right. That a row names no other medication. Laying the rows out as a table and making names safe to print, which libraries do. |
+| Explaining | Each conflict has only this trip's own people, ratios, needs, separations and ties, and is impossible by itself. Each of its ratios covers a student. If a student's own medications and the rules that name adults leave them no adult, a conflict shows why. The trip is possible with the suggested adults. If none are suggested, no new adults would do, whatever they may give. | Putting those into words. That an explanation ends, and doesn't panic. That each tied set that can't be a group has its own conflict. That a conflict has nothing to spare, on small trips. That no fewer adults would do, on those, on children in pairs and on classes who are kept apart. |
 
-A grouping is also checked against the definition on every run, though that check is proved never to fail.
+A grouping is also checked against the definition on every run, though that check is proved never to fail. When more adults wouldn't help, one of the conflicts shows why, which is checked on every such run.
 
 The tests write random trips out as files, in the forms that are allowed, and expect to read the same trips back. They run the command on such files, with and without absences, and check what it prints against a slow model of the rules. Thousands of small trips are compared with trying every grouping. The exit codes are only tested too.
 
