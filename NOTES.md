@@ -1,8 +1,7 @@
 # Notes
 
 ## Open questions
-- May an aide whose own students are all absent take other children? The ticket on absences doesn't say, so rule 7 stands: they get "no students", even if that makes the trip impossible. The conflict then names them, and removing their `only` line frees them.
-- Does an absent student's age need a ratio? That ticket doesn't say either, so rule 6 stands, and the files are refused.
+None.
 
 ## Rules that must always hold
 1. Every child who came is on exactly one roster, which shows their medications and the group's strictest ratio. Nobody who's absent is on one or leads one.
@@ -10,8 +9,8 @@
 3. People who must be kept apart never share a group, whether they're children or adults.
 4. A child who needs medication is with an adult whose record names all of it, and is never matched by a piece of its name.
 5. A trip is called impossible only when no valid grouping exists, and what's said to be in the way really is. No ratio is blamed that covers no student. The adults who are suggested are enough, and more adults are said to be no help just when no number of them would do, whatever they may give.
-6. A mistake in the files, such as a misspelled name in a separation, is refused and never skipped. So is a student whose age has no ratio.
-7. A tied set always shares one group, and an adult with an `only` rule has exactly those of its students who came. No ratio, separation or medication gives way to that.
+6. A mistake in the files, such as a misspelled name in a separation, is refused and never skipped. So is a student whose age has no ratio, even if they're absent.
+7. A tied set always shares one group, and an adult with an `only` rule has exactly those of its students who came, even if that's nobody. No ratio, separation or medication gives way to that.
 8. Everyone in the files is either in the head count or listed as absent, and never both.
 
 ## Other rules
