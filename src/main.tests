@@ -206,6 +206,18 @@ test "a form's yes is refused, in either file" with scenarios {
   })
 }
 
+test "a row that's crossed out is refused, in either file" with scenarios {
+  with_files(() => {
+    advice = "a row can't be crossed out with \"#\", so delete the row, or remove the \"#\" and "
+      + "use an \"absent\" line in the rules\n"
+    write_trip("Ann,5,insulin\n", "X,\n#Nurse,insulin\n", "")
+    expect run() == CommandResult { exit_code: 2, stderr: "chaperones: adults, line 3: {advice}" }
+
+    write_trip("Ann,5,\n # Bo,5,\n", "X,\n", "")
+    expect run() == CommandResult { exit_code: 2, stderr: "chaperones: students, line 3: {advice}" }
+  })
+}
+
 test "a name can't send the terminal an escape" with scenarios {
   with_files(() => {
     write_file("students", "name,age,medications\nA\u{1b}[2J,9,b\u{1b}\n")
