@@ -6,7 +6,7 @@ import ./trip { Adult, Medication, Ratio, Separation, Student, Tie, Trip }
 
 pub data Files { students: Text, adults: Text, rules: Text }
 
-const names: List<Text> = ["Al", "Díaz, Zoë", "Jo \"JJ\" Wu", "#1 O'Neil", "apart: Bo", "李 明"]
+const names: List<Text> = ["Al", "Díaz, Zoë", "Jo \"JJ\" Wu", "O'Neil #1", "apart: Bo", "李 明"]
 
 // Both kinds are invisible, but the second changes how its neighbors are drawn.
 const stray_marks = "\u{ad}\u{61c}\u{200b}\u{200e}\u{200f}\u{202a}\u{202c}\u{2060}\u{3164}\u{feff}"

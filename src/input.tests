@@ -1,6 +1,6 @@
 import random
 import ./files { files_of, retyped, school_trip, spaced }
-import ./samples { add_ties }
+import ./samples { add_ties, some_absent }
 
 const students = "name,age,medications\nAnn,5,\nBo,9,insulin\n"
 const adults = "name,medications\nMs Cho,Insulin\nMr Dee,\n"
@@ -108,6 +108,17 @@ test "a second header isn't taken for a person" {
   header = each("name,medications", "\u{feff}Medications,Name", "Name,Meds", "Adult,Medications")
   expect mistake_in(students, "{adults}{header}\nMs Fox,\n", ratios)
     == "adults 4: this looks like a second header, so remove it and check the order of the columns"
+}
+
+test "a # that doesn't start a row's first cell is ordinary text" {
+  trip = read_trip(
+    "age,name,medications\n5,#1 Fan,#3\n",
+    "name,medications\nParent #2,Tylenol #3\n\"\"\"#1\"\" Dad\",\n",
+    ratios,
+  )
+  expect trip.students
+    == [Student { name: "#1 Fan", age: 5, needs: [Medication { key: "#3", name: "#3" }] }]
+  expect trip.adults.map(adult => adult.name) == ["Parent #2", `"#1" Dad`]
 }
 
 test "a mistake in a person's row is refused" {
@@ -345,6 +356,33 @@ test "two drawn files that were joined are refused at the second header" (seed: 
   header_at = bottom.lines().find_where(line => line.chars.any(char => char is 'a'..='z'))
     else panic("a drawn file has a header")
   expect mistake.starts_with("{source} {top.lines().size + header_at + 1}: ")
+}
+
+test "any row of a drawn file is refused once it's crossed out, however that's typed" (seed: u64) {
+  var rng = random.new(seed)
+  trip = school_trip(edit rng, max_students: 5, max_adults: 5)
+  files = files_of(edit rng, trip, some_absent(edit rng, trip))
+  (source, text) = each(("students", files.students), ("adults", files.adults))
+  lines = text.trim_prefix("\u{feff}").lines()
+  for at, line in lines {
+    // The mark may go before a cell's opening quote, or after it.
+    mark = spaced(edit rng, retyped(edit rng, "#"))
+    crossed = if line.strip_prefix("\"") is some(rest) and rng.chance(0.5) {
+      "{spaced(edit rng, "")}\"{mark}{rest}"
+    } else {
+      "{mark}{line}"
+    }
+
+    changed =
+      lines[..at].map(each => "{each}\n").join("") + "{crossed}\n" + lines[at + 1..].join("\n")
+    mistake = if source == "students" {
+      mistake_in(changed, files.adults, files.rules)
+    } else {
+      mistake_in(files.students, changed, files.rules)
+    }
+
+    expect mistake.starts_with("{source} {at + 1}: a row can't be crossed out")
+  }
 }
 
 test "a drawn trip is refused just when some student's age has no ratio" (seed: u64) {
