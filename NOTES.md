@@ -12,6 +12,7 @@ None.
 6. A mistake in the files, such as a misspelled name in a separation, is refused and never skipped. So is a student whose age has no ratio, even if they're absent.
 7. A tied set always shares one group, and an adult with an `only` rule has exactly those of its students who came, even if that's nobody. No ratio, separation or medication gives way to that.
 8. Everyone in the files is either in the head count or listed as absent, and never both.
+9. No trip is planned from a row that's crossed out with `#`, and none is skipped in silence.
 
 ## Other rules
 - A group has exactly one adult. So a child who needs two medications needs one adult who may give both, and two adults who must be kept apart always are.
@@ -24,6 +25,7 @@ None.
 - An `only` line whose adult is absent is refused if any of its students came. That's checked once every line has been read, and the first such line is the one reported.
 - An explanation neither counts nor names anyone who's absent.
 - An unknown column is refused, since it might hold a medication. A row whose cells are all blank is passed over.
+- A row's first cell is the leftmost, whichever column that is. A header or a note that starts with `#` is refused as any other row is.
 - A later row with a cell that's just `name` or `medications` is refused as a second header.
 - A cell that goes on to another line is refused, since stray quotes might have swallowed a row.
 - A line of the rules ends with LF or CR LF. Any other line break inside one is refused, even in a comment, since it might hide a rule.

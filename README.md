@@ -39,6 +39,8 @@ All three are UTF-8, and example/ has one of each.
 - **Adults:** a CSV file with just the columns `name` and `medications` (what the adult may give).
 - **Rules:** one to a line. A line that starts with `#` is a comment.
 
+The students and the adults have no comments. A row whose first cell starts with `#` is refused, so delete the row, or remove the `#` and use an `absent` line. Anywhere else, as in `Parent #2`, a `#` is ordinary text.
+
 | Rule | Meaning |
 |-|-|
 | `ages 6-8: 4` | A group with anyone aged 6, 7 or 8 has at most 4 children. `age 5: 3` and `ages 9+: 6` work too. |

@@ -27,6 +27,9 @@ type Problem { message: Text }
 const words_for_nothing: List<Text> = ["", "none", "no", "n", "n/a", "na", "-"]
 const words_for_yes: List<Text> = ["yes", "y"]
 
+const crossed_out_advice = `a row can't be crossed out with "#", so delete the row, or remove the `
+  + `"#" and use an "absent" line in the rules`
+
 // The trip of those who came. Mistakes are looked for among everyone, absent or not.
 pub fn read_trip(students_csv: Str, adults_csv: Str, rules: Str) -> Trip {
   claim if succeeds { has_ratios(result) }
@@ -174,6 +177,10 @@ fn filled_rows(source: Source, text: Str) -> List<Row> {
   var rows = List<Row>(), reader = csv.reader(text, ',')
   {
     while reader.next() {
+      if reader.row.first() is some(cell) and is_crossed_out(cell) {
+        fail Mistake { source, line: reader.line, message: crossed_out_advice }
+      }
+
       // Two stray quotes, such as ditto marks, make one cell of all the rows between them.
       if reader.row.any(cell => has_line_break(cell.trim_end())) {
         message = "a cell goes on to another line, so remove its line break or a stray quote"
@@ -184,11 +191,18 @@ fn filled_rows(source: Source, text: Str) -> List<Row> {
       rows.push(Row { line: reader.line, cells: reader.row.map(cell => tidy(cell)) })
     }
   } catch csv.ParseError(e) {
+    // With a # or a space before its opening quote, a row can't be cut into cells.
+    if text.lines().get(e.line - 1) is some(line) and is_crossed_out(plain(line).trim_prefix(`"`)) {
+      fail Mistake { source, line: e.line, message: crossed_out_advice }
+    }
+
     fail Mistake { source, line: e.line, message: "{e.kind.message()}" }
   }
 
   rows
 }
+
+fn is_crossed_out(first_cell: Str) -> Bool { plain(first_cell).starts_with("#") }
 
 fn add_person(edit people: Map<Text, Person>, name: Str, person: Person) -> Text {
   key = key_of(name)
