@@ -218,6 +218,36 @@ test "a row that's crossed out is refused, in either file" with scenarios {
   })
 }
 
+test "an age over 25 is refused, even if the student is absent" with scenarios {
+  with_files(() => {
+    advice = "but a student can't be over 25, so check that age\n"
+    write_trip("Ann,55,\nBo,9,\n", "X,\n", "")
+    write_file("rules", "ages 5: 1\nages 9+: 10\n")
+    expect run()
+      == CommandResult { exit_code: 2, stderr: "chaperones: students, line 2: Ann is 55, {advice}" }
+
+    write_trip("Ann,9,\nBo,26,\n", "X,\n", "")
+    write_file("rules", "ages 9-99: 10\nabsent: Bo\n")
+    expect run()
+      == CommandResult { exit_code: 2, stderr: "chaperones: students, line 3: Bo is 26, {advice}" }
+  })
+}
+
+test "an age of 25, a ratio for older ages and a # inside a cell are accepted" with scenarios {
+  with_files(() => {
+    write_trip("Ann,25,Tylenol #3\n", "Parent #2,Tylenol #3\n", "")
+    write_file("rules", "# The oldest class\nages 9-99: 10\n")
+    stdout = """
+      1 student, 1 adult
+
+      Parent #2: 1 student (ratio 1:10)
+        Ann  age 25  needs Tylenol #3
+
+      """
+    expect run() == CommandResult { stdout }
+  })
+}
+
 test "a name can't send the terminal an escape" with scenarios {
   with_files(() => {
     write_file("students", "name,age,medications\nA\u{1b}[2J,9,b\u{1b}\n")
