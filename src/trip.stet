@@ -3,13 +3,17 @@
 // Students and adults are known by their positions in the trip's lists. A grouping is a list that
 // gives each student's adult, so a group is all the students who have the same one.
 
+// Any higher age is a slip, which would get the ratio of the oldest children.
+pub const max_student_age = 25
+
 pub type Age = Int where 0 <= it
+pub type StudentAge = Int where 0 <= it <= max_student_age
 pub type GroupLimit = Int where 1 <= it
 
 // Two spellings of one medication have the same key.
 pub data Medication { key: Text, name: Text }
 
-pub data Student { name: Text, age: Age, needs: List<Medication> = [] }
+pub data Student { name: Text, age: StudentAge, needs: List<Medication> = [] }
 pub data Adult { name: Text, may_give: List<Medication> = [] }
 
 // One adult may supervise `limit` children of these ages. With no `oldest`, there's no upper age.
