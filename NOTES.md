@@ -12,7 +12,7 @@ None.
 6. A mistake in the files, such as a misspelled name in a separation, is refused and never skipped. So is a student whose age has no ratio, even if they're absent.
 7. A tied set always shares one group, and an adult with an `only` rule has exactly those of its students who came, even if that's nobody. No ratio, separation or medication gives way to that.
 8. Everyone in the files is either in the head count or listed as absent, and never both.
-9. No trip is planned from a row that's crossed out with `#`, and none is skipped in silence.
+9. No trip is planned from a row that's crossed out with `#`, or an age over 25, and neither is skipped in silence.
 
 ## Other rules
 - A group has exactly one adult. So a child who needs two medications needs one adult who may give both, and two adults who must be kept apart always are.

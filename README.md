@@ -35,7 +35,7 @@ It exits with 0 for rosters, 1 for an impossible trip, 2 for a mistake in the co
 ## The files
 All three are UTF-8, and example/ has one of each.
 
-- **Students:** a CSV file with just the columns `name`, `age` (in whole years) and `medications` (what the child needs).
+- **Students:** a CSV file with just the columns `name`, `age` (in whole years, up to 25) and `medications` (what the child needs).
 - **Adults:** a CSV file with just the columns `name` and `medications` (what the adult may give).
 - **Rules:** one to a line. A line that starts with `#` is a comment.
 
@@ -70,7 +70,7 @@ Separate medications with semicolons, and leave commas out of their names. A cel
 | `yes` or `y` | It's refused. Name the medication instead. |
 | Anything else, such as `No-Spa` or `nope` | It's taken for a medication. |
 
-Everyone needs a name of their own, and every student's age needs a ratio, even if they're absent.
+Everyone needs a name of their own, and every student's age needs a ratio, even if they're absent. An age over 25, such as a birth year, is refused too. Smaller slips aren't caught, so a five-year-old who's entered as 15 gets the ratio for 15.
 
 ## What's proved and what's tested
 src/trip.stet defines a valid grouping. The proofs are about the trip as it was read, and about runs that finish. The rows after Absences are about just the people who came.

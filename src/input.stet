@@ -6,7 +6,8 @@ import csv
 import unicode
 import ./attendance { Absences, lacks_aide, times_counted, without_absent }
 import ./trip {
-  Adult, Age, GroupLimit, Medication, Ratio, Separation, Student, Tie, Trip, has_ratios,
+  Adult, Age, GroupLimit, Medication, Ratio, Separation, Student, StudentAge, Tie, Trip, has_ratios,
+  max_student_age,
 }
 
 pub type Source = students | adults | rules
@@ -51,7 +52,7 @@ pub fn read_trip(students_csv: Str, adults_csv: Str, rules: Str) -> Trip {
 
     at_line(:students, row.line, () => {
       name = add_person(edit people, row.cells[0], :student(trip.students.size))
-      age = read_age(row.cells[1])
+      age = read_student_age(name, row.cells[1])
       trip.students.push(Student { name, age, needs: read_medications(row.cells[2]) })
     })
   }
@@ -221,6 +222,13 @@ fn parse_limit(text: Str) -> GroupLimit? { GroupLimit.of(try text.to_int()) }
 fn read_age(text: Str) -> Age {
   parse_age(plain(text))
     else fail Problem { message: "an age is a whole number of years, not \"{text.trim()}\"" }
+}
+
+fn read_student_age(name: Str, text: Str) -> StudentAge {
+  age = read_age(text)
+  StudentAge.of(age) else fail Problem {
+    message: "{name} is {age}, but a student can't be over {max_student_age}, so check that age",
+  }
 }
 
 fn read_medications(cell: Str) -> List<Medication> {
