@@ -2,7 +2,8 @@
 // fifth seat is lost unless a child who's in no pair can have it.
 //
 // The groups are filled from the strictest up, each with every mix of children that fits. If there
-// are just pairs, single children and ratios, this rules out every puzzle that has no solution.
+// are just ratios, and either pairs or parents with one child each, this rules out every puzzle
+// that has no solution.
 import ./puzzle { Puzzle, indexes }
 import ./classes { seated }
 import ./shortage { are_distinct, taken, taken_fit_in_group }
@@ -37,12 +38,31 @@ pub fn rule_out(puzzle: Puzzle, options: [List<Size>]) -> Bool {
 
     // A parent's two children can be counted as a block or by an anchor. Either may show more.
     for packing in Set.of([false, true].map(is_so => propose(puzzle, options, size, is_so))) {
-      cells = i128(packing.anchors.size + 1) * (packing.blocks.size + 1) * puzzle.groups.size
-      if cells <= max_cells and packing.rules_out(puzzle) { return true }
+      if packing.is_quick(puzzle) and packing.rules_out(puzzle) { return true }
     }
   }
 
   false
+}
+
+// Parents waste seats even if no children are tied to each other, since their own child may have to
+// join a stricter group. This counts those trips, which `rule_out` leaves alone.
+pub fn rule_out_families(puzzle: Puzzle) -> Bool {
+  claim if result { puzzle.has_no_solution() }
+
+  everyone = indexes(puzzle.children.size)
+  if puzzle.children.any(child => child.tied.size > 1)
+      or everyone.all(child => puzzle.only_option(child) is none) {
+    return false
+  }
+
+  options = everyone.map(child => puzzle.options(child))
+  packing = propose(puzzle, options, block_size: 2, prefers_anchors: true)
+  packing.is_quick(puzzle) and packing.rules_out(puzzle)
+}
+
+fn Packing.is_quick(self, puzzle: Puzzle) -> Bool {
+  i128(@anchors.size + 1) * (@blocks.size + 1) * puzzle.groups.size <= max_cells
 }
 
 // Cuts the tied sets into blocks. It leaves out the children of an adult who can take nobody else.

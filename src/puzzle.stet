@@ -393,7 +393,7 @@ fn Puzzle.follow_set(edit self, child: Size) -> Bool {
   not closed.is_empty()
 }
 
-fn Puzzle.only_option(self, child: Size) -> Size? {
+pub fn Puzzle.only_option(self, child: Size) -> Size? {
   claim if result is some(adult) {
     every other in 0..@groups.size {
       if @is_open(child, other) { other == adult }

@@ -3,6 +3,7 @@
 // known, seating does all the rest apart from separating rivals and keeping tied sets whole.
 import ./bottlenecks { Bottlenecks }
 import ./classes
+import ./families
 import ./packing
 import ./puzzle { Choice, Puzzle, indexes }
 import ./shuffle { Shuffle }
@@ -39,10 +40,16 @@ pub fn solve(puzzle: Puzzle, max_turns: Int? = none) -> Outcome {
 
   var search = Search.of(puzzle), shuffle = Shuffle(puzzle)
   var turns = 0, steps = max(first_turn_steps, puzzle.groups.size)
-  if search.run(puzzle, 1) is :impossible { return :impossible }
+  if search.run(puzzle, 1) is :impossible or packing.rule_out_families(puzzle) {
+    return :impossible
+  }
+
   while turns != max_turns {
     moves = puzzle.children.size + moves_per_step * steps
     if shuffle.run(moves) is some(grouping) { return :found(grouping) }
+    if turns == 0 and families.propose(puzzle) is some(grouping) and is_solution(puzzle, grouping) {
+      return :found(grouping)
+    }
 
     outcome = search.run(puzzle, steps)
     if outcome is not :undecided { return outcome }
