@@ -33,6 +33,43 @@ awk 'BEGIN {
 expect_impossible "two classes of 25"
 diff expected out
 
+# Writes classes of eight-year-olds with the sizes in $1, $2 more children who are in no class, and
+# $3 adults. It also writes the start of an explanation that blames every separation.
+eight_year_olds() {
+  awk -v sizes="$1" -v others="$2" -v adults="$3" 'BEGIN {
+    classes = split(sizes, size)
+    for (class = 1; class <= classes; class++) for (i = 0; i < size[class]; i++) of[++count] = class
+    print "name,age,medications" > "students"
+    for (i = 1; i <= count + others; i++) print "S" i ",8," > "students"
+    print "name,medications" > "adults"
+    for (i = 1; i <= adults; i++) print "A" i "," > "adults"
+
+    print "ages 8-8: 8" > "rules"
+    print count + others " students, " adults " adults\nThis trip is impossible.\n"
+    print "These can\047t all be met with " adults " adults:"
+    for (a = 1; a <= count; a++) for (b = a; b <= count; b++) if (of[a] != of[b]) {
+      print "apart: S" a "; S" b > "rules"
+      print "  - S" a " and S" b " must be kept apart."
+    }
+  }' > expected
+}
+
+# Ends that explanation, for $1 students.
+blame_the_ratio() {
+  echo "  - The $1 students aged 8 can't be in a group of more than 8." >> expected
+  printf '\nIt would be possible with 1 more adult.\n' >> expected
+}
+
+# The aide's child is in the larger class, and then in neither.
+for others in 0 1; do
+  eight_year_olds "25 $((26 - others))" "$others" 8
+  echo "only: A8; S51" >> rules
+  echo "  - A8 must take S51, and nobody else." >> expected
+  blame_the_ratio 51
+  expect_impossible "two classes and an aide"
+  grep -v "and S51 must" expected | diff - out
+done
+
 # Draws two to four classes of up to 30, and prints the remedy that they need. The ratios needn't
 # rise with age, and the rows and lines may be in any order.
 draw() {
