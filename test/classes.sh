@@ -70,6 +70,20 @@ for others in 0 1; do
   grep -v "and S51 must" expected | diff - out
 done
 
+# Only the five children with a parent matter in the first class, however large it is.
+for first in 5 25; do
+  eight_year_olds "$first 25 25" 0 12
+  for i in 1 2 3 4 5; do
+    echo "together: S$i; A$i" >> rules
+    echo "  - S$i and A$i must be together." >> expected
+  done
+
+  blame_the_ratio $((first + 50))
+  expect_impossible "five parents from a class of $first"
+  awk -v first="$first" '{ child = substr($2, 2) + 0 } !(/apart/ && 5 < child && child <= first)' \
+    expected | diff - out
+done
+
 # Draws two to four classes of up to 30, and prints the remedy that they need. The ratios needn't
 # rise with age, and the rows and lines may be in any order.
 draw() {
