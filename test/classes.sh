@@ -85,9 +85,10 @@ for first in 5 25; do
 done
 
 # Draws two to four classes of up to 30, and prints the remedy that they need. The ratios needn't
-# rise with age, and the rows and lines may be in any order.
+# rise with age, and the rows and lines may be in any order. If $2 is 1, there are aides and parents
+# too, and the adults who are missing are marked absent.
 draw() {
-  awk -v state="$1" '
+  awk -v state="$1" -v has_ties="$2" '
     function below(n) { state = state * 16807 % 2147483647; return state % n }
     function write(lines, count, file,    at, pick) {
       for (at = 0; at < count; at++) {
@@ -96,6 +97,8 @@ draw() {
         lines[pick] = lines[at]
       }
     }
+
+    function add_adult(name) { adults[adult_count++] = name "," }
 
     BEGIN {
       for (i = 0; i < 3; i++) below(2)
@@ -110,9 +113,18 @@ draw() {
         size[class] = below(4) ? 30 - below(6) : 1 + below(30)
         spread = below(2) ? 1 + below(2) : 1 + below(10)
         youngest = 4 + below(11 - spread)
+        aides = has_ties ? below(3) : 0
         for (i = 0; i < size[class]; i++) {
           age = youngest + below(spread)
-          with_limit[class, limit[age]]++
+          if (0 < i && i <= aides) {
+            add_adult("Aide" class "-" i)
+            rules[rule_count++] = "only: Aide" class "-" i "; C" class "-" i
+            if (!below(4)) rules[rule_count++] = "absent: C" class "-" i
+            needed++
+          } else {
+            child[class, limit[age], with_limit[class, limit[age]]++] = "C" class "-" i
+          }
+
           rows[row_count++] = "C" class "-" i "," age ","
           for (other = 0; other < class; other++) for (j = 0; j < size[other]; j++) {
             rules[rule_count++] = "apart: C" other "-" j "; C" class "-" i
@@ -120,24 +132,47 @@ draw() {
         }
 
         # The strictest children get adults first, and leave any spare seats to the next.
+        # A parent may lead the group that their child starts. If parents lead all of those groups,
+        # any other parent is an adult more. The first class has none, so that someone can be absent.
+        parents = has_ties && class > 0 ? below(3) : 0
         spare = 0
-        for (each = 1; each <= 12; each++) {
-          for (spare -= with_limit[class, each]; spare < 0; spare += each) needed++
+        for (each = 1; each <= 12; each++) for (i = 0; i < with_limit[class, each]; i++) {
+          starts_group = spare == 0
+          spare += starts_group ? each - 1 : -1
+          has_parent = parents == 2 ? starts_group || !below(6) : parents && starts_group && below(2)
+          if (starts_group || has_parent) needed++
+          if (!has_parent) continue
+          add_adult("P" child[class, each, i])
+          rules[rule_count++] = "together: P" child[class, each, i] "; " child[class, each, i]
         }
       }
 
-      short = below(3) ? 1 : 1 + below(needed - 1)
+      if (has_ties && below(2)) {
+        rows[row_count++] = "Sam," 4 + below(10) ","
+        add_adult("Aide")
+        rules[rule_count++] = "only: Aide; Sam"
+        needed++
+      }
+
+      teachers = needed - adult_count
+      short = below(3) || teachers == 1 ? 1 : 1 + below(teachers - 1)
+      for (i = 0; i < teachers - short; i++) add_adult("T" i)
+      for (; has_ties && i < teachers; i++) {
+        add_adult("T" i)
+        rules[rule_count++] = "absent: T" i
+      }
+
       print "name,medications" > "adults"
-      for (i = 0; i < needed - short; i++) print "T" i "," > "adults"
       print "name,age,medications" > "students"
       write(rows, row_count, "students")
       write(rules, rule_count, "rules")
+      write(adults, adult_count, "adults")
       print "It would be possible with " short " more adult" (short == 1 ? "." : "s.")
     }'
 }
 
-for seed in $(seq 40); do
-  draw "$seed" > expected
+for seed in $(seq 80); do
+  draw "$seed" $((seed > 40)) > expected
   expect_impossible "seed $seed"
   tail -n 1 out | diff expected - || { echo "seed $seed: the remedy is wrong"; exit 1; }
   if grep 'The 0 students' out; then echo "seed $seed: that ratio covers nobody"; exit 1; fi
