@@ -1,6 +1,6 @@
 // Counts the adults that classes need. A class here is any set of children who can't share a group
 // with a child of another class, so each class needs adults of its own. The rules don't name
-// classes, and they're found from the separations.
+// classes, and they're found from the separations. Aides and their students are set aside first.
 import ./puzzle { Puzzle, indexes }
 import ./shortage { are_distinct, taken, taken_fit_in_group }
 
@@ -8,6 +8,9 @@ part proofs/classes
 
 // Its children, with the strictest first.
 pub type Class = List<Size>
+
+// Who's left once the aides and their students are set aside.
+type Rest { children: Set<Size>, adults: Size }
 
 // Looks for classes who need more adults than there are.
 pub fn find_short_of_adults(puzzle: Puzzle) -> List<Class>? {
@@ -31,12 +34,13 @@ pub fn pairs_to_blame(puzzle: Puzzle) -> Set<(Size, Size)>? {
 
 // Leaves out each child without whom the classes are still short of adults.
 fn trimmed(puzzle: Puzzle, take classes: List<Class>) -> List<Class> {
+  available = without_aides(puzzle).adults
   var needed = total_needed(puzzle, classes)
   for edit class in classes {
     for spare in copy class {
       smaller = class.filter(child => child != spare)
       saved = adults_needed(puzzle, class) - adults_needed(puzzle, smaller)
-      if needed - saved > puzzle.groups.size {
+      if needed - saved > available {
         needed -= saved
         class = smaller
       }
@@ -68,13 +72,20 @@ fn rule_out(puzzle: Puzzle, classes: [Class]) -> Bool {
     counted.extend(class)
   }
 
+  available = adults_open_to(puzzle, counted)
   prove every grouping: List<Size> {
-    if puzzle.is_solved_by(grouping) { needed <= puzzle.groups.size }
+    if puzzle.is_solved_by(grouping) { needed <= available.size }
   } by {
-    no_more_than_there_are(puzzle, counted, grouping, needed)
+    no_more_than_there_are(puzzle, counted, grouping, needed, available)
   }
 
-  needed > puzzle.groups.size
+  needed > available.size
+}
+
+fn adults_open_to(puzzle: Puzzle, children: [Size]) -> List<Size> {
+  claim has_all_open_to(result, puzzle, children)
+
+  indexes(puzzle.groups.size).filter(adult => children.any(child => puzzle.allows(child, adult)))
 }
 
 fn is_class(puzzle: Puzzle, class: [Size], others: [Size]) -> Bool {
@@ -94,8 +105,40 @@ fn is_kept_from(puzzle: Puzzle, child: Size, other: Size) -> Bool {
 
 fn goes_alone(puzzle: Puzzle, child: Size) -> Bool { puzzle.children[child].limit == 1 }
 
-// The strictest child who's left starts each group, and the next ones fill it.
 fn adults_needed(puzzle: Puzzle, class: [Size]) -> Int {
+  claim every grouping: List<Size> {
+    if puzzle.is_solved_by(grouping) and is_in_order(puzzle, class) {
+      take_up(class, grouping, result)
+    }
+  }
+
+  max(needed_for_ratios(puzzle, class), tied_adults(puzzle, class).size)
+}
+
+// The adults who are the only option of one of these children, such as their parents.
+fn tied_adults(puzzle: Puzzle, class: [Size]) -> List<Size> {
+  claim every grouping: List<Size> {
+    if puzzle.is_solved_by(grouping) and is_in_order(puzzle, class) {
+      are_leaders(class, grouping, result)
+    }
+  }
+
+  var adults = List<Size>()
+  for child in class {
+    invariant every grouping: List<Size> {
+      if puzzle.is_solved_by(grouping) and is_in_order(puzzle, class) {
+        are_leaders(class, grouping, adults)
+      }
+    }
+
+    if puzzle.only_option(child) is some(adult) and not adults.has(adult) { adults.push(adult) }
+  }
+
+  adults
+}
+
+// The strictest child who's left starts each group, and the next ones fill it.
+fn needed_for_ratios(puzzle: Puzzle, class: [Size]) -> Int {
   claim every grouping: List<Size> {
     if puzzle.is_solved_by(grouping) and is_in_order(puzzle, class) {
       take_up(class, grouping, result)
@@ -138,23 +181,38 @@ fn total_needed(puzzle: Puzzle, classes: [Class]) -> Int {
 // Tries all the children who have rivals. One who's in none of the classes would run those
 // together, so it then tries each child's rivals, with whoever is a rival of them all.
 fn propose(puzzle: Puzzle) -> List<Class>? {
-  everyone = indexes(puzzle.children.size)
+  rest = without_aides(puzzle)
+  everyone = rest.children.keys()
   alone = everyone.filter(child => goes_alone(puzzle, child))
   with_rivals = everyone.filter(child => not puzzle.children[child].rivals.is_empty())
-  if propose_among(puzzle, with_rivals, alone) is some(classes) { return classes }
+  if propose_among(puzzle, rest, with_rivals, alone) is some(classes) { return classes }
 
   for rivals in Set.of(with_rivals.map(child => puzzle.children[child].rivals)) {
-    children = rivals + rivals_of_all(puzzle, rivals)
-    if propose_among(puzzle, children, alone) is some(classes) { return classes }
+    children = rivals + rivals_of_all(puzzle, rivals.filter(rival => rest.children.has(rival)))
+    if propose_among(puzzle, rest, children, alone) is some(classes) { return classes }
   }
 
   none
 }
 
+// An aide is any adult who can only take children who have no other, so no class can use them.
+fn without_aides(puzzle: Puzzle) -> Rest {
+  everyone = indexes(puzzle.children.size)
+  with_a_choice = everyone.filter(child => puzzle.only_option(child) is none)
+  adults = Set.of(adults_open_to(puzzle, with_a_choice))
+  children = everyone.filter(
+    child => not (puzzle.only_option(child) is some(adult) and not adults.has(adult))
+  )
+  Rest { children: Set.of(children), adults: adults.size }
+}
+
 // A child who has to go alone is a class of one, whatever the separations.
-fn propose_among(puzzle: Puzzle, children: [Size], alone: [Size]) -> List<Class>? {
-  classes = split(puzzle, children.filter(child => not goes_alone(puzzle, child)))
-  if total_needed(puzzle, classes) + alone.size <= puzzle.groups.size { return none }
+fn propose_among(puzzle: Puzzle, rest: Rest, children: [Size], alone: [Size]) -> List<Class>? {
+  classes = split(
+    puzzle,
+    children.filter(child => rest.children.has(child) and not goes_alone(puzzle, child)),
+  )
+  if total_needed(puzzle, classes) + alone.size <= rest.adults { return none }
   classes + alone.map(child => List.filled(1, child))
 }
 

@@ -394,14 +394,14 @@ fn of_one_kind(trip: Trip, demands: [Demand]) -> Conflict? {
   none
 }
 
-// Just the ratios and separations that it takes to count more adults for some classes than there
-// are, and the ties.
+// Just the ratios, ties and separations that it takes to count more adults for some classes than
+// there are.
 fn between_classes(trip: Trip, demands: [Demand]) -> Conflict? {
   claim if result is some(found) { is_conflict_in(found.part, trip) }
 
   var counted = demands.filter(demand => demand is not :need(_, _))
   var pairs = try pairs_that_count(trip, counted)
-  for spare in demands.filter(demand => demand is :ratio(_)) {
+  for spare in demands.filter(demand => demand is :ratio(_) | :tie(_)) {
     fewer = counted.filter(demand => demand != spare)
     pairs = pairs_that_count(trip, fewer) else continue
     counted = fewer

@@ -115,13 +115,26 @@ proof fn adults_add_up(
   }
 }
 
-proof fn no_more_than_there_are(puzzle: Puzzle, children: [Size], grouping: [Size], count: Int) {
+spec fn has_all_open_to(adults: [Size], puzzle: Puzzle, children: [Size]) -> Bool {
+  every adult in 0..puzzle.groups.size {
+    if any child in children { puzzle.is_open(child, adult) } { adults.has(adult) }
+  }
+}
+
+proof fn no_more_than_there_are(
+  puzzle: Puzzle,
+  children: [Size],
+  grouping: [Size],
+  count: Int,
+  available: [Size],
+) {
   require puzzle.is_solved_by(grouping), take_up(children, grouping, count)
-  claim count <= puzzle.groups.size
+  require has_all_open_to(available, puzzle, children)
+  claim count <= available.size
 
   prove every adults: List<Size> {
-    if are_leaders(children, grouping, adults) { adults.size <= puzzle.groups.size }
+    if are_leaders(children, grouping, adults) { adults.size <= available.size }
   } by {
-    pigeonhole_in_range(adults, adult => adult, 0, puzzle.groups.size)
+    pigeonhole(adults, adult => adult, available)
   }
 }
