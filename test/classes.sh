@@ -84,6 +84,20 @@ for first in 5 25; do
     expected | diff - out
 done
 
+# Small classes with ties get the longest searches for a conflict. These need 2, 2, 2 and 3 adults
+# besides the aide. Each class has an age of its own.
+eight_year_olds "7 5 7 6" 1 9
+sed -i '2,8s/,8,/,5,/; 9,13s/,8,/,6,/; 14,20s/,8,/,7,/; 27s/,8,/,5,/' students
+{
+  printf 'age %s\n' "5: 4" "6: 3" "7: 4" "8: 4"
+  grep apart rules | LC_ALL=C sort
+  echo "only: A9; S26"
+  printf 'together: %s\n' "S20; A2" "S21; A3" "S22; A4" "S8; A1"
+} > sorted
+mv sorted rules
+expect_impossible "four small classes with parents and an aide"
+[ "$(tail -n 1 out)" = "It would be possible with 1 more adult." ]
+
 # Draws two to four classes of up to 30, and prints the remedy that they need. The ratios needn't
 # rise with age, and the rows and lines may be in any order. If $2 is 1, there are aides and parents
 # too, and the adults who are missing are marked absent.
