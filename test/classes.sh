@@ -100,9 +100,9 @@ expect_impossible "four small classes with parents and an aide"
 
 # Draws two to four classes of up to 30, and prints the remedy that they need. The ratios needn't
 # rise with age, and the rows and lines may be in any order. If $2 is 1, there are aides and parents
-# too, and the adults who are missing are marked absent.
+# too, and the adults who are missing are marked absent. If $3 is 1, there are four small classes.
 draw() {
-  awk -v state="$1" -v has_ties="$2" '
+  awk -v state="$1" -v has_ties="$2" -v is_small="$3" '
     function below(n) { state = state * 16807 % 2147483647; return state % n }
     function write(lines, count, file,    at, pick) {
       for (at = 0; at < count; at++) {
@@ -118,16 +118,16 @@ draw() {
       for (i = 0; i < 3; i++) below(2)
       is_shuffled = below(3)
       for (age = 4; age < 14; age++) {
-        limit[age] = 1 + below(12)
+        limit[age] = is_small ? 3 + below(3) : 1 + below(12)
         rules[rule_count++] = "age " age ": " limit[age]
       }
 
-      classes = 2 + below(3)
+      classes = is_small ? 4 : 2 + below(3)
       for (class = 0; class < classes; class++) {
-        size[class] = below(4) ? 30 - below(6) : 1 + below(30)
+        size[class] = is_small ? 7 + below(2) : below(4) ? 30 - below(6) : 1 + below(30)
         spread = below(2) ? 1 + below(2) : 1 + below(10)
         youngest = 4 + below(11 - spread)
-        aides = has_ties ? below(3) : 0
+        aides = is_small ? 1 + below(2) : has_ties ? below(3) : 0
         for (i = 0; i < size[class]; i++) {
           age = youngest + below(spread)
           if (0 < i && i <= aides) {
@@ -185,9 +185,18 @@ draw() {
     }'
 }
 
-for seed in $(seq 80); do
-  draw "$seed" $((seed > 40)) > expected
+# The last three were the slowest of a thousand draws with small classes.
+for seed in $(seq 90) 1118 1184 1364; do
+  draw "$seed" $((seed > 40)) $((seed > 80)) > expected
   expect_impossible "seed $seed"
   tail -n 1 out | diff expected - || { echo "seed $seed: the remedy is wrong"; exit 1; }
   if grep 'The 0 students' out; then echo "seed $seed: that ratio covers nobody"; exit 1; fi
+done
+
+# Ties that clash get conflicts of their own, and can hide the classes from the one that's left.
+for seed in $(seq 81 85); do
+  draw "$seed" 1 1 > /dev/null
+  printf 'together: %s\n' "C0-0; C1-0" "C1-3; C2-3" "C2-0; C3-0" >> rules
+  expect_impossible "seed $seed with ties across classes"
+  [ "$(tail -n 1 out)" = "More adults wouldn't make it possible." ]
 done
