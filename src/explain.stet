@@ -16,10 +16,10 @@ const small_trip_size = 30
 const turns_per_small_tied_trial = 6
 
 // Classes who are kept apart can have thousands of separations, which is too many to try one by
-// one. A trial's work is the number of its students and demands, and many times that if it stays
-// undecided.
-const max_work_on_classes = 60_000
+// one. Even a few hundred are, if each trial takes several turns.
+const budget_for_classes = Effort { work: 60_000, searching: 5_000_000 }
 const undecided_work_factor = 100
+const no_limit = Effort { work: Int.max_value(), searching: Int.max_value() }
 
 // Each conflict is the trip with the same people, but only some of its ratios, needs, separations
 // and ties. There's no remedy if more adults wouldn't help.
@@ -34,6 +34,14 @@ type Demand = ratio(Size) | need(student: Size, medication: Size) | separation(S
 type Conflict { demands: List<Demand>, part: Trip }
 
 type Finding = conflict(Conflict) | possible | undecided
+
+// What some trials have cost.
+type Effort {
+  // each trial's students and demands, and many times that if it stayed undecided
+  work: Int = 0,
+  // the students times the adults, for each step of a turn that decided nothing
+  searching: Int = 0,
+}
 
 // Whether `part` has the trip's own people, and asks for nothing that the trip doesn't.
 pub spec fn is_part_of(part: Trip, trip: Trip) -> Bool {
@@ -321,12 +329,30 @@ fn turns_for(trip: Trip) -> Int {
 fn try_demands(trip: Trip, demands: [Demand]) -> Finding {
   claim if result is :conflict(found) { is_conflict_in(found.part, trip) }
 
+  var effort = Effort {}
+  effort.try_demands(trip, demands)
+}
+
+// Makes the same trial, and adds what it costs.
+fn Effort.try_demands(edit self, trip: Trip, demands: [Demand]) -> Finding {
+  claim if result is :conflict(found) { is_conflict_in(found.part, trip) }
+
   part = with_only(trip, demands)
-  match search.solve(Puzzle.of(part), max_turns: turns_for(trip)) {
+  outcome = search.take_turns(Puzzle.of(part), turns_for(trip), on_wasted_turn: steps => {
+    @searching += steps * trip.students.size * trip.adults.size
+  })
+
+  factor = if outcome is :undecided { undecided_work_factor } else { 1 }
+  @work += factor * (trip.students.size + demands.size)
+  match outcome {
     :impossible => :conflict(Conflict { demands, part })
     :found(_) => :possible
     :undecided => :undecided
   }
+}
+
+fn Effort.has_used_up(self, budget: Effort) -> Bool {
+  @work >= budget.work or @searching >= budget.searching
 }
 
 // A search that finishes leaves nothing to spare. Counting classes is quicker, but may leave some.
@@ -336,31 +362,33 @@ fn narrow(trip: Trip, conflict: Conflict) -> Conflict {
 
   var searched = of_one_kind(trip, conflict.demands) else conflict
   var counted = between_classes(trip, searched.demands) else {
-    _ = searched.drop_spares(trip, max_work: Int.max_value())
+    // There's no count to fall back on, so make every trial that's quick. But if the trip's classes
+    // are short of adults, its answer mustn't wait for many slow ones.
+    is_short = classes.find_short_of_adults(Puzzle.of(trip)) is not none
+    budget = if is_short { Effort { ..budget_for_classes, work: no_limit.work } } else { no_limit }
+    _ = searched.drop_spares(trip, budget)
     return searched
   }
 
-  if searched.drop_spares(trip, max_work_on_classes) { return searched }
-  _ = counted.drop_spares(trip, max_work_on_classes)
+  if searched.drop_spares(trip, budget_for_classes) { return searched }
+  _ = counted.drop_spares(trip, budget_for_classes)
   if searched.demands.size < counted.demands.size { searched } else { counted }
 }
 
 // Drops every demand that the others are impossible without: large runs first, and then single
 // ones. Returns whether it's sure to have dropped them all.
-fn Conflict.drop_spares(edit self, trip: Trip, max_work: Int) -> Bool {
+fn Conflict.drop_spares(edit self, trip: Trip, budget: Effort) -> Bool {
   proved require is_conflict_in(@part, trip)
   claim is_conflict_in(@part, trip)
 
-  var run = @demands.size, undecided = 0, work = 0
+  var run = @demands.size, undecided = 0, effort = Effort {}
   while run > 0 {
     var at: Size = 0
     while at < @demands.size {
-      if undecided >= max_undecided_trials or work >= max_work { return false }
+      if undecided >= max_undecided_trials or effort.has_used_up(budget) { return false }
       end = min(at + run, @demands.size)
       others = @demands[..at] + @demands[end..]
-      finding = try_demands(trip, others)
-      factor = if finding is :undecided { undecided_work_factor } else { 1 }
-      work += factor * (trip.students.size + others.size)
+      finding = effort.try_demands(trip, others)
       if finding is :undecided { undecided += 1 }
       if finding is :conflict(smaller) { self = smaller } else { at = end }
     }

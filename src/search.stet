@@ -28,9 +28,19 @@ type Search {
   steps_left: Int = 0,
 }
 
-// Lets the quick search and the exhaustive one take turns, each twice as long as its last. It's
-// only undecided if it runs out of `max_turns`.
+// It's only undecided if it runs out of `max_turns`.
 pub fn solve(puzzle: Puzzle, max_turns: Int? = none) -> Outcome {
+  proved require puzzle.is_well_formed()
+  claim if result is :undecided { max_turns is not none }
+  claim if result is :found(grouping) { puzzle.permits(grouping) }
+  claim if result is :impossible { puzzle.has_no_solution() }
+
+  take_turns(puzzle, max_turns, on_wasted_turn: _ => {})
+}
+
+// Lets the quick search and the exhaustive one take turns, each twice as long as its last. After a
+// turn that decides nothing, it calls `on_wasted_turn` with that turn's steps.
+pub fn take_turns(puzzle: Puzzle, max_turns: Int?, on_wasted_turn: fn(Int)) -> Outcome {
   proved require puzzle.is_well_formed()
   claim if result is :undecided { max_turns is not none }
   claim if result is :found(grouping) { puzzle.permits(grouping) }
@@ -62,6 +72,7 @@ pub fn solve(puzzle: Puzzle, max_turns: Int? = none) -> Outcome {
       if trial.run(easier, steps) is :impossible { return :impossible }
     }
 
+    on_wasted_turn(steps)
     turns += 1
     steps *= 2
   }
