@@ -18,6 +18,7 @@ const turns_per_small_tied_trial = 6
 // Classes who are kept apart can have thousands of separations, which is too many to try one by
 // one. Even a few hundred are, if each trial takes several turns.
 const budget_for_classes = Effort { work: 60_000, searching: 5_000_000 }
+const budget_for_tied_classes = Effort { ..budget_for_classes, work: 300_000 }
 const undecided_work_factor = 100
 const no_limit = Effort { work: Int.max_value(), searching: Int.max_value() }
 
@@ -370,7 +371,10 @@ fn narrow(trip: Trip, conflict: Conflict) -> Conflict {
     return searched
   }
 
-  if searched.drop_spares(trip, budget_for_classes) { return searched }
+  // A count that rests on ties often blames more than a search would, so the search gets longer.
+  has_ties = counted.demands.any(demand => demand is :tie(_))
+  budget = if has_ties { budget_for_tied_classes } else { budget_for_classes }
+  if searched.drop_spares(trip, budget) { return searched }
   _ = counted.drop_spares(trip, budget_for_classes)
   if searched.demands.size < counted.demands.size { searched } else { counted }
 }

@@ -199,3 +199,14 @@ test "small classes get a conflict with nothing to spare, where a count would bl
   expect conflict.separations.all(each => each.students[0] >= 13)
   expect each_without_one(conflict).all(each => search.solve(Puzzle.of(each)) is :found(_))
 }
+
+test "small classes with too many parents from one get the shorter conflict that a search finds" {
+  // The parents make the first class need 4 adults, and the others need 2, 3 and 2. Narrowing that
+  // count leaves 191 separations.
+  var trip = classes_trip([8, 8, 10, 8].map(size => List.filled(size, 5)), 10)
+  trip.ties = indexes(4).map(at => Tie { students: [at], adult: at })
+
+  [conflict] = explain(trip).conflicts else panic("there's one conflict")
+  expect conflict.separations.size == 173
+  expect each_without_one(conflict).all(each => search.solve(Puzzle.of(each)) is :found(_))
+}
