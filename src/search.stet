@@ -50,19 +50,18 @@ pub fn take_turns(puzzle: Puzzle, max_turns: Int?, on_wasted_turn: fn(Int)) -> O
 
   var search = Search.of(puzzle), shuffle = Shuffle(puzzle)
   var turns = 0, steps = max(first_turn_steps, puzzle.groups.size)
-  if search.run(puzzle, 1) is :impossible or packing.rule_out_families(puzzle) {
-    return :impossible
-  }
+  if search.run(puzzle, 1) is :impossible { return :impossible }
 
   while turns != max_turns {
     moves = puzzle.children.size + moves_per_step * steps
     if shuffle.run(moves) is some(grouping) { return :found(grouping) }
-    if turns == 0 and families.propose(puzzle) is some(grouping) and is_solution(puzzle, grouping) {
-      return :found(grouping)
-    }
+    if turns == 0 and packing.rule_out_families(puzzle) { return :impossible }
 
     outcome = search.run(puzzle, steps)
     if outcome is not :undecided { return outcome }
+    if turns == 0 and families.propose(puzzle) is some(grouping) and is_solution(puzzle, grouping) {
+      return :found(grouping)
+    }
 
     // Small differences between adults multiply the search, and often have nothing to do with why
     // it fails. So try without them, and then with only those that leave a child few options.
