@@ -77,23 +77,27 @@ src/trip.stet defines a valid grouping. The proofs are about the trip as it was 
 
 | About | Proved | Only tested |
 |-|-|-|
-| Reading | The age of every student who came has a ratio. Reading a cell of medications leaves none out and makes none up, and each is a whole part between semicolons. A cell with a comma or a yes is refused, and no word for none is taken for a medication. Reading a separation, a tie or an `absent` line leaves out no name. | That every row and line is read, and into the right person or rule. That a good cell is accepted, and that no other word means none. Ages, ratios, matching spellings, and the other refusals. |
+| Reading | The age of every student who came has a ratio. Reading a cell of medications leaves none out and makes none up, and each is a whole part between semicolons. A cell with a comma or a yes is refused, and no word for none is taken for a medication. Reading a separation, a tie or an `absent` line leaves out no name. | That every row and line is read, and into the right person or rule. That a good cell is accepted, and that no other word means none. Ages, ratios, matching spellings, and the other refusals, such as a crossed-out row or an age over 25. |
 | Absences | The trip has just the people who weren't read as absent, and the rest are in its list of the absent, in order. Nobody is in both. Each separation and tie holds among those who came, and none is made up. No trip is planned if an aide is absent and one of their students came. | That the right people are read as absent. That an `only` line is refused only then, and the message. |
 | Searching | A trip is called impossible only when no valid grouping exists. Any grouping that's found is valid, and still is after evening out. | That the search ends, how long it takes, and that no index or sum in it panics. How even the sizes are. |
 | Rosters | Each adult has one roster, and each child is on exactly one. No roster breaks a ratio or a separation, and its adult may give all of its medications. Everyone in a tie is on one roster, and an adult with an `only` rule has exactly those students. Its ratio is the strictest that applies to anyone on it. | That the children are in the file's order. |
 | Printing rosters | The output is a heading and those rosters, and nothing else. Each roster has its adult's name and its ratio, and a row for each child with their name, their age and every medication that they need. | That the heading has the right head count and Absent line, and that each roster's count is right. That a row names no other medication. Laying the rows out as a table and making names safe to print, which libraries do. |
-| Explaining | Each conflict has only this trip's own people, ratios, needs, separations and ties, and is impossible by itself. Each of its ratios covers a student. If a student's own medications and the rules that name adults leave them no adult, a conflict shows why. The trip is possible with the suggested adults. If none are suggested, no new adults would do, whatever they may give. | Putting those into words. That an explanation ends, and doesn't panic. That each tied set that can't be a group has its own conflict. That a conflict has nothing to spare, on small trips. That no fewer adults would do, on those, on children in pairs and on classes who are kept apart. |
+| Explaining | Each conflict has only this trip's own people, ratios, needs, separations and ties, and is impossible by itself. Each of its ratios covers a student. If a student's own medications and the rules that name adults leave them no adult, a conflict shows why. The trip is possible with the suggested adults. If none are suggested, no new adults would do, whatever they may give. | Putting those into words. That an explanation ends, and doesn't panic. That each tied set that can't be a group has its own conflict. That a conflict has nothing to spare, on small trips. That no fewer adults would do, on those, on children in pairs, on children with parents and on some classes who are kept apart. |
 
 A grouping is also checked against the definition on every run, though that check is proved never to fail. When more adults wouldn't help, one of the conflicts shows why, which is checked on every such run.
 
 The tests write random trips out as files, in the forms that are allowed, and expect to read the same trips back. They run the command on such files, with and without absences, and check what it prints against a slow model of the rules. Thousands of small trips are compared with trying every grouping. The exit codes are only tested too.
 
 ## How long it takes
-Most trips of up to 500 students take well under a second, and 20,000 with some spare adults took 8 seconds. But no method is quick for every trip, and the search goes on until it knows. In random trips of up to 500 students that had few or no spare adults, about 1 in 100 took over 10 seconds. Tight trips of thousands, or tangled separations, can take minutes or far longer. It says so on standard error when a search is slow. Ctrl-C is safe, as nothing is saved.
+Most trips of up to 500 students take well under a second, and trips of 20,000 with some spare adults took 8 to 40 seconds. But no method is quick for every trip, and the search goes on until it knows. In random trips of up to 500 students that had few or no spare adults, about 1 in 100 took over 10 seconds. Tight trips of thousands, or tangled separations, can take minutes or far longer. It says so on standard error when a search is slow. Ctrl-C is safe, as nothing is saved.
 
-Classes who are kept apart are counted one by one, by their ratios. If they need more adults than there are, the whole answer for up to four classes of up to 30 comes within 10 seconds, whatever their ages and order. The slowest random ones took about 3 seconds, or 5 with dozens of medications. Other hard trips may still be slow, even ones with classes, if that count doesn't rule them out.
+The times below hold for any ages, in any order, and when an `absent` line causes the shortage.
 
-Up to 120 children who are all in pairs, with no other rules but ratios, get the whole answer within 10 seconds, whether or not there are enough adults. The slowest of thousands of random ones took 3 seconds. A trip of 150 with a couple of adults to spare, where most adults have a child of their own, takes well under a second. Pairs waste seats, though: under a ratio of 4, a parent with a child of their own takes just one pair. A trip that mixes pairs with parents, larger sets or classes can be slow if it has just enough adults for that, or just too few.
+Classes who are kept apart are counted one by one. Each aide and their students are set aside. A class then needs as many adults as its ratios call for, or as are tied to its children, whichever is more. If that's more than the adults who are left, the whole answer for up to four classes of up to 30 comes within 10 seconds. The slowest of thousands of random ones took about 5 seconds, or 8 with pairs and dozens of medications. About 1 in 250 suggested an adult more than the fewest that would do. Other hard trips may still be slow, even ones with classes, if that count doesn't rule them out or if their ties clash.
+
+Up to 150 children whose only rules are ratios, and parents who are each `together` with one child, get the whole answer within 10 seconds, whether or not there are enough adults. The slowest of thousands of random ones took about 3 seconds.
+
+Up to 120 children who are all in pairs, with no other rules but ratios, get the whole answer within 10 seconds, whether or not there are enough adults. The slowest of thousands of random ones took 3 seconds. Pairs waste seats: under a ratio of 4, a parent with a child of their own takes just one pair. A trip that mixes pairs with parents, larger sets or classes can be slow if it has just enough adults for that, or just too few.
 
 ## The code
 | In src/ | Job |
