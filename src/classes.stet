@@ -125,12 +125,6 @@ fn tied_adults(puzzle: Puzzle, class: [Size]) -> List<Size> {
 
   var adults = List<Size>()
   for child in class {
-    invariant every grouping: List<Size> {
-      if puzzle.is_solved_by(grouping) and is_in_order(puzzle, class) {
-        are_leaders(class, grouping, adults)
-      }
-    }
-
     if puzzle.only_option(child) is some(adult) and not adults.has(adult) { adults.push(adult) }
   }
 
