@@ -1,5 +1,4 @@
 // Takes whoever is absent off a trip, so that planning and explaining only see those who came.
-import ./puzzle { indexes }
 import ./trip { Separation, Tie, Trip, has_ratios, is_valid }
 
 part proofs/attendance

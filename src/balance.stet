@@ -1,7 +1,8 @@
 // Evens out the sizes of valid groups, by moving children and tied sets from large groups toward
 // small ones.
 import ./groups { are_complete, fits, grouping_of, members_of, is_whole, set_moves }
-import ./puzzle { Puzzle, indexes }
+import ./lists { indexes }
+import ./puzzle { Puzzle }
 
 part proofs/balance
 

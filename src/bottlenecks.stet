@@ -1,6 +1,7 @@
 // Looks for a shortage among the children who are likeliest to have one. Finding it spares the
 // search from trying every way to put 31 children in 30 seats. A mistake here can only cost time.
-import ./puzzle { Puzzle, indexes }
+import ./lists { indexes }
+import ./puzzle { Puzzle }
 import ./seating { Seating }
 import ./shortage { Shortage, Tier }
 

@@ -1,8 +1,9 @@
 // Counts the adults that classes need. A class here is any set of children who can't share a group
 // with a child of another class, so each class needs adults of its own. The rules don't name
 // classes, and they're found from the separations. Aides and their students are set aside first.
-import ./puzzle { Puzzle, indexes }
-import ./shortage { are_distinct, taken, taken_fit_in_group }
+import ./lists { are_distinct, indexes }
+import ./puzzle { Puzzle }
+import ./tally { seated, taken, taken_fit_in_group }
 
 part proofs/classes
 

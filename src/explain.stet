@@ -1,7 +1,8 @@
 // Says why a trip is impossible, by finding a few of its demands that already can't be met
 // together, and what would help. Both come from trying variations of the trip.
 import ./classes
-import ./puzzle { Puzzle, indexes }
+import ./lists { indexes }
+import ./puzzle { Puzzle }
 import ./search
 import ./ties { doomed_sets }
 import ./trip { Adult, Medication, Student, Trip, has_more_adults, is_beyond_help, is_impossible }

@@ -1,7 +1,8 @@
 // Proposes a grouping for a trip with parents, going by the ratios alone. If those are its only
 // rules, and each parent has one child, this finds a grouping whenever there is one. The search
 // checks the proposal, so a mistake here can only cost time.
-import ./puzzle { Puzzle, indexes }
+import ./lists { indexes }
+import ./puzzle { Puzzle }
 
 // Each list of children has the strictest first.
 type Families {

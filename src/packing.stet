@@ -4,9 +4,9 @@
 // The groups are filled from the strictest up, each with every mix of children that fits. If there
 // are just ratios, and either pairs or parents with one child each, this rules out every puzzle
 // that has no solution.
-import ./puzzle { Puzzle, indexes }
-import ./classes { seated }
-import ./shortage { are_distinct, taken, taken_fit_in_group }
+import ./lists { are_distinct, indexes }
+import ./puzzle { Puzzle }
+import ./tally { seated, taken, taken_fit_in_group }
 import ./trip { group_size }
 
 part proofs/packing

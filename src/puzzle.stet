@@ -1,5 +1,6 @@
 // A trip reduced to numbers, as the search sees it. Each choice that the search makes narrows the
 // puzzle, so that fewer groupings solve it.
+import ./lists { indexes }
 import ./ties { are_together, fits_in_its_group, label_sets, set_with }
 import ./trip { Adult, Student, Trip, group_size, is_valid }
 
@@ -265,12 +266,6 @@ fn child_of(trip: Trip, index: Size) -> Child {
 
 fn can_medicate(adult: Adult, student: Student) -> Bool {
   student.needs.all(needed => adult.is_qualified(needed))
-}
-
-pub fn indexes(count: Size) -> List<Size> {
-  claim result == range_list(0, count)
-
-  List.filled_by(count, index => index)
 }
 
 pub fn Puzzle.allows(self, child: Size, adult: Size) -> Bool {

@@ -1,5 +1,5 @@
 // A grouping as the coordinator sees it: who is with each adult, and under what ratio.
-import ./puzzle { indexes }
+import ./lists { indexes }
 import ./trip { GroupLimit, Ratio, Tie, Trip, group_size, has_ratios, is_valid }
 
 part proofs/roster

@@ -4,8 +4,9 @@
 import ./bottlenecks { Bottlenecks }
 import ./classes
 import ./families
+import ./lists { indexes }
 import ./packing
-import ./puzzle { Choice, Puzzle, indexes }
+import ./puzzle { Choice, Puzzle }
 import ./shuffle { Shuffle }
 import ./trip { group_size }
 

@@ -4,7 +4,9 @@
 // Some adults form a pool. The others are credited with all the children they could take, and the
 // pool has to take the rest. Going from the strictest ratio up, each tier says how many of the
 // pool's groups must be at least that strict. If that's more than the pool has, nothing works.
+import ./lists { are_distinct }
 import ./puzzle { Puzzle }
+import ./tally { taken, taken_fit_in_group }
 import ./trip { group_size }
 
 part proofs/shortage
@@ -99,19 +101,6 @@ fn is_accurate_clique(puzzle: Puzzle, in_pool: [Bool], limit: Size, clique: [Siz
       and (puzzle.children[child].limit <= limit or not may_join_pool(puzzle, in_pool, child))
       and clique.all(other => other == child or puzzle.children[child].rivals.has(other))
   ) and are_distinct(clique)
-}
-
-pub fn are_distinct(children: [Size]) -> Bool {
-  claim if result { children.all_distinct(child => child) }
-
-  if children.size < 2 { return true }
-  var seen = Set<Size>()
-  for child in children {
-    if seen.has(child) { return false }
-    seen.add(child)
-  }
-
-  true
 }
 
 fn may_join_pool(puzzle: Puzzle, in_pool: [Bool], child: Size) -> Bool {

@@ -7,7 +7,8 @@ import ./groups {
   all_fit, fits, fits_in_any_order, grouping_of, have_same_children, is_placed, is_whole, set_joins,
   sets_leave,
 }
-import ./puzzle { Puzzle, indexes }
+import ./lists { indexes }
+import ./puzzle { Puzzle }
 
 pub type Shuffle {
   pub readonly puzzle: read Puzzle,

@@ -1,7 +1,7 @@
 // Works out a trip's tied sets. Each is everyone whom the ties join, directly or through someone
 // else, who may be an adult. A student with no tie is a set of one.
-import ./puzzle { indexes }
-import ./shortage { taken_fit_in_group }
+import ./lists { indexes }
+import ./tally { taken_fit_in_group }
 import ./trip { Tie, Trip, group_size, is_beyond_help }
 
 part proofs/ties

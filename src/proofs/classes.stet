@@ -29,11 +29,6 @@ spec fn are_leaders(children: [Size], grouping: [Size], adults: [Size]) -> Bool 
   adults.all_distinct(adult => adult) and every adult in adults { leads(children, grouping, adult) }
 }
 
-// How many of the class these adults have.
-pub spec fn seated(class: [Size], grouping: [Size], adults: [Size]) -> Int {
-  class.count(child => child < grouping.size and adults.has(grouping[child]))
-}
-
 // Whether the children are spread over at least this many adults.
 spec fn take_up(children: [Size], grouping: [Size], count: Int) -> Bool {
   any adults: List<Size> {

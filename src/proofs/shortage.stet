@@ -73,27 +73,6 @@ spec fn seats_at(tier: Tier, puzzle: Puzzle, in_pool: [Bool], adult: Int) -> Int
   min(tier.cliques.count(clique => is_open_to(puzzle, clique, adult)), puzzle.groups[adult].room)
 }
 
-// How many of these children this adult has.
-pub spec fn taken(children: [Size], grouping: [Size], adult: Int) -> Int {
-  children.count(child => child < grouping.size and grouping[child] == adult)
-}
-
-pub proof fn taken_fit_in_group(children: [Size], grouping: [Size], adult: Size) {
-  require children.all_distinct(child => child)
-  claim taken(children, grouping, adult) <= group_size(grouping, adult)
-  decreases children.size
-
-  last = children.last() else return
-  rest = children[..children.size - 1]
-  if last < grouping.size and grouping[last] == adult {
-    other: Size = if adult == 0 { 1 } else { 0 }
-    moved = grouping.with_item_at(last, other)
-    taken_fit_in_group(rest, moved, adult)
-  } else {
-    taken_fit_in_group(rest, grouping, adult)
-  }
-}
-
 proof fn one_from_a_clique(puzzle: Puzzle, clique: [Size], grouping: [Size], adult: Size) {
   require puzzle.is_solved_by(grouping), clique.all_distinct(child => child)
   require every child in clique {
