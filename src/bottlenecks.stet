@@ -14,7 +14,7 @@ pub type Bottlenecks {
 }
 
 pub fn Bottlenecks.of(puzzle: Puzzle) -> Bottlenecks {
-  everyone = indexes(puzzle.children.size).sorted_by(child => puzzle.children[child].limit)
+  everyone = puzzle.strictest_first()
   var crowds = Set.of([everyone]), cliques = Set<List<Size>>()
   for adults in Set.of(puzzle.children.map(child => child.may_join)) {
     crowds.add(everyone.filter(child => every adult, may_join in puzzle.children[child].may_join {

@@ -190,15 +190,11 @@ fn propose(puzzle: Puzzle) -> List<Class>? {
   none
 }
 
-// An aide is any adult who can only take children who have no other, so no class can use them.
 fn without_aides(puzzle: Puzzle) -> Rest {
-  everyone = indexes(puzzle.children.size)
-  with_a_choice = everyone.filter(child => puzzle.only_option(child) is none)
-  adults = Set.of(adults_open_to(puzzle, with_a_choice))
-  children = everyone.filter(
-    child => not (puzzle.only_option(child) is some(adult) and not adults.has(adult))
-  )
-  Rest { children: Set.of(children), adults: adults.size }
+  is_aide = puzzle.mark_aides()
+  children = indexes(puzzle.children.size)
+    .filter(child => not (puzzle.only_option(child) is some(adult) and is_aide[adult]))
+  Rest { children: Set.of(children), adults: is_aide.count(aide => not aide) }
 }
 
 // A child who has to go alone is a class of one, whatever the separations.

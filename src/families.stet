@@ -16,7 +16,7 @@ pub fn propose(puzzle: Puzzle) -> List<Size>? {
   parents = Set.of(parent_of.filter_map(parent => parent))
   if parents.is_empty() or puzzle.children.any(child => not child.rivals.is_empty()) { return none }
 
-  everyone = indexes(puzzle.children.size).sorted_by(child => puzzle.children[child].limit)
+  everyone = puzzle.strictest_first()
   families = Families {
     puzzle,
     own: everyone.filter(child => parent_of[child] is not none),

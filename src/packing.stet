@@ -65,23 +65,18 @@ fn Packing.is_quick(self, puzzle: Puzzle) -> Bool {
   i128(@anchors.size + 1) * (@blocks.size + 1) * puzzle.groups.size <= max_cells
 }
 
-// Cuts the tied sets into blocks. It leaves out the children of an adult who can take nobody else.
+// Cuts the tied sets into blocks. It leaves out the aides' children.
 fn propose(
   puzzle: Puzzle,
   options: [List<Size>],
   block_size: Size,
   prefers_anchors: Bool,
 ) -> Packing {
-  var has_a_choice = List.filled(puzzle.groups.size, false)
-  for adults in options {
-    if adults.size < 2 { continue }
-    for adult in adults { has_a_choice[adult] = true }
-  }
-
+  is_aide = puzzle.mark_aides()
   var packing = Packing { block_size }, has_anchor = List.filled(puzzle.groups.size, false)
-  for child in indexes(puzzle.children.size).sorted_by(child => puzzle.children[child].limit) {
+  for child in puzzle.strictest_first() {
     var rest = copy puzzle.children[child].tied
-    if child != rest[0] or not options[child].any(adult => has_a_choice[adult]) { continue }
+    if child != rest[0] or options[child].all(adult => is_aide[adult]) { continue }
     if options[child] is [adult]
         and not has_anchor[adult]
         and (prefers_anchors or rest.size % block_size != 0) {

@@ -289,6 +289,18 @@ pub fn Puzzle.options(self, child: Size) -> List<Size> {
   adults
 }
 
+// All the children, from the lowest limit up.
+pub fn Puzzle.strictest_first(self) -> List<Size> {
+  indexes(@children.size).sorted_by(child => @children[child].limit)
+}
+
+// Whether each adult is an aide. That's any adult who can only take children who have no other,
+// whether or not an `only` rule says so. They're of no use to the rest, so counts set them aside.
+pub fn Puzzle.mark_aides(self) -> List<Bool> {
+  with_a_choice = indexes(@children.size).filter(child => @only_option(child) is none)
+  List.filled_by(@groups.size, adult => not with_a_choice.any(child => @allows(child, adult)))
+}
+
 // An easier puzzle, in which a child who has more than a few options may join any adult.
 pub fn Puzzle.loosened(self, few: Int) -> Puzzle {
   claim result.keeps_solutions_of(self)
