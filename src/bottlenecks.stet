@@ -79,7 +79,7 @@ pub fn Bottlenecks.seat_everyone(self, puzzle: Puzzle, options: [List<Size>]) ->
 
 // `options` has the adults who are open to each child, and `is_unsettled` marks the adults whose
 // ratio is still to be chosen.
-pub fn Bottlenecks.rule_out(
+pub fn Bottlenecks.rules_out(
   self,
   puzzle: Puzzle,
   options: [List<Size>],

@@ -18,7 +18,7 @@ pub fn find_short_of_adults(puzzle: Puzzle) -> List<Class>? {
   claim if result is not none { puzzle.has_no_solution() }
 
   classes = try propose(puzzle)
-  if rule_out(puzzle, classes) { classes } else { none }
+  if rules_out(puzzle, classes) { classes } else { none }
 }
 
 // If some classes are short of adults, gives pairs of rivals who are enough to make them so.
@@ -52,7 +52,7 @@ fn trimmed(puzzle: Puzzle, take classes: List<Class>) -> List<Class> {
 }
 
 // Goes by the puzzle alone, so that a mistake in finding the classes can only cost time.
-fn rule_out(puzzle: Puzzle, classes: [Class]) -> Bool {
+fn rules_out(puzzle: Puzzle, classes: [Class]) -> Bool {
   claim if result { puzzle.has_no_solution() }
 
   var counted = List<Size>(), needed = 0

@@ -47,12 +47,12 @@ test "no proposal rules out a trip that has a grouping" (seed: u64) {
   trip = if each(false, true) { tied_trip(seed) } else { small_trip(seed) }
   classes: List<Class> =
     List.filled_by(rng.below(7), _ => List.filled_by(rng.below(3), _ => rng.below(8)))
-  expect not (rule_out(Puzzle.of(trip), classes) and has_grouping(trip))
+  expect not (rules_out(Puzzle.of(trip), classes) and has_grouping(trip))
 }
 
 test "a child who's proposed twice isn't counted twice" {
   puzzle = Puzzle.of(classes_trip([[5]], 1))
-  expect not rule_out(puzzle, [[0, 0]]) and not rule_out(puzzle, [[0], [0]])
+  expect not rules_out(puzzle, [[0, 0]]) and not rules_out(puzzle, [[0], [0]])
 }
 
 test "classes are found among other children and separations" {

@@ -30,14 +30,16 @@ type Limits { block_size: Size, blocks: List<Size>, anchors: List<Size>, loose: 
 type Table = List<List<Int>>
 
 // `options` has the adults who are open to each child.
-pub fn rule_out(puzzle: Puzzle, options: [List<Size>]) -> Bool {
+pub fn rules_out(puzzle: Puzzle, options: [List<Size>]) -> Bool {
   claim if result { puzzle.has_no_solution() }
 
   for size in Set.of(puzzle.children.map(child => child.tied.size)) {
     if size < 2 { continue }
 
     // A parent's two children can be counted as a block or by an anchor. Either may show more.
-    for packing in Set.of([false, true].map(is_so => propose(puzzle, options, size, is_so))) {
+    by_blocks = propose(puzzle, options, size, prefers_anchors: false)
+    by_anchors = propose(puzzle, options, size, prefers_anchors: true)
+    for packing in Set.of([by_blocks, by_anchors]) {
       if packing.is_quick(puzzle) and packing.rules_out(puzzle) { return true }
     }
   }
@@ -46,7 +48,7 @@ pub fn rule_out(puzzle: Puzzle, options: [List<Size>]) -> Bool {
 }
 
 // Parents waste seats even if no children are tied to each other, since their own child may have to
-// join a stricter group. This counts those trips, which `rule_out` leaves alone.
+// join a stricter group. This counts those trips, which `rules_out` leaves alone.
 pub fn rule_out_families(puzzle: Puzzle) -> Bool {
   claim if result { puzzle.has_no_solution() }
 

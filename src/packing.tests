@@ -5,7 +5,7 @@ import ./trip { Tie, Trip }
 fn is_ruled_out(trip: Trip) -> Bool {
   var puzzle = Puzzle.of(trip)
   puzzle.tighten()
-  rule_out(puzzle, List.filled_by(trip.students.size, child => puzzle.options(child)))
+  rules_out(puzzle, List.filled_by(trip.students.size, child => puzzle.options(child)))
 }
 
 // Ties the first students into this many sets of one size.

@@ -331,9 +331,9 @@ pub fn Puzzle.assume(edit self, choice: Choice) {
   }
 }
 
-// Rules out a choice that has failed, for its own adult and for every one who is alike. They could
+// Excludes a choice that has failed, for its own adult and for every one who is alike. They could
 // swap groups, so what can't work for one can't work for another.
-pub fn Puzzle.rule_out(edit self, choice: Choice) {
+pub fn Puzzle.exclude(edit self, choice: Choice) {
   proved require @is_hopeless(choice)
   claim @keeps_solutions_of(old self) and @is_within(old self)
 

@@ -1,5 +1,5 @@
 // An exhaustive search for a grouping. It makes a choice and explores what follows, and if that's
-// nothing, it rules the choice out. Floors are chosen first, since once each group's ratio is
+// nothing, it excludes the choice. Floors are chosen first, since once each group's ratio is
 // known, seating does all the rest apart from separating rivals and keeping tied sets whole.
 import ./bottlenecks { Bottlenecks }
 import ./classes
@@ -113,7 +113,7 @@ fn Search.explore(edit self, take puzzle: Puzzle) -> Outcome {
     outcome = @explore(narrowed)
     if outcome is not :impossible { return outcome }
 
-    puzzle.rule_out(choice)
+    puzzle.exclude(choice)
     @troubled.retain(each => each != subject)
     @troubled.push(subject)
   }
@@ -126,10 +126,10 @@ fn Search.examine(self, puzzle: Puzzle) -> Step {
   claim if result is :dead_end { puzzle.has_no_solution() }
 
   options = List.filled_by(puzzle.children.size, child => puzzle.options(child))
-  if packing.rule_out(puzzle, options) { return :dead_end }
+  if packing.rules_out(puzzle, options) { return :dead_end }
 
   floors = List.filled_by(puzzle.groups.size, adult => next_floor(puzzle, adult))
-  if @bottlenecks.rule_out(puzzle, options, floors.map(floor => floor is not none)) {
+  if @bottlenecks.rules_out(puzzle, options, floors.map(floor => floor is not none)) {
     return :dead_end
   }
 

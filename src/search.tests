@@ -119,7 +119,7 @@ fn has_grouping_by_plain_steps(take puzzle: Puzzle) -> Bool {
       var narrowed = puzzle
       narrowed.assume(choice)
       if has_grouping_by_plain_steps(narrowed) { return true }
-      puzzle.rule_out(choice)
+      puzzle.exclude(choice)
       has_grouping_by_plain_steps(puzzle)
     }
   }
@@ -145,13 +145,13 @@ test "a seating guides every step that a shortage doesn't end" (seed: u64) {
     step = search.examine(puzzle)
     options = List.filled_by(puzzle.children.size, child => puzzle.options(child))
     floors = List.filled_by(puzzle.groups.size, adult => next_floor(puzzle, adult))
-    if search.bottlenecks.rule_out(puzzle, options, floors.map(floor => floor is not none)) {
+    if search.bottlenecks.rules_out(puzzle, options, floors.map(floor => floor is not none)) {
       break
     }
 
     expect search.guided_step(puzzle, options, floors) == step
 
     :choose(_, choice) = step else break
-    if rng.chance(0.5) { puzzle.assume(choice) } else { puzzle.rule_out(choice) }
+    if rng.chance(0.5) { puzzle.assume(choice) } else { puzzle.exclude(choice) }
   }
 }
