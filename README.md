@@ -112,7 +112,7 @@ Up to 120 children who are all in pairs, with no other rules but ratios, get the
 | shortage, bottlenecks, seating | Counting seats to cut the search short: the proved check, and what proposes to it |
 | classes | Finds classes who are kept apart, and counts the adults that they need |
 | packing | Counts the seats that tied sets and parents waste |
-| families | Proposes a grouping for a trip with just ratios and parents |
+| families | Decides a trip with just ratios and parents |
 | groups | Lists of each adult's children, for shuffle and balance |
 | lists, tally | Small helpers that the others share, for code and for proofs |
 | balance, explain | Even sizes, and conflicts and remedies |

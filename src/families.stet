@@ -1,8 +1,12 @@
-// Proposes a grouping for a trip with parents, going by the ratios alone. If those are its only
-// rules, and each parent has one child, this finds a grouping whenever there is one. The search
-// checks the proposal, so a mistake here can only cost time.
+// Decides a trip with parents, going by the ratios alone. If those are its only rules, and each
+// parent has one child, then `rules_out` or `propose` always has the answer.
 import ./lists { indexes }
+import ./packing
 import ./puzzle { Puzzle }
+
+// A packing needs a size of block, though these trips have no blocks. Each of their sets is one
+// child, so with any larger size, every child is either an anchor or loose.
+const larger_than_any_set = 2
 
 // Each list of children has the strictest first.
 type Families {
@@ -11,6 +15,23 @@ type Families {
   loose: List<Size>,  // all the others
 }
 
+// Parents waste seats even if no children are tied to each other, since their own child may have to
+// join a stricter group. This counts those trips, which `packing.rules_out` leaves alone.
+pub fn rules_out(puzzle: Puzzle) -> Bool {
+  claim if result { puzzle.has_no_solution() }
+
+  everyone = indexes(puzzle.children.size)
+  if puzzle.children.any(child => child.tied.size > 1)
+      or everyone.all(child => puzzle.only_option(child) is none) {
+    return false
+  }
+
+  options = everyone.map(child => puzzle.options(child))
+  packing.propose(puzzle, options, block_size: larger_than_any_set, prefers_anchors: true)
+    .quickly_rules_out(puzzle)
+}
+
+// The search checks the proposal, so a mistake here can only cost time.
 pub fn propose(puzzle: Puzzle) -> List<Size>? {
   parent_of = List.filled_by(puzzle.children.size, child => puzzle.only_option(child))
   parents = Set.of(parent_of.filter_map(parent => parent))

@@ -1,5 +1,4 @@
 import random
-import ./packing { rule_out_families }
 import ./samples { breaks_no_rule, has_grouping, plain_trip }
 import ./trip { Tie }
 
@@ -17,7 +16,7 @@ test "a trip with parents gets a grouping if it has one, and is ruled out if not
     if propose(puzzle) is some(grouping) {
       expect grouping.size == ages.size and breaks_no_rule(trip, grouping)
     } else {
-      expect rule_out_families(puzzle) and not has_grouping(trip)
+      expect rules_out(puzzle) and not has_grouping(trip)
       short += 1
     }
   }

@@ -15,7 +15,7 @@ part proofs/packing
 const max_cells = 20_000_000
 
 // Some of the children, in three kinds. Each list has the strictest first.
-type Packing {
+pub type Packing {
   block_size: Size,
   blocks: List<List<Size>> = [],  // pieces of tied sets, which all have that size
   anchors: List<Size> = [],       // children who have no open adult in common, such as parents' own
@@ -29,7 +29,8 @@ type Limits { block_size: Size, blocks: List<Size>, anchors: List<Size>, loose: 
 // could take as well. It's negative if they couldn't take those.
 type Table = List<List<Int>>
 
-// `options` has the adults who are open to each child.
+// Makes a count for each size of tied set that the puzzle has. `options` has the adults who are
+// open to each child.
 pub fn rules_out(puzzle: Puzzle, options: [List<Size>]) -> Bool {
   claim if result { puzzle.has_no_solution() }
 
@@ -40,35 +41,17 @@ pub fn rules_out(puzzle: Puzzle, options: [List<Size>]) -> Bool {
     by_blocks = propose(puzzle, options, size, prefers_anchors: false)
     by_anchors = propose(puzzle, options, size, prefers_anchors: true)
     for packing in Set.of([by_blocks, by_anchors]) {
-      if packing.is_quick(puzzle) and packing.rules_out(puzzle) { return true }
+      if packing.quickly_rules_out(puzzle) { return true }
     }
   }
 
   false
 }
 
-// Parents waste seats even if no children are tied to each other, since their own child may have to
-// join a stricter group. This counts those trips, which `rules_out` leaves alone.
-pub fn rule_out_families(puzzle: Puzzle) -> Bool {
-  claim if result { puzzle.has_no_solution() }
-
-  everyone = indexes(puzzle.children.size)
-  if puzzle.children.any(child => child.tied.size > 1)
-      or everyone.all(child => puzzle.only_option(child) is none) {
-    return false
-  }
-
-  options = everyone.map(child => puzzle.options(child))
-  packing = propose(puzzle, options, block_size: 2, prefers_anchors: true)
-  packing.is_quick(puzzle) and packing.rules_out(puzzle)
-}
-
-fn Packing.is_quick(self, puzzle: Puzzle) -> Bool {
-  i128(@anchors.size + 1) * (@blocks.size + 1) * puzzle.groups.size <= max_cells
-}
-
-// Cuts the tied sets into blocks. It leaves out the aides' children.
-fn propose(
+// Cuts the tied sets into blocks, and whoever is left over is loose. It leaves out the aides'
+// children. A set that has just one adult gives up a child as an anchor if it wouldn't cut evenly,
+// or always if this `prefers_anchors`.
+pub fn propose(
   puzzle: Puzzle,
   options: [List<Size>],
   block_size: Size,
@@ -96,6 +79,14 @@ fn propose(
   }
 
   packing
+}
+
+// Makes the count, unless it would take too long.
+pub fn Packing.quickly_rules_out(self, puzzle: Puzzle) -> Bool {
+  claim if result { puzzle.has_no_solution() }
+
+  cells = i128(@anchors.size + 1) * (@blocks.size + 1) * puzzle.groups.size
+  cells <= max_cells and @rules_out(puzzle)
 }
 
 // Goes by the puzzle alone, so that a mistake in the proposal can only cost time.

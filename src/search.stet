@@ -18,6 +18,22 @@ const moves_per_step = 20
 // The least that the first turn gets, which is enough to decide a class-sized trip.
 const first_turn_steps = 64
 
+// The ways to decide a puzzle, which a turn tries in order.
+type Tactic = shuffle | count_families | search | place_families | search_loosened
+
+// The tactics for families don't get better with more steps, so only the first turn has them. The
+// count comes after the shuffle, so that a large trip which that solves doesn't pay for it. Placing
+// comes after both searches, since moving it up would change the rosters of trips that they solve.
+const first_turn: List<Tactic> = [
+  :shuffle,
+  :count_families,
+  :search,
+  :place_families,
+  :search_loosened,
+]
+
+const later_turn: List<Tactic> = [:shuffle, :search, :search_loosened]
+
 // What a choice is about.
 type Subject = child(Size) | adult(Size)
 
@@ -54,22 +70,20 @@ pub fn take_turns(puzzle: Puzzle, max_turns: Int?, on_wasted_turn: fn(Int)) -> O
   if search.run(puzzle, 1) is :impossible { return :impossible }
 
   while turns != max_turns {
-    moves = puzzle.children.size + moves_per_step * steps
-    if shuffle.run(moves) is some(grouping) { return :found(grouping) }
-    if turns == 0 and packing.rule_out_families(puzzle) { return :impossible }
+    for tactic in if turns == 0 { first_turn } else { later_turn } {
+      outcome: Outcome = match tactic {
+        :shuffle => run_shuffle(edit shuffle, steps)
+        :count_families => if families.rules_out(puzzle) { :impossible } else { :undecided }
+        :search => search.run(puzzle, steps)
+        :place_families => place_families(puzzle)
+        :search_loosened => if fails_when_loosened(puzzle, steps) {
+          :impossible
+        } else {
+          :undecided
+        }
+      }
 
-    outcome = search.run(puzzle, steps)
-    if outcome is not :undecided { return outcome }
-    if turns == 0 and families.propose(puzzle) is some(grouping) and is_solution(puzzle, grouping) {
-      return :found(grouping)
-    }
-
-    // Small differences between adults multiply the search, and often have nothing to do with why
-    // it fails. So try without them, and then with only those that leave a child few options.
-    for few in [0, puzzle.groups.size / 4] {
-      easier = puzzle.loosened(few)
-      var trial = Search.of(easier)
-      if trial.run(easier, steps) is :impossible { return :impossible }
+      if outcome is not :undecided { return outcome }
     }
 
     on_wasted_turn(steps)
@@ -78,6 +92,37 @@ pub fn take_turns(puzzle: Puzzle, max_turns: Int?, on_wasted_turn: fn(Int)) -> O
   }
 
   :undecided
+}
+
+// Gives the quick search about as much time as the exhaustive one takes for these steps.
+fn run_shuffle(edit shuffle: Shuffle, steps: Int) -> Outcome {
+  claim shuffle.puzzle == (old shuffle).puzzle and result is not :impossible
+  claim if result is :found(grouping) { shuffle.puzzle.permits(grouping) }
+
+  moves = shuffle.puzzle.children.size + moves_per_step * steps
+  if shuffle.run(moves) is some(grouping) { :found(grouping) } else { :undecided }
+}
+
+fn place_families(puzzle: Puzzle) -> Outcome {
+  claim result is not :impossible
+  claim if result is :found(grouping) { puzzle.permits(grouping) }
+
+  grouping = families.propose(puzzle) else return :undecided
+  if is_solution(puzzle, grouping) { :found(grouping) } else { :undecided }
+}
+
+// Small differences between adults multiply the search, and often have nothing to do with why it
+// fails. So this tries without them, and then with only those that leave a child few options.
+fn fails_when_loosened(puzzle: Puzzle, steps: Int) -> Bool {
+  claim if result { puzzle.has_no_solution() }
+
+  for few in [0, puzzle.groups.size / 4] {
+    easier = puzzle.loosened(few)
+    var search = Search.of(easier)
+    if search.run(easier, steps) is :impossible { return true }
+  }
+
+  false
 }
 
 fn Search.of(puzzle: Puzzle) -> Search { Search { bottlenecks: Bottlenecks.of(puzzle) } }
