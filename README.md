@@ -115,4 +115,6 @@ Up to 120 children who are all in pairs, with no other rules but ratios, get the
 | families | Decides a trip with just ratios and parents |
 | groups | Lists of each adult's children, for shuffle and balance |
 | lists, tally | Small helpers that the others share, for code and for proofs |
-| balance, explain | Even sizes, and conflicts and remedies |
+| balance | Evens out the sizes |
+| explanation | What a true explanation is |
+| explain | Finds conflicts and remedies |

@@ -1,11 +1,15 @@
 // Says why a trip is impossible, by finding a few of its demands that already can't be met
 // together, and what would help. Both come from trying variations of the trip.
 import ./classes
+import ./explanation {
+  Explanation, Remedy, explains_the_stranded, has_no_idle_ratio, is_conflict_in, is_part_of,
+  is_stranded,
+}
 import ./lists { indexes }
 import ./puzzle { Puzzle }
 import ./search
 import ./ties { doomed_sets }
-import ./trip { Adult, Medication, Student, Trip, has_more_adults, is_beyond_help, is_impossible }
+import ./trip { Medication, Student, Trip, has_more_adults, is_beyond_help, is_impossible }
 
 // An explanation takes many searches, so each is kept short. One that stays undecided only makes
 // the explanation longer or less precise.
@@ -23,13 +27,6 @@ const budget_for_tied_classes = Effort { ..budget_for_classes, work: 300_000 }
 const undecided_work_factor = 100
 const no_limit = Effort { work: Int.max_value(), searching: Int.max_value() }
 
-// Each conflict is the trip with the same people, but only some of its ratios, needs, separations
-// and ties. There's no remedy if more adults wouldn't help.
-pub data Explanation { conflicts: List<Trip>, remedy: Remedy? }
-
-// With this many more adults, who may each give these medications, the trip is possible.
-pub data Remedy { adults: Size, may_give: List<Medication> }
-
 type Demand = ratio(Size) | need(student: Size, medication: Size) | separation(Size) | tie(Size)
 
 // Some demands, and the trip that has only those.
@@ -43,67 +40,6 @@ type Effort {
   work: Int = 0,
   // the students times the adults, for each step of a turn that decided nothing
   searching: Int = 0,
-}
-
-// Whether `part` has the trip's own people, and asks for nothing that the trip doesn't.
-pub spec fn is_part_of(part: Trip, trip: Trip) -> Bool {
-  part.adults == trip.adults
-    and (every ratio in part.ratios { trip.ratios.has(ratio) })
-    and (every separation in part.separations { trip.separations.has(separation) })
-    and (every tie in part.ties { trip.ties.has(tie) })
-    and part.students.size == trip.students.size
-    and every at, student in part.students {
-      student.name == trip.students[at].name
-        and student.age == trip.students[at].age
-        and every need in student.needs { trip.students[at].needs.has(need) }
-    }
-}
-
-pub spec fn is_conflict_in(part: Trip, trip: Trip) -> Bool {
-  is_part_of(part, trip) and is_impossible(part)
-}
-
-pub spec fn has_no_idle_ratio(trip: Trip) -> Bool {
-  every ratio in trip.ratios {
-    any student in trip.students { ratio.covers(student.age) }
-  }
-}
-
-// Whether each adult is kept apart from this student, or may not give something that they need. If
-// it's `with_ties`, an adult may also be ruled out by a tie.
-pub spec fn is_stranded(trip: Trip, student: Size, with_ties: Bool) -> Bool {
-  student < trip.students.size and every at, adult in trip.adults {
-    (any needed in trip.students[student].needs { not adult.is_qualified(needed) })
-      or (any separation in trip.separations {
-        separation.students.has(student) and separation.adults.has(at)
-      })
-      or (with_ties and any tie in trip.ties { not tie.allows(student, at) })
-  }
-}
-
-// Whether each student whom no adult can take has a conflict that shows why.
-pub spec fn explains_the_stranded(conflicts: [Trip], trip: Trip, with_ties: Bool) -> Bool {
-  every student in 0..trip.students.size {
-    if is_stranded(trip, student, with_ties) {
-      any conflict in conflicts { is_stranded(conflict, student, with_ties) }
-    }
-  }
-}
-
-// Whether `helped` is the trip with the remedy's adults added, and no other change.
-pub spec fn Remedy.turns(self, trip: Trip, helped: Trip) -> Bool {
-  helped.students == trip.students
-    and helped.ratios == trip.ratios
-    and helped.separations == trip.separations
-    and helped.ties == trip.ties
-    and helped.adults.size == trip.adults.size + @adults
-    and every at, adult in helped.adults {
-      if at < trip.adults.size { adult == trip.adults[at] } else { adult.may_give == @may_give }
-    }
-}
-
-pub spec fn Remedy.is_enough_for(self, trip: Trip) -> Bool {
-  any helped: Trip { @turns(trip, helped) and not is_impossible(helped) }
 }
 
 pub fn explain(trip: Trip) -> Explanation uses nothing {
@@ -472,35 +408,29 @@ fn find_remedy(trip: Trip) -> Remedy {
   // The doubling ends, since if no set is doomed, the quick search can't fail with a new adult for
   // each student.
   var remedy = Remedy { adults: 1, may_give: needed.values() }, too_few = 0
-  while not remedy.works_for(trip) {
+  while not works(remedy, trip) {
     too_few = remedy.adults
     remedy.adults *= 2
   }
 
   while too_few + 1 < remedy.adults {
     fewer = Remedy { ..remedy, adults: (too_few + remedy.adults) / 2 }
-    if fewer.works_for(trip) { remedy = fewer } else { too_few = fewer.adults }
+    if works(fewer, trip) { remedy = fewer } else { too_few = fewer.adults }
   }
 
   for key, _ in needed {
     simpler = Remedy { ..remedy, may_give: remedy.may_give.filter(each => each.key != key) }
-    if simpler.works_for(trip) { remedy = simpler }
+    if works(simpler, trip) { remedy = simpler }
   }
 
   remedy
 }
 
-fn Remedy.works_for(self, trip: Trip) -> Bool {
-  claim if result { @is_enough_for(trip) }
+// A remedy only counts if a short search finds a grouping with it.
+fn works(remedy: Remedy, trip: Trip) -> Bool {
+  claim if result { remedy.is_enough_for(trip) }
 
-  helped = @applied_to(trip)
+  helped = remedy.applied_to(trip)
   outcome = search.solve(Puzzle.of(helped), max_turns: turns_for(trip))
   outcome is :found(grouping) and helped.accepts(grouping)
-}
-
-pub fn Remedy.applied_to(self, trip: Trip) -> Trip {
-  claim @turns(trip, result)
-
-  helpers = List.filled(@adults, Adult { name: "a new adult", may_give: @may_give })
-  Trip { ..trip, adults: trip.adults + helpers }
 }

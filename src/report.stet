@@ -1,7 +1,7 @@
 // The words that the coordinator reads.
 import printf
 import unicode
-import ./explain { Explanation, Remedy }
+import ./explanation { Explanation, Remedy }
 import ./roster { Roster, are_sound }
 import ./trip { Medication, Ratio, Separation, Student, Tie, Trip, is_impossible }
 
