@@ -118,3 +118,4 @@ Up to 120 children who are all in pairs, with no other rules but ratios, get the
 | balance | Evens out the sizes |
 | explanation | What a true explanation is |
 | explain | Finds conflicts and remedies |
+| demands, trials | A trip with just some of its rules, and a short search of one |

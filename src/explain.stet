@@ -1,6 +1,7 @@
 // Says why a trip is impossible, by finding a few of its demands that already can't be met
 // together, and what would help. Both come from trying variations of the trip.
 import ./classes
+import ./demands { Conflict, Demand, demands_of, needed_medications, with_only }
 import ./explanation {
   Explanation, Remedy, explains_the_stranded, has_no_idle_ratio, is_conflict_in, is_part_of,
   is_stranded,
@@ -9,38 +10,16 @@ import ./lists { indexes }
 import ./puzzle { Puzzle }
 import ./search
 import ./ties { doomed_sets }
-import ./trip { Medication, Student, Trip, has_more_adults, is_beyond_help, is_impossible }
+import ./trials { Effort, try_demands, turns_for }
+import ./trip { Trip, has_more_adults, is_beyond_help, is_impossible }
 
-// An explanation takes many searches, so each is kept short. One that stays undecided only makes
-// the explanation longer or less precise.
-const turns_per_trial = 2
 const max_undecided_trials = 10
-
-// Tied sets make even a small trip hard to decide, but its turns are cheap.
-const small_trip_size = 30
-const turns_per_small_tied_trial = 6
 
 // Classes who are kept apart can have thousands of separations, which is too many to try one by
 // one. Even a few hundred are, if each trial takes several turns.
 const budget_for_classes = Effort { work: 60_000, searching: 5_000_000 }
 const budget_for_tied_classes = Effort { ..budget_for_classes, work: 300_000 }
-const undecided_work_factor = 100
 const no_limit = Effort { work: Int.max_value(), searching: Int.max_value() }
-
-type Demand = ratio(Size) | need(student: Size, medication: Size) | separation(Size) | tie(Size)
-
-// Some demands, and the trip that has only those.
-type Conflict { demands: List<Demand>, part: Trip }
-
-type Finding = conflict(Conflict) | possible | undecided
-
-// What some trials have cost.
-type Effort {
-  // each trial's students and demands, and many times that if it stayed undecided
-  work: Int = 0,
-  // the students times the adults, for each step of a turn that decided nothing
-  searching: Int = 0,
-}
 
 pub fn explain(trip: Trip) -> Explanation uses nothing {
   proved require is_impossible(trip)
@@ -114,22 +93,11 @@ fn find_conflicts(trip: Trip, doomed: [List<Size>]) -> List<Trip> {
   var conflicts = known.map(each => each.part)
   if conflicts.is_empty() {
     conflicts.push(narrow(trip, Conflict { demands: rest, part: trip }).part)
-  } else if try_demands(trip, rest) is :conflict(found) {
+  } else if try_demands(trip, rest).finding is :conflict(found) {
     conflicts.push(narrow(trip, found).part)
   }
 
   conflicts
-}
-
-fn demands_of(trip: Trip) -> List<Demand> {
-  var demands = indexes(trip.ratios.size).map(ratio => Demand.ratio(ratio))
-  for index, student in trip.students {
-    for medication in 0..student.needs.size { demands.push(:need(index, medication)) }
-  }
-
-  demands
-    + indexes(trip.separations.size).map(separation => Demand.separation(separation))
-    + indexes(trip.ties.size).map(tie => Demand.tie(tie))
 }
 
 // Some of the demands on a doomed set, which still doom it and have none to spare.
@@ -231,66 +199,8 @@ proof fn stranded_is_impossible(trip: Trip, student: Size, with_ties: Bool) {
   claim is_impossible(trip)
 }
 
-fn with_only(trip: Trip, demands: [Demand]) -> Trip {
-  claim is_part_of(result, trip)
-  claim every demand in demands {
-    match demand {
-      :ratio(index) => trip.ratios.get(index) is some(ratio) and result.ratios.has(ratio)
-      :need(student, index) => trip.students.get(student)?.needs.get(index) is some(need)
-        and result.students[student].needs.has(need)
-      :separation(index) =>
-        trip.separations.get(index) is some(separation) and result.separations.has(separation)
-      :tie(index) => trip.ties.get(index) is some(tie) and result.ties.has(tie)
-    }
-  }
-
-  students = trip.students.map(student => Student { name: student.name, age: student.age })
-  var part = Trip { students, adults: trip.adults, ratios: [] }
-  for demand in demands {
-    match demand {
-      :ratio(index) => part.ratios.push(trip.ratios[index])
-      :need(student, index) =>
-        part.students[student].needs.push(trip.students[student].needs[index])
-      :separation(index) => part.separations.push(trip.separations[index])
-      :tie(index) => part.ties.push(trip.ties[index])
-    }
-  }
-
-  part
-}
-
-fn turns_for(trip: Trip) -> Int {
-  if trip.ties.is_empty() or trip.students.size > small_trip_size { return turns_per_trial }
-  turns_per_small_tied_trial
-}
-
-fn try_demands(trip: Trip, demands: [Demand]) -> Finding {
-  claim if result is :conflict(found) { is_conflict_in(found.part, trip) }
-
-  var effort = Effort {}
-  effort.try_demands(trip, demands)
-}
-
-// Makes the same trial, and adds what it costs.
-fn Effort.try_demands(edit self, trip: Trip, demands: [Demand]) -> Finding {
-  claim if result is :conflict(found) { is_conflict_in(found.part, trip) }
-
-  part = with_only(trip, demands)
-  outcome = search.take_turns(Puzzle.of(part), turns_for(trip), on_wasted_turn: steps => {
-    @searching += steps * trip.students.size * trip.adults.size
-  })
-
-  factor = if outcome is :undecided { undecided_work_factor } else { 1 }
-  @work += factor * (trip.students.size + demands.size)
-  match outcome {
-    :impossible => :conflict(Conflict { demands, part })
-    :found(_) => :possible
-    :undecided => :undecided
-  }
-}
-
-fn Effort.has_used_up(self, budget: Effort) -> Bool {
-  @work >= budget.work or @searching >= budget.searching
+fn is_used_up(budget: Effort, effort: Effort) -> Bool {
+  effort.work >= budget.work or effort.searching >= budget.searching
 }
 
 // A search that finishes leaves nothing to spare. Counting classes is quicker, but may leave some.
@@ -304,34 +214,35 @@ fn narrow(trip: Trip, conflict: Conflict) -> Conflict {
     // are short of adults, its answer mustn't wait for many slow ones.
     is_short = classes.find_short_of_adults(Puzzle.of(trip)) is not none
     budget = if is_short { Effort { ..budget_for_classes, work: no_limit.work } } else { no_limit }
-    _ = searched.drop_spares(trip, budget)
+    _ = drop_spares(edit searched, trip, budget)
     return searched
   }
 
   // A count that rests on ties often blames more than a search would, so the search gets longer.
   has_ties = counted.demands.any(demand => demand is :tie(_))
   budget = if has_ties { budget_for_tied_classes } else { budget_for_classes }
-  if searched.drop_spares(trip, budget) { return searched }
-  _ = counted.drop_spares(trip, budget_for_classes)
+  if drop_spares(edit searched, trip, budget) { return searched }
+  _ = drop_spares(edit counted, trip, budget_for_classes)
   if searched.demands.size < counted.demands.size { searched } else { counted }
 }
 
 // Drops every demand that the others are impossible without: large runs first, and then single
 // ones. Returns whether it's sure to have dropped them all.
-fn Conflict.drop_spares(edit self, trip: Trip, budget: Effort) -> Bool {
-  proved require is_conflict_in(@part, trip)
-  claim is_conflict_in(@part, trip)
+fn drop_spares(edit conflict: Conflict, trip: Trip, budget: Effort) -> Bool {
+  proved require is_conflict_in(conflict.part, trip)
+  claim is_conflict_in(conflict.part, trip)
 
-  var run = @demands.size, undecided = 0, effort = Effort {}
+  var run = conflict.demands.size, undecided = 0, effort = Effort {}
   while run > 0 {
     var at: Size = 0
-    while at < @demands.size {
-      if undecided >= max_undecided_trials or effort.has_used_up(budget) { return false }
-      end = min(at + run, @demands.size)
-      others = @demands[..at] + @demands[end..]
-      finding = effort.try_demands(trip, others)
-      if finding is :undecided { undecided += 1 }
-      if finding is :conflict(smaller) { self = smaller } else { at = end }
+    while at < conflict.demands.size {
+      if undecided >= max_undecided_trials or is_used_up(budget, effort) { return false }
+      end = min(at + run, conflict.demands.size)
+      others = conflict.demands[..at] + conflict.demands[end..]
+      trial = try_demands(trip, others)
+      effort.add(trial.effort)
+      if trial.finding is :undecided { undecided += 1 }
+      if trial.finding is :conflict(smaller) { conflict = smaller } else { at = end }
     }
 
     run /= 2
@@ -357,7 +268,7 @@ fn of_one_kind(trip: Trip, demands: [Demand]) -> Conflict? {
   }
 
   for kind in kinds {
-    if try_demands(trip, kind) is :conflict(found) { return found }
+    if try_demands(trip, kind).finding is :conflict(found) { return found }
   }
 
   none
@@ -388,16 +299,12 @@ fn between_classes(trip: Trip, demands: [Demand]) -> Conflict? {
     if pairs.size < unparted { kept.push(demand) }
   }
 
-  :conflict(found) = try_demands(trip, kept) else return none
+  :conflict(found) = try_demands(trip, kept).finding else return none
   found
 }
 
 fn pairs_that_count(trip: Trip, demands: [Demand]) -> Set<(Size, Size)>? {
   classes.pairs_to_blame(Puzzle.of(with_only(trip, demands)))
-}
-
-fn needed_medications(trip: Trip) -> Map<Text, Medication> {
-  Map.of(trip.students.flat_map(student => student.needs), need => (need.key, need))
 }
 
 fn find_remedy(trip: Trip) -> Remedy {

@@ -2,7 +2,7 @@ import ./samples {
   classes_trip, could_be_a_group, could_be_helped, has_grouping, idle_aide_trip, medication,
   plain_trip, set_of, small_trip, tied_trip,
 }
-import ./trip { Ratio, Separation, Tie }
+import ./trip { Ratio, Separation, Student, Tie }
 
 fn has_only_demands_of(part: Trip, trip: Trip) -> Bool {
   part.adults == trip.adults
