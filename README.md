@@ -118,4 +118,5 @@ Up to 120 children who are all in pairs, with no other rules but ratios, get the
 | balance | Evens out the sizes |
 | explanation | What a true explanation is |
 | explain | Finds conflicts and remedies |
+| narrowing | Drops the lines that a conflict can spare |
 | demands, trials | A trip with just some of its rules, and a short search of one |

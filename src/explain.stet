@@ -1,25 +1,17 @@
 // Says why a trip is impossible, by finding a few of its demands that already can't be met
 // together, and what would help. Both come from trying variations of the trip.
-import ./classes
 import ./demands { Conflict, Demand, demands_of, needed_medications, with_only }
 import ./explanation {
   Explanation, Remedy, explains_the_stranded, has_no_idle_ratio, is_conflict_in, is_part_of,
   is_stranded,
 }
 import ./lists { indexes }
+import ./narrowing { narrow }
 import ./puzzle { Puzzle }
 import ./search
 import ./ties { doomed_sets }
-import ./trials { Effort, try_demands, turns_for }
+import ./trials { try_demands, turns_for }
 import ./trip { Trip, has_more_adults, is_beyond_help, is_impossible }
-
-const max_undecided_trials = 10
-
-// Classes who are kept apart can have thousands of separations, which is too many to try one by
-// one. Even a few hundred are, if each trial takes several turns.
-const budget_for_classes = Effort { work: 60_000, searching: 5_000_000 }
-const budget_for_tied_classes = Effort { ..budget_for_classes, work: 300_000 }
-const no_limit = Effort { work: Int.max_value(), searching: Int.max_value() }
 
 pub fn explain(trip: Trip) -> Explanation uses nothing {
   proved require is_impossible(trip)
@@ -197,114 +189,6 @@ fn demands_on(trip: Trip, student: Size, with_ties: Bool) -> List<Demand> {
 proof fn stranded_is_impossible(trip: Trip, student: Size, with_ties: Bool) {
   require is_stranded(trip, student, with_ties)
   claim is_impossible(trip)
-}
-
-fn is_used_up(budget: Effort, effort: Effort) -> Bool {
-  effort.work >= budget.work or effort.searching >= budget.searching
-}
-
-// A search that finishes leaves nothing to spare. Counting classes is quicker, but may leave some.
-fn narrow(trip: Trip, conflict: Conflict) -> Conflict {
-  proved require is_conflict_in(conflict.part, trip)
-  claim is_conflict_in(result.part, trip)
-
-  var searched = of_one_kind(trip, conflict.demands) else conflict
-  var counted = between_classes(trip, searched.demands) else {
-    // There's no count to fall back on, so make every trial that's quick. But if the trip's classes
-    // are short of adults, its answer mustn't wait for many slow ones.
-    is_short = classes.find_short_of_adults(Puzzle.of(trip)) is not none
-    budget = if is_short { Effort { ..budget_for_classes, work: no_limit.work } } else { no_limit }
-    _ = drop_spares(edit searched, trip, budget)
-    return searched
-  }
-
-  // A count that rests on ties often blames more than a search would, so the search gets longer.
-  has_ties = counted.demands.any(demand => demand is :tie(_))
-  budget = if has_ties { budget_for_tied_classes } else { budget_for_classes }
-  if drop_spares(edit searched, trip, budget) { return searched }
-  _ = drop_spares(edit counted, trip, budget_for_classes)
-  if searched.demands.size < counted.demands.size { searched } else { counted }
-}
-
-// Drops every demand that the others are impossible without: large runs first, and then single
-// ones. Returns whether it's sure to have dropped them all.
-fn drop_spares(edit conflict: Conflict, trip: Trip, budget: Effort) -> Bool {
-  proved require is_conflict_in(conflict.part, trip)
-  claim is_conflict_in(conflict.part, trip)
-
-  var run = conflict.demands.size, undecided = 0, effort = Effort {}
-  while run > 0 {
-    var at: Size = 0
-    while at < conflict.demands.size {
-      if undecided >= max_undecided_trials or is_used_up(budget, effort) { return false }
-      end = min(at + run, conflict.demands.size)
-      others = conflict.demands[..at] + conflict.demands[end..]
-      trial = try_demands(trip, others)
-      effort.add(trial.effort)
-      if trial.finding is :undecided { undecided += 1 }
-      if trial.finding is :conflict(smaller) { conflict = smaller } else { at = end }
-    }
-
-    run /= 2
-  }
-
-  undecided == 0
-}
-
-// A conflict is easier to follow, and quicker to narrow, if it's about one kind of thing: the
-// ratios, everything but the ratios, the ratios and ties, or the ratios and a single medication.
-fn of_one_kind(trip: Trip, demands: [Demand]) -> Conflict? {
-  claim if result is some(found) { is_conflict_in(found.part, trip) }
-
-  ratios = demands.filter(demand => demand is :ratio(_))
-  var kinds: List<List<Demand>> = [ratios, demands.filter(demand => demand is not :ratio(_))]
-  ties = demands.filter(demand => demand is :tie(_))
-  if not ties.is_empty() { kinds.push(ratios + ties) }
-  for key, _ in needed_medications(trip) {
-    needs = demands.filter(
-      demand => demand is :need(student, index) and trip.students[student].needs[index].key == key
-    )
-    if not needs.is_empty() { kinds.push(ratios + needs) }
-  }
-
-  for kind in kinds {
-    if try_demands(trip, kind).finding is :conflict(found) { return found }
-  }
-
-  none
-}
-
-// Just the ratios, ties and separations that it takes to count more adults for some classes than
-// there are.
-fn between_classes(trip: Trip, demands: [Demand]) -> Conflict? {
-  claim if result is some(found) { is_conflict_in(found.part, trip) }
-
-  var counted = demands.filter(demand => demand is not :need(_, _))
-  var pairs = try pairs_that_count(trip, counted)
-  for spare in demands.filter(demand => demand is :ratio(_) | :tie(_)) {
-    fewer = counted.filter(demand => demand != spare)
-    pairs = pairs_that_count(trip, fewer) else continue
-    counted = fewer
-  }
-
-  // A separation is kept if it parts one of the pairs, and no earlier one has.
-  var kept = counted.filter(demand => demand is :ratio(_) | :tie(_))
-  for demand in counted {
-    :separation(index) = demand else continue
-    unparted = pairs.size
-    for one in trip.separations[index].students {
-      for other in trip.separations[index].students { _ = pairs.swap_remove((one, other)) }
-    }
-
-    if pairs.size < unparted { kept.push(demand) }
-  }
-
-  :conflict(found) = try_demands(trip, kept).finding else return none
-  found
-}
-
-fn pairs_that_count(trip: Trip, demands: [Demand]) -> Set<(Size, Size)>? {
-  classes.pairs_to_blame(Puzzle.of(with_only(trip, demands)))
 }
 
 fn find_remedy(trip: Trip) -> Remedy {
