@@ -117,6 +117,6 @@ Up to 120 children who are all in pairs, with no other rules but ratios, get the
 | lists, tally | Small helpers that the others share, for code and for proofs |
 | balance | Evens out the sizes |
 | explanation | What a true explanation is |
-| explain | Finds conflicts and remedies |
+| explain, conflicts, remedy | Puts an explanation together, from what is in the way and what would help |
 | narrowing | Drops the lines that a conflict can spare |
 | demands, trials | A trip with just some of its rules, and a short search of one |

@@ -1,7 +1,11 @@
+import ./explanation { Remedy }
+import ./lists { indexes }
+import ./puzzle { Puzzle }
 import ./samples {
   classes_trip, could_be_a_group, could_be_helped, has_grouping, idle_aide_trip, medication,
   plain_trip, set_of, small_trip, tied_trip,
 }
+import ./search
 import ./trip { Ratio, Separation, Student, Tie }
 
 fn has_only_demands_of(part: Trip, trip: Trip) -> Bool {
