@@ -16,6 +16,17 @@ pub data Mistake { source: Source, line: Int, message: Text }
 type Person = student(Size) | adult(Size)
 type Rule = ratio(Ratio) | apart(Separation) | tie(Tie) | absent(Named)
 
+// All that the rules file says.
+type Rules {
+  ratios: List<Ratio> = [],
+  separations: List<Separation> = [],
+  tie_lines: List<TieLine> = [],
+  absent: Absences = Absences {},
+}
+
+// A tie keeps its line, since an `absent` line further down may get it refused.
+type TieLine { line: Int, tie: Tie }
+
 // The people on one line of the rules, each in the line's order.
 type Named { students: List<Size> = [], adults: List<Size> = [] }
 
@@ -45,75 +56,122 @@ pub fn read_trip(students_csv: Str, adults_csv: Str, rules: Str) -> Trip {
     }
   }
 
-  var trip = Trip { students: [], adults: [], ratios: [] }, people = Map<Text, Person>()
+  var people = Map<Text, Person>()
   student_rows = read_rows(:students, students_csv, ["name", "age", "medications"])
-  for row in student_rows {
-    invariant has_each_once(trip, people)
+  students = read_students(student_rows, edit people)
+  adults = read_adults(read_rows(:adults, adults_csv, ["name", "medications"]), edit people)
+  Rules { ratios, separations, tie_lines, absent } = read_rules(rules, people)
 
-    at_line(:students, row.line, () => {
-      name = add_person(edit people, row.cells[0], :student(trip.students.size))
-      age = read_student_age(name, row.cells[1])
-      trip.students.push(Student { name, age, needs: read_medications(row.cells[2]) })
-    })
-  }
+  ties = tie_lines.map(each => each.tie)
+  everyone = Trip { students, adults, ratios, separations, ties }
+  check_ratios(everyone, student_rows)
+  check_aides(tie_lines, absent, everyone.adults)
+  without_absent(everyone, absent)
+}
 
-  for row in read_rows(:adults, adults_csv, ["name", "medications"]) {
-    invariant has_each_once(trip, people)
+// 1 if somebody has this name, however it's spelled, and otherwise 0.
+spec fn times_known(people: Map<Text, Person>, name: Text) -> Int { Int(people.has(key_of(name))) }
 
-    at_line(:adults, row.line, () => {
-      name = add_person(edit people, row.cells[0], :adult(trip.adults.size))
-      trip.adults.push(Adult { name, may_give: read_medications(row.cells[1]) })
-    })
-  }
-
-  var absent = Absences {}, tie_lines = List<Int>()
-  for index, line in rules.trim_prefix("\u{feff}").lines() {
-    // An editor may show two lines here, and a comment on the first would hide a rule on the
-    // second.
-    if has_line_break(unicode.trim(line)) {
-      message = "there's an unusual line break here, so save the file with LF or CR LF line ends"
-      fail Mistake { source: :rules, line: index + 1, message }
+fn read_students(rows: [Row], edit people: Map<Text, Person>) -> List<Student> {
+  claim if succeeds {
+    every name: Text {
+      result.count(student => student.name == name) + times_known(old people, name)
+        <= times_known(people, name)
     }
+  }
 
-    text = plain(line)
-    if text.is_empty() or text.starts_with("#") { continue }
-    at_line(:rules, index + 1, () => match read_rule(text, people) {
-      :ratio(ratio) => trip.ratios.push(ratio)
-      :apart(separation) => trip.separations.push(separation)
-      :tie(tie) => {
-        trip.ties.push(tie)
-        tie_lines.push(index + 1)
-      }
-      :absent(named) => {
-        absent.students.extend(named.students)
-        absent.adults.extend(named.adults)
+  var students = List<Student>()
+  for row in rows {
+    at_line(:students, row.line, () => {
+      name = add_person(edit people, row.cells[0], :student(students.size))
+      age = read_student_age(name, row.cells[1])
+      students.push(Student { name, age, needs: read_medications(row.cells[2]) })
+    })
+  }
+
+  students
+}
+
+fn read_adults(rows: [Row], edit people: Map<Text, Person>) -> List<Adult> {
+  claim if succeeds {
+    every name: Text {
+      result.count(adult => adult.name == name) + times_known(old people, name)
+        <= times_known(people, name)
+    }
+  }
+
+  var adults = List<Adult>()
+  for row in rows {
+    at_line(:adults, row.line, () => {
+      name = add_person(edit people, row.cells[0], :adult(adults.size))
+      adults.push(Adult { name, may_give: read_medications(row.cells[1]) })
+    })
+  }
+
+  adults
+}
+
+fn read_rules(text: Str, people: Map<Text, Person>) -> Rules {
+  var rules = Rules {}
+  for index, written in text.trim_prefix("\u{feff}").lines() {
+    line = index + 1
+    at_line(:rules, line, () => match read_line(written, people) {
+      none => {}
+      some(:ratio(ratio)) => rules.ratios.push(ratio)
+      some(:apart(separation)) => rules.separations.push(separation)
+      some(:tie(tie)) => rules.tie_lines.push(TieLine { line, tie })
+      some(:absent(named)) => {
+        rules.absent.students.extend(named.students)
+        rules.absent.adults.extend(named.adults)
       }
     })
   }
+
+  rules
+}
+
+// A blank line or a comment has no rule.
+fn read_line(written: Str, people: Map<Text, Person>) -> Rule? {
+  // An editor may show two lines here, and a comment on the first would hide a rule on the second.
+  if has_line_break(unicode.trim(written)) {
+    fail Problem {
+      message: "there's an unusual line break here, so save the file with LF or CR LF line ends",
+    }
+  }
+
+  text = plain(written)
+  if text.is_empty() or text.starts_with("#") { return none }
+  read_rule(text, people)
+}
+
+// Refuses the first student whose age has no ratio. `rows` has the row of each.
+fn check_ratios(trip: Trip, rows: [Row]) {
+  claim if succeeds { has_ratios(trip) }
 
   for index, student in trip.students {
     if trip.limit_for(student.age) is none {
       message = "{student.name} is {student.age}, and the rules give no ratio for that age"
-      fail Mistake { source: :students, line: student_rows[index].line, message }
+      fail Mistake { source: :students, line: rows[index].line, message }
     }
   }
+}
 
-  for index, tie in trip.ties {
-    if tie.adult is some(aide) and lacks_aide(tie, absent) {
-      message = "{trip.adults[aide].name} is absent, so name the adult who stands in on this line"
-      fail Mistake { source: :rules, line: tie_lines[index], message }
-    }
+// Refuses the first `only` line whose adult is absent, though some of its students came.
+fn check_aides(tie_lines: [TieLine], absent: Absences, adults: [Adult]) {
+  claim if succeeds {
+    every each in tie_lines { not lacks_aide(each.tie, absent) }
   }
 
-  without_absent(trip, absent)
+  for each in tie_lines {
+    if each.tie.adult is some(aide) and lacks_aide(each.tie, absent) {
+      message = "{adults[aide].name} is absent, so name the adult who stands in on this line"
+      fail Mistake { source: :rules, line: each.line, message }
+    }
+  }
 }
 
-spec fn has_each_once(trip: Trip, people: Map<Text, Person>) -> Bool {
-  every name: Text { times_counted(trip, name) <= Int(people.has(key_of(name))) }
-}
-
-fn at_line(source: Source, line: Int, read_line: fn() fails Problem) {
-  read_line() catch problem { fail Mistake { source, line, message: problem.message } }
+fn at_line(source: Source, line: Int, action: fn() fails Problem) {
+  action() catch problem { fail Mistake { source, line, message: problem.message } }
 }
 
 // The text as it's printed: trimmed, with one space between its words and no stray invisible marks.
