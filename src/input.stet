@@ -234,31 +234,40 @@ fn read_rows(source: Source, text: Str, columns: [Str]) -> List<Row> {
 // Every row that isn't blank, with its cells tidied.
 fn filled_rows(source: Source, text: Str) -> List<Row> {
   var rows = List<Row>(), reader = csv.reader(text, ',')
-  {
-    while reader.next() {
-      if reader.row.first() is some(cell) and is_crossed_out(cell) {
-        fail Mistake { source, line: reader.line, message: crossed_out_advice }
-      }
-
-      // Two stray quotes, such as ditto marks, make one cell of all the rows between them.
-      if reader.row.any(cell => has_line_break(cell.trim_end())) {
-        message = "a cell goes on to another line, so remove its line break or a stray quote"
-        fail Mistake { source, line: reader.line, message }
-      }
-
-      if reader.row.all(cell => plain(cell).is_empty()) { continue }
-      rows.push(Row { line: reader.line, cells: reader.row.map(cell => tidy(cell)) })
-    }
-  } catch csv.ParseError(e) {
-    // With a # or a space before its opening quote, a row can't be cut into cells.
-    if text.lines().get(e.line - 1) is some(line) and is_crossed_out(plain(line).trim_prefix(`"`)) {
-      fail Mistake { source, line: e.line, message: crossed_out_advice }
+  loop {
+    has_row = reader.next() catch error {
+      fail Mistake { source, line: error.line, message: why_unreadable(text, error) }
     }
 
-    fail Mistake { source, line: e.line, message: "{e.kind.message()}" }
+    if not has_row { return rows }
+    at_line(source, reader.line, () => check_cells(reader.row))
+    if reader.row.all(cell => plain(cell).is_empty()) { continue }
+    rows.push(Row { line: reader.line, cells: reader.row.map(cell => tidy(cell)) })
+  }
+}
+
+fn check_cells(cells: [Text]) {
+  if cells.first() is some(cell) and is_crossed_out(cell) {
+    fail Problem { message: crossed_out_advice }
   }
 
-  rows
+  // Two stray quotes, such as ditto marks, make one cell of all the rows between them.
+  if cells.any(cell => has_line_break(cell.trim_end())) {
+    fail Problem {
+      message: "a cell goes on to another line, so remove its line break or a stray quote",
+    }
+  }
+}
+
+// With a # or a space before its opening quote, a row can't be cut into cells. If it was crossed
+// out, that's more use to say than where the quote is.
+fn why_unreadable(text: Str, error: csv.ParseError) -> Text {
+  if text.lines().get(error.line - 1) is some(line)
+      and is_crossed_out(plain(line).trim_prefix(`"`)) {
+    return crossed_out_advice
+  }
+
+  "{error.kind.message()}"
 }
 
 fn is_crossed_out(first_cell: Str) -> Bool { plain(first_cell).starts_with("#") }
