@@ -64,20 +64,20 @@ pub fn read_trip(students_csv: Str, adults_csv: Str, rules: Str) -> Trip {
 
   ties = tie_lines.map(each => each.tie)
   everyone = Trip { students, adults, ratios, separations, ties }
+  prove every name: Text { times_counted(everyone, name) <= 1 } by {
+    prove everyone.students.count(student => student.name == name) == 0
+      or everyone.adults.count(adult => adult.name == name) == 0
+  }
+
   check_ratios(everyone, student_rows)
   check_aides(tie_lines, absent, everyone.adults)
   without_absent(everyone, absent)
 }
 
-// 1 if somebody has this name, however it's spelled, and otherwise 0.
-spec fn times_known(people: Map<Text, Person>, name: Text) -> Int { Int(people.has(key_of(name))) }
-
 fn read_students(rows: [Row], edit people: Map<Text, Person>) -> List<Student> {
   claim if succeeds {
-    every name: Text {
-      result.count(student => student.name == name) + times_known(old people, name)
-        <= times_known(people, name)
-    }
+    (every name: Text { result.count(student => student.name == name) <= 1 })
+      and every student in result { people.has(key_of(student.name)) }
   }
 
   var students = List<Student>()
@@ -94,14 +94,15 @@ fn read_students(rows: [Row], edit people: Map<Text, Person>) -> List<Student> {
 
 fn read_adults(rows: [Row], edit people: Map<Text, Person>) -> List<Adult> {
   claim if succeeds {
-    every name: Text {
-      result.count(adult => adult.name == name) + times_known(old people, name)
-        <= times_known(people, name)
-    }
+    (every name: Text { result.count(adult => adult.name == name) <= 1 })
+      and every adult in result { not (old people).has(key_of(adult.name)) }
   }
 
   var adults = List<Adult>()
   for row in rows {
+    invariant every adult in adults { people.has(key_of(adult.name)) }
+    invariant every key, _ in old people { people.has(key) }
+
     at_line(:adults, row.line, () => {
       name = add_person(edit people, row.cells[0], :adult(adults.size))
       adults.push(Adult { name, may_give: read_medications(row.cells[1]) })
