@@ -1,7 +1,7 @@
 // Random trips as a school would have them, and the files that a coordinator might save for one.
 import random
 import unicode
-import ./samples { medication }
+import ./samples { some_medications }
 import ./trip { Adult, Medication, Ratio, Separation, Student, Tie, Trip }
 
 pub data Files { students: Text, adults: Text, rules: Text }
@@ -12,12 +12,8 @@ const names: List<Text> = ["Al", "Díaz, Zoë", "Jo \"JJ\" Wu", "O'Neil #1", "ap
 const stray_marks = "\u{ad}\u{61c}\u{200b}\u{200e}\u{200f}\u{202a}\u{202c}\u{2060}\u{3164}\u{feff}"
 const shaping_marks = "\u{200c}\u{200d}\u{fe0f}\u{e0100}"
 
-fn some_medications(edit rng: random.Rng, percent: Int) -> List<Medication> {
-  var chosen = List<Medication>()
-  for number in 0..5 {
-    if rng.below(100) < percent { chosen.push(medication(number)) }
-  }
-
+fn shuffled_medications(edit rng: random.Rng, percent: Int) -> List<Medication> {
+  var chosen = some_medications(edit rng, kinds: 5, percent)
   rng.shuffle(edit chosen)
   chosen
 }
@@ -27,13 +23,16 @@ pub fn school_trip(edit rng: random.Rng, max_students: Int, max_adults: Int) -> 
   var trip = Trip { students: [], adults: [], ratios: [] }
   for number in 0..rng.between(0, max_students) {
     name = "{names[rng.below(names.size)]} {number}"
-    needs = some_medications(edit rng, if rng.chance(0.3) { 50 } else { 0 })
+    needs = shuffled_medications(edit rng, if rng.chance(0.3) { 50 } else { 0 })
     trip.students.push(Student { name, age: rng.below(19), needs })
   }
 
   for number in 0..rng.between(0, max_adults) {
     name = "Mx {names[rng.below(names.size)]} {number}"
-    trip.adults.push(Adult { name, may_give: some_medications(edit rng, 20 * rng.between(0, 6)) })
+    trip.adults.push(Adult {
+      name,
+      may_give: shuffled_medications(edit rng, 20 * rng.between(0, 6)),
+    })
   }
 
   trip.ratios.push(Ratio { youngest: 0, oldest: none, limit: rng.between(3, 12) })

@@ -6,7 +6,8 @@ pub fn medication(number: Int) -> Medication {
   Medication { key: "drug {number}", name: "Drug {number}" }
 }
 
-fn some_medications(edit rng: random.Rng, kinds: Int, percent: Int) -> List<Medication> {
+// Each of this many kinds has the same chance of being chosen.
+pub fn some_medications(edit rng: random.Rng, kinds: Int, percent: Int) -> List<Medication> {
   var chosen = List<Medication>()
   for number in 0..kinds {
     if rng.below(100) < percent { chosen.push(medication(number)) }
@@ -109,8 +110,8 @@ pub fn missing_aide(trip: Trip, absent: [Text]) -> Text? {
   none
 }
 
-// Crosses these names out wherever they are. Every line stays, even if it's left saying nothing.
-pub fn crossed_out(trip: Trip, absent: [Text]) -> Trip {
+// Takes the absent off the trip and its lines. Every line stays, even if it's left saying nothing.
+pub fn those_who_came(trip: Trip, absent: [Text]) -> Trip {
   students = trip.students.filter(student => not absent.has(student.name))
   adults = trip.adults.filter(adult => not absent.has(adult.name))
   Trip {

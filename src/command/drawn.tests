@@ -5,7 +5,8 @@ import ../files { files_of, school_trip }
 import ../main { run_on }
 import ../printed { read_explanation, read_rosters }
 import ../samples {
-  add_ties, breaks_no_rule, could_be_helped, crossed_out, has_grouping, missing_aide, some_absent,
+  add_ties, breaks_no_rule, could_be_helped, has_grouping, missing_aide, some_absent,
+  those_who_came,
 }
 import ../trip { Adult, Trip }
 
@@ -39,7 +40,7 @@ test "all that's printed for a small drawn trip with absences is true of those w
     expect output.exit_code == 2 and output.stdout == ""
     expect output.stderr.contains(": {aide} is absent, ")
   } else {
-    expect_all_true(crossed_out(trip, absent), output)
+    expect_all_true(those_who_came(trip, absent), output)
   }
 }
 
