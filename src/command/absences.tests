@@ -156,3 +156,68 @@ test "an absent line with an unknown name, or with none, is a mistake" with scen
   )
   expect output == CommandResult { exit_code: 2, stderr: "chaperones: rules, line 3: {problem}\n" }
 }
+
+test "each line holds among those who came, and ties nobody through the absent" with scenarios {
+  output = run(
+    students: "Ann,7,\nBo,7,\nDi,7,insulin\nSam,7,\n",
+    adults: "Mr Oak,\nMs Shah,insulin\nMs Reyes,insulin\n",
+    rules: """
+      ages 5+: 6
+      together: Ann; Bo
+      together: Bo; Di
+      apart: Ann; Sam; Di
+      only: Ms Shah; Sam
+      together: Ann; Mr Oak
+      absent: Bo; Sam
+
+      """,
+  )
+  stdout = """
+    2 students, 3 adults
+    Absent: Bo and Sam
+
+    Mr Oak: 1 student (ratio 1:6)
+      Ann  age 7
+
+    Ms Shah: no students
+
+    Ms Reyes: 1 student (ratio 1:6)
+      Di  age 7  needs insulin
+
+    """
+  expect output == CommandResult { stdout }
+}
+
+test "an aide whose student is absent can't give anyone else's medication" with scenarios {
+  output = run(
+    students: "Ann,7,insulin\nSam,7,\n",
+    adults: "Mr Oak,\nMs Shah,insulin\n",
+    rules: "ages 5+: 6\nonly: Ms Shah; Sam\nabsent: Sam\n",
+  )
+  expect output == impossible(
+    "1 student, 2 adults\nAbsent: Sam",
+    """
+      These can't all be met with 2 adults:
+        - Ann (age 7) needs insulin, which only Ms Shah may give.
+        - Ms Shah can't take anyone, as the students on their "only" line are absent.
+
+      It would be possible with 1 more adult who may give insulin.
+      """,
+  )
+}
+
+test "an absent student's age still needs a ratio" with scenarios {
+  output = run(students: "Ann,5,\nSam,3,\n", adults: "Dee,\n", rules: "ages 5+: 4\nabsent: Sam\n")
+  stderr = "chaperones: students, line 3: Sam is 3, and the rules give no ratio for that age\n"
+  expect output == CommandResult { exit_code: 2, stderr }
+}
+
+test "a mistake in a rule is reported before a missing ratio or aide" with scenarios {
+  output = run(
+    students: "Sam,7,\nAnn,3,\n",
+    adults: "Dee,\nMs Shah,\n",
+    rules: "ages 5+: 4\nonly: Ms Shah; Sam\nabsent: Ms Shah\napart: Sam; Zed\n",
+  )
+  problem = `no student or adult is named "Zed" (names are separated by semicolons)`
+  expect output == CommandResult { exit_code: 2, stderr: "chaperones: rules, line 4: {problem}\n" }
+}

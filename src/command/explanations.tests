@@ -129,3 +129,35 @@ fn expect_two_classes_explained(class_size: Size, limit: Int, adult_count: Size)
 test "a ratio that covers no student isn't blamed" with scenarios {
   expect_two_classes_explained(class_size: 9, limit: 4, adult_count: 5)
 }
+
+test "a trip with no adults is told how many its ratio needs" with scenarios {
+  output = run(students: "Ann,5,\nBo,5,\nCy,5,\n", adults: "", rules: "age 5: 2\n")
+  expect output == impossible(
+    "3 students, 0 adults",
+    """
+      There is no adult to lead a group.
+
+      It would be possible with 2 more adults.
+      """,
+  )
+}
+
+test "a remedy asks every new adult to be qualified, even where one would do" with scenarios {
+  output = run(
+    students: "Ann,5,insulin\nBo,5,\nCy,5,\nDi,5,\nEd,5,\n",
+    adults: "Dee,\n",
+    rules: "age 5: 2\n",
+  )
+  expect output == impossible(
+    "5 students, 1 adult",
+    """
+      This can't be met with 1 adult:
+        - Ann (age 5) needs insulin, which no adult may give.
+
+      This can't be met with 1 adult:
+        - The 5 students aged 5 can't be in a group of more than 2.
+
+      It would be possible with 2 more adults who may give insulin.
+      """,
+  )
+}

@@ -1,6 +1,7 @@
 // What the command accepts in the files of students and adults, and what it refuses.
 import server/scenarios { CommandResult }
-import ../main { impossible, ratios, run }
+import ../files { Files }
+import ../main { impossible, ratios, run, run_on }
 
 test "a comma in a cell of medications is refused, in either file" with scenarios {
   advice = "has a comma, so separate medications with semicolons and leave commas out of their "
@@ -100,6 +101,28 @@ test "an age of 25, a ratio for older ages and a # inside a cell are accepted" w
 
     Parent #2: 1 student (ratio 1:10)
       Ann  age 25  needs Tylenol #3
+
+    """
+  expect output == CommandResult { stdout }
+}
+
+test "reads files as a spreadsheet saves them, and the strictest ratio applies" with scenarios {
+  output = run_on(Files {
+    students: "\u{feff}Age,Medications,Name\r\n"
+      + "5,,Ann\r\n,,\r\n9,Insulin,Jo O’Neil\r\n10,none,Cy\r\n",
+    adults: "Medications,Name\r\n,Dee\r\nINSULIN,Eng\r\n",
+    rules: "ages 4+: 8\r\nages 4-5: 1\r\napart: jo o'neil; Dee\r\n",
+  })
+
+  stdout = """
+    3 students, 2 adults
+
+    Dee: 1 student (ratio 1:1)
+      Ann  age 5
+
+    Eng: 2 students (ratio 1:8)
+      Jo O’Neil  age 9   needs Insulin
+      Cy         age 10
 
     """
   expect output == CommandResult { stdout }

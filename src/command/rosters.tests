@@ -23,3 +23,24 @@ test "a trip with no students needs no groups" with scenarios {
   stdout = "0 students, 2 adults\n\nMs Dee: no students\n\nMr Eng: no students\n"
   expect output == CommandResult { stdout }
 }
+
+test "sizes are evened out around those who need a medication" with scenarios {
+  output = run(
+    students: "Ann,9,inhaler\nBo,9,inhaler\nCy,9,\nDi,9,\n",
+    adults: "Dee,inhaler\nEng,\n",
+    rules: "ages 9+: 10\n",
+  )
+  stdout = """
+    4 students, 2 adults
+
+    Dee: 2 students (ratio 1:10)
+      Ann  age 9  needs inhaler
+      Bo   age 9  needs inhaler
+
+    Eng: 2 students (ratio 1:10)
+      Cy  age 9
+      Di  age 9
+
+    """
+  expect output == CommandResult { stdout }
+}
