@@ -1,14 +1,8 @@
 #!/bin/sh
 # Classes who are kept apart, and have too few adults, get their whole answer within 10 seconds.
 set -eu
-
-# Runs the program on the three files, and saves what it prints in out.
-expect_impossible() {
-  code=0
-  timeout 10 "$PROGRAM" students adults rules > out 2> err || code=$?
-  [ "$code" = 1 ] || { echo "$1: expected exit code 1, but got $code"; exit 1; }
-  [ ! -s err ] || { echo "$1: $(cat err)"; exit 1; }
-}
+. "$(dirname "$0")/helpers.sh"
+time_limit=10
 
 awk 'BEGIN {
   print "name,age,medications" > "students"
@@ -30,7 +24,7 @@ awk 'BEGIN {
   print "It would be possible with 1 more adult."
 }' > expected
 
-expect_impossible "two classes of 25"
+expect_exit 1 "two classes of 25"
 diff expected out
 
 # Writes classes of eight-year-olds with the sizes in $1, $2 more children who are in no class, and
@@ -66,7 +60,7 @@ for others in 0 1; do
   echo "only: A8; S51" >> rules
   echo "  - A8 must take S51, and nobody else." >> expected
   blame_the_ratio 51
-  expect_impossible "two classes and an aide"
+  expect_exit 1 "two classes and an aide"
   grep -v "and S51 must" expected | diff - out
 done
 
@@ -79,7 +73,7 @@ for first in 5 25; do
   done
 
   blame_the_ratio $((first + 50))
-  expect_impossible "five parents from a class of $first"
+  expect_exit 1 "five parents from a class of $first"
   awk -v first="$first" '{ child = substr($2, 2) + 0 } !(/apart/ && 5 < child && child <= first)' \
     expected | diff - out
 done
@@ -95,10 +89,9 @@ sed -i '2,8s/,8,/,5,/; 9,13s/,8,/,6,/; 14,20s/,8,/,7,/; 27s/,8,/,5,/' students
   printf 'together: %s\n' "S20; A2" "S21; A3" "S22; A4" "S8; A1"
 } > sorted
 mv sorted rules
-expect_impossible "four small classes with parents and an aide"
-[ "$(tail -n 1 out)" = "It would be possible with 1 more adult." ]
+expect_short_by 1 "four small classes with parents and an aide"
 
-# Draws two to four classes of up to 30, and prints the remedy that they need. The ratios needn't
+# Draws two to four classes of up to 30, and prints how many adults they lack. The ratios needn't
 # rise with age, and the rows and lines may be in any order. If $2 is 1, there are aides and parents
 # too, and the adults who are missing are marked absent. If $3 is 1, there are four small classes.
 draw() {
@@ -181,22 +174,20 @@ draw() {
       write(rows, row_count, "students")
       write(rules, rule_count, "rules")
       write(adults, adult_count, "adults")
-      print "It would be possible with " short " more adult" (short == 1 ? "." : "s.")
+      print short
     }'
 }
 
 # The last three were the slowest of a thousand draws with small classes.
 for seed in $(seq 90) 1118 1184 1364; do
-  draw "$seed" $((seed > 40)) $((seed > 80)) > expected
-  expect_impossible "seed $seed"
-  tail -n 1 out | diff expected - || { echo "seed $seed: the remedy is wrong"; exit 1; }
-  if grep 'The 0 students' out; then echo "seed $seed: that ratio covers nobody"; exit 1; fi
+  short=$(draw "$seed" $((seed > 40)) $((seed > 80)))
+  expect_short_by "$short" "seed $seed"
+  if grep 'The 0 students' out; then fail "seed $seed" "that ratio covers nobody"; fi
 done
 
 # Ties that clash get conflicts of their own, and can hide the classes from the one that's left.
 for seed in $(seq 81 85); do
   draw "$seed" 1 1 > /dev/null
   printf 'together: %s\n' "C0-0; C1-0" "C1-3; C2-3" "C2-0; C3-0" >> rules
-  expect_impossible "seed $seed with ties across classes"
-  [ "$(tail -n 1 out)" = "More adults wouldn't make it possible." ]
+  expect_impossible "seed $seed with ties across classes" "More adults wouldn't make it possible."
 done

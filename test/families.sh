@@ -2,14 +2,8 @@
 # Trips of up to 150, whose only rules are ratios and parents who are each with one child, get their
 # whole answer within 10 seconds.
 set -eu
-
-# Runs the program on the three files, and saves what it prints in out.
-expect_exit() {
-  code=0
-  timeout 10 "$PROGRAM" students adults rules > out 2> err || code=$?
-  [ "$code" = "$1" ] || { echo "$2: expected exit code $1, but got $code"; exit 1; }
-  [ ! -s err ] || { echo "$2: $(cat err)"; exit 1; }
-}
+. "$(dirname "$0")/helpers.sh"
+time_limit=10
 
 # Of 150 children, $1 are younger. Of 29 adults, $2 are parents of those, and $3 of the older ones.
 two_ages() {
@@ -25,8 +19,7 @@ two_ages() {
 }
 
 two_ages 49 8 21
-expect_exit 1 "29 parents"
-[ "$(tail -n 1 out)" = "It would be possible with 1 more adult." ]
+expect_short_by 1 "29 parents"
 
 two_ages 50 0 20
 expect_exit 1 "20 parents"
@@ -108,8 +101,5 @@ draw() {
 
 for seed in $(seq 80); do
   short=$(draw "$seed")
-  if [ "$short" = 0 ]; then expect_exit 0 "seed $seed"; continue; fi
-  expect_exit 1 "seed $seed"
-  tail -n 1 out | grep -q "^It would be possible with $short more adults*\.$" ||
-    { echo "seed $seed: the remedy is wrong"; exit 1; }
+  expect_short_by "$short" "seed $seed"
 done

@@ -2,6 +2,8 @@
 # Sends a whole school of 1,200 on a trip that needs every seat, and checks the printed rosters
 # against the files. Then it takes one adult away.
 set -eu
+. "$(dirname "$0")/helpers.sh"
+time_limit=0
 
 awk 'BEGIN {
   print "name,age,medications" > "students"
@@ -18,30 +20,10 @@ awk 'BEGIN {
   for (i = 0; i < 20; i++) print "apart: S" i * 50 "; A" i * 5 > "rules"
 }'
 
-"$PROGRAM" students adults rules > out
-awk -F '[,:; ]+' '
-  function fail(why) { print why; exit 1 }
-  FILENAME == "out" && /^A/ { adult = $1; group[adult] = adult }
-  FILENAME == "out" && /^  / {
-    if ($2 in group) fail($2 " is listed twice")
-    group[$2] = adult
-    size[adult]++
-  }
-  FILENAME == "adults" { may_give[$1] = $2 }
-  FILENAME == "students" && FNR > 1 {
-    if (!($1 in group)) fail($1 " is missing")
-    if (size[group[$1]] > ($2 == 4 ? 4 : $2 == 7 ? 8 : 10)) fail($1 " is in too large a group")
-    if ($3 != "" && may_give[group[$1]] != $3) fail($1 " gets no " $3)
-  }
-  FILENAME == "rules" && $1 == "apart" {
-    for (i = 2; i <= NF; i++) for (j = 2; j < i; j++) if (group[$i] == group[$j]) fail($0)
-  }
-' out adults students rules
+expect_rosters "a whole school"
 
-sed '$d' adults > fewer
-code=0
-"$PROGRAM" students fewer rules > out || code=$?
-[ "$code" = 1 ]
+sed -i '$d' adults
+expect_exit 1 "a whole school with an adult too few"
 cat > expected <<'END'
 1,200 students, 189 adults
 This trip is impossible.

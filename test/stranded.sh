@@ -2,6 +2,8 @@
 # No adult can take any of these 2,000 students, and each gets a conflict. That takes seconds, so
 # long as it needs no search for each of them.
 set -eu
+. "$(dirname "$0")/helpers.sh"
+time_limit=45
 
 awk 'BEGIN {
   print "name,age,medications" > "students"
@@ -13,7 +15,5 @@ awk 'BEGIN {
   print "ages 4-5: 4\nages 6-8: 6\nages 9+: 10" > "rules"
 }'
 
-code=0
-timeout 45 "$PROGRAM" students adults rules > out || code=$?
-[ "$code" = 1 ] || { echo "expected exit code 1, but got $code"; exit 1; }
+expect_exit 1 "2,000 stranded students"
 [ "$(grep -c 'needs insulin, which no adult may give' out)" = 2000 ]

@@ -1,38 +1,8 @@
 #!/bin/sh
 # Trips of 120 in pairs, and of 150 with parents, get their whole answer within 10 seconds.
 set -eu
-
-# Runs the program on the three files, and saves what it prints in out.
-expect_exit() {
-  code=0
-  timeout 10 "$PROGRAM" students adults rules > out 2> err || code=$?
-  [ "$code" = "$1" ] || { echo "$2: expected exit code $1, but got $code"; exit 1; }
-  [ ! -s err ] || { echo "$2: $(cat err)"; exit 1; }
-}
-
-# Checks the printed rosters against the files.
-expect_valid() {
-  expect_exit 0 "$1"
-  awk -F '[,:; ]+' -v trip="$1" '
-    function fail(why) { print trip ": " why; exit 1 }
-    FILENAME == "out" && /^T/ { adult = $1; group[adult] = adult }
-    FILENAME == "out" && /^  / {
-      if ($2 in group) fail($2 " is listed twice")
-      group[$2] = adult
-      size[adult]++
-    }
-    FILENAME == "adults" { may_give[$1] = $2 }
-    $1 == "age" { limit[$2] = $3 }
-    $1 == "apart" && group[$2] == group[$3] { fail($0) }
-    $1 == "together" || $1 == "only" { for (i = 3; i <= NF; i++) if (group[$i] != group[$2]) fail($0) }
-    $1 == "only" && size[$2] != NF - 2 { fail($0) }
-    FILENAME == "students" && FNR > 1 {
-      if (!($1 in group)) fail($1 " is missing")
-      if (size[group[$1]] > limit[$2]) fail($1 " is in too large a group")
-      if ($3 != "" && may_give[group[$1]] != $3) fail($1 " gets no " $3)
-    }
-  ' out adults rules students
-}
+. "$(dirname "$0")/helpers.sh"
+time_limit=10
 
 helpers='
   function below(n) { state = state * 16807 % 2147483647; return state % n }
@@ -85,10 +55,7 @@ draw_pairs() {
 
 for seed in $(seq 60); do
   short=$(draw_pairs "$seed")
-  if [ "$short" = 0 ]; then expect_valid "pairs $seed"; continue; fi
-  expect_exit 1 "pairs $seed"
-  tail -n 1 out | grep -q "^It would be possible with $short more adults*\.$" ||
-    { echo "pairs $seed: the remedy is wrong"; exit 1; }
+  expect_short_by "$short" "pairs $seed"
 done
 
 # Draws full groups, of which most have their adult's own child and a few are an aide's. Young
@@ -134,5 +101,5 @@ draw_parents() {
 
 for seed in $(seq 60); do
   draw_parents "$seed"
-  expect_valid "parents $seed"
+  expect_rosters "parents $seed"
 done

@@ -1,0 +1,40 @@
+# What the scripts here share. Each trip is the files students, adults and rules in the working
+# folder. The argument TRIP only names it in a failure's message.
+tests=$(dirname "$0")
+
+fail() {
+  echo "$1: $2"
+  exit 1
+}
+
+# expect_exit CODE TRIP
+# Runs the program, and saves what it prints in out. It has to finish within the script's
+# $time_limit, which is in seconds or 0 for none, and without saying that it's slow.
+expect_exit() {
+  code=0
+  timeout "$time_limit" "$PROGRAM" students adults rules > out 2> err || code=$?
+  [ "$code" = "$1" ] || fail "$2" "expected exit code $1, but got $code"
+  [ ! -s err ] || fail "$2" "$(cat err)"
+}
+
+# expect_rosters TRIP
+expect_rosters() {
+  expect_exit 0 "$1"
+  awk -v trip="$1" -f "$tests/check_rosters.awk" out adults rules students
+}
+
+# expect_impossible TRIP LAST_LINE
+expect_impossible() {
+  expect_exit 1 "$1"
+  [ "$(tail -n 1 out)" = "$2" ] || fail "$1" "expected '$2', but got '$(tail -n 1 out)'"
+}
+
+# expect_short_by ADULTS TRIP
+# Expects a remedy of just that many adults, or rosters if that's 0.
+expect_short_by() {
+  case $1 in
+    0) expect_rosters "$2" ;;
+    1) expect_impossible "$2" "It would be possible with 1 more adult." ;;
+    *) expect_impossible "$2" "It would be possible with $1 more adults." ;;
+  esac
+}
