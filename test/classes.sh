@@ -91,103 +91,25 @@ sed -i '2,8s/,8,/,5,/; 9,13s/,8,/,6,/; 14,20s/,8,/,7,/; 27s/,8,/,5,/' students
 mv sorted rules
 expect_short_by 1 "four small classes with parents and an aide"
 
-# Draws two to four classes of up to 30, and prints how many adults they lack. The ratios needn't
-# rise with age, and the rows and lines may be in any order. If $2 is 1, there are aides and parents
-# too, and the adults who are missing are marked absent. If $3 is 1, there are four small classes.
-draw() {
-  awk -v state="$1" -v has_ties="$2" -v is_small="$3" '
-    function below(n) { state = state * 16807 % 2147483647; return state % n }
-    function write(lines, count, file,    at, pick) {
-      for (at = 0; at < count; at++) {
-        pick = is_shuffled ? at + below(count - at) : at
-        print lines[pick] > file
-        lines[pick] = lines[at]
-      }
-    }
-
-    function add_adult(name) { adults[adult_count++] = name "," }
-
-    BEGIN {
-      for (i = 0; i < 3; i++) below(2)
-      is_shuffled = below(3)
-      for (age = 4; age < 14; age++) {
-        limit[age] = is_small ? 3 + below(3) : 1 + below(12)
-        rules[rule_count++] = "age " age ": " limit[age]
-      }
-
-      classes = is_small ? 4 : 2 + below(3)
-      for (class = 0; class < classes; class++) {
-        size[class] = is_small ? 7 + below(2) : below(4) ? 30 - below(6) : 1 + below(30)
-        spread = below(2) ? 1 + below(2) : 1 + below(10)
-        youngest = 4 + below(11 - spread)
-        aides = is_small ? 1 + below(2) : has_ties ? below(3) : 0
-        for (i = 0; i < size[class]; i++) {
-          age = youngest + below(spread)
-          if (0 < i && i <= aides) {
-            add_adult("Aide" class "-" i)
-            rules[rule_count++] = "only: Aide" class "-" i "; C" class "-" i
-            if (!below(4)) rules[rule_count++] = "absent: C" class "-" i
-            needed++
-          } else {
-            child[class, limit[age], with_limit[class, limit[age]]++] = "C" class "-" i
-          }
-
-          rows[row_count++] = "C" class "-" i "," age ","
-          for (other = 0; other < class; other++) for (j = 0; j < size[other]; j++) {
-            rules[rule_count++] = "apart: C" other "-" j "; C" class "-" i
-          }
-        }
-
-        # The strictest children get adults first, and leave any spare seats to the next.
-        # A parent may lead the group that their child starts. If parents lead all of those groups,
-        # any other parent is an adult more. The first class has none, so that someone can be absent.
-        parents = has_ties && class > 0 ? below(3) : 0
-        spare = 0
-        for (each = 1; each <= 12; each++) for (i = 0; i < with_limit[class, each]; i++) {
-          starts_group = spare == 0
-          spare += starts_group ? each - 1 : -1
-          has_parent = parents == 2 ? starts_group || !below(6) : parents && starts_group && below(2)
-          if (starts_group || has_parent) needed++
-          if (!has_parent) continue
-          add_adult("P" child[class, each, i])
-          rules[rule_count++] = "together: P" child[class, each, i] "; " child[class, each, i]
-        }
-      }
-
-      if (has_ties && below(2)) {
-        rows[row_count++] = "Sam," 4 + below(10) ","
-        add_adult("Aide")
-        rules[rule_count++] = "only: Aide; Sam"
-        needed++
-      }
-
-      teachers = needed - adult_count
-      short = below(3) || teachers == 1 ? 1 : 1 + below(teachers - 1)
-      for (i = 0; i < teachers - short; i++) add_adult("T" i)
-      for (; has_ties && i < teachers; i++) {
-        add_adult("T" i)
-        rules[rule_count++] = "absent: T" i
-      }
-
-      print "name,medications" > "adults"
-      print "name,age,medications" > "students"
-      write(rows, row_count, "students")
-      write(rules, rule_count, "rules")
-      write(adults, adult_count, "adults")
-      print short
-    }'
+# expect_drawn KIND SEED...
+expect_drawn() {
+  kind=$1
+  shift
+  for seed; do
+    short=$(draw classes "$seed" "$kind")
+    expect_short_by "$short" "seed $seed"
+    if grep 'The 0 students' out; then fail "seed $seed" "that ratio covers nobody"; fi
+  done
 }
 
-# The last three were the slowest of a thousand draws with small classes.
-for seed in $(seq 90) 1118 1184 1364; do
-  short=$(draw "$seed" $((seed > 40)) $((seed > 80)))
-  expect_short_by "$short" "seed $seed"
-  if grep 'The 0 students' out; then fail "seed $seed" "that ratio covers nobody"; fi
-done
+expect_drawn plain $(seq 1 40)
+expect_drawn tied $(seq 41 80)
+expect_drawn small $(seq 81 90)
+expect_drawn small 1118 1184 1364  # These were the slowest of a thousand draws.
 
 # Ties that clash get conflicts of their own, and can hide the classes from the one that's left.
 for seed in $(seq 81 85); do
-  draw "$seed" 1 1 > /dev/null
+  draw classes "$seed" small > /dev/null
   printf 'together: %s\n' "C0-0; C1-0" "C1-3; C2-3" "C2-0; C3-0" >> rules
   expect_impossible "seed $seed with ties across classes" "More adults wouldn't make it possible."
 done

@@ -38,3 +38,9 @@ expect_short_by() {
     *) expect_impossible "$2" "It would be possible with $1 more adults." ;;
   esac
 }
+
+# draw NAME SEED [KIND]
+# Writes a random trip by draw/NAME.awk, and prints whatever that does.
+draw() {
+  awk -v seed="$2" -v kind="${3-}" -f "$tests/draw/common.awk" -f "$tests/draw/$1.awk"
+}
