@@ -27,25 +27,30 @@ awk 'BEGIN {
 expect_exit 1 "two classes of 25"
 diff expected out
 
-# Writes classes of eight-year-olds with the sizes in $1, $2 more children who are in no class, and
-# $3 adults. It also writes the start of an explanation that blames every separation.
-eight_year_olds() {
-  awk -v sizes="$1" -v others="$2" -v adults="$3" 'BEGIN {
+# keep_apart SIZE...
+# Prints the lines that keep classes of these sizes apart. The first class starts with S1.
+keep_apart() {
+  awk -v sizes="$*" 'BEGIN {
     classes = split(sizes, size)
     for (class = 1; class <= classes; class++) for (i = 0; i < size[class]; i++) of[++count] = class
-    print "name,age,medications" > "students"
-    for (i = 1; i <= count + others; i++) print "S" i ",8," > "students"
-    print "name,medications" > "adults"
-    for (i = 1; i <= adults; i++) print "A" i "," > "adults"
-
-    print "ages 8-8: 8" > "rules"
-    print count + others " students, " adults " adults\nThis trip is impossible.\n"
-    print "These can\047t all be met with " adults " adults:"
-    for (a = 1; a <= count; a++) for (b = a; b <= count; b++) if (of[a] != of[b]) {
-      print "apart: S" a "; S" b > "rules"
-      print "  - S" a " and S" b " must be kept apart."
+    for (a = 1; a <= count; a++) for (b = a; b <= count; b++) {
+      if (of[a] != of[b]) print "apart: S" a "; S" b
     }
-  }' > expected
+  }'
+}
+
+# eight_year_olds STUDENTS ADULTS SIZE...
+# Writes a trip with classes of these sizes, and any further students are in no class. It also
+# writes the start of an explanation that blames every separation.
+eight_year_olds() {
+  write_students "$1:8"
+  write_adults "$2"
+  printf '%s\n' "$1 students, $2 adults" "This trip is impossible." "" \
+    "These can't all be met with $2 adults:" > expected
+
+  shift 2
+  { echo "ages 8-8: 8"; keep_apart "$@"; } > rules
+  sed -n 's/^apart: \(.*\); \(.*\)/  - \1 and \2 must be kept apart./p' rules >> expected
 }
 
 # Ends that explanation, for $1 students.
@@ -55,8 +60,8 @@ blame_the_ratio() {
 }
 
 # The aide's child is in the larger class, and then in neither.
-for others in 0 1; do
-  eight_year_olds "25 $((26 - others))" "$others" 8
+for second in 26 25; do
+  eight_year_olds 51 8 25 "$second"
   echo "only: A8; S51" >> rules
   echo "  - A8 must take S51, and nobody else." >> expected
   blame_the_ratio 51
@@ -66,7 +71,7 @@ done
 
 # Only the five children with a parent matter in the first class, however large it is.
 for first in 5 25; do
-  eight_year_olds "$first 25 25" 0 12
+  eight_year_olds $((first + 50)) 12 "$first" 25 25
   for i in 1 2 3 4 5; do
     echo "together: S$i; A$i" >> rules
     echo "  - S$i and A$i must be together." >> expected
@@ -80,15 +85,14 @@ done
 
 # Small classes with ties get the longest searches for a conflict. These need 2, 2, 2 and 3 adults
 # besides the aide. Each class has an age of its own.
-eight_year_olds "7 5 7 6" 1 9
-sed -i '2,8s/,8,/,5,/; 9,13s/,8,/,6,/; 14,20s/,8,/,7,/; 27s/,8,/,5,/' students
+write_students 7:5 5:6 7:7 6:8 1:5
+write_adults 9
 {
   printf 'age %s\n' "5: 4" "6: 3" "7: 4" "8: 4"
-  grep apart rules | LC_ALL=C sort
+  keep_apart 7 5 7 6 | LC_ALL=C sort
   echo "only: A9; S26"
   printf 'together: %s\n' "S20; A2" "S21; A3" "S22; A4" "S8; A1"
-} > sorted
-mv sorted rules
+} > rules
 expect_short_by 1 "four small classes with parents and an aide"
 
 # expect_drawn KIND SEED...

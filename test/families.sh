@@ -7,11 +7,9 @@ time_limit=10
 
 # Of 150 children, $1 are younger. Of 29 adults, $2 are parents of those, and $3 of the older ones.
 two_ages() {
+  write_students "$1:4" "$((150 - $1)):9"
+  write_adults 29
   awk -v young="$1" -v of_young="$2" -v of_old="$3" 'BEGIN {
-    print "name,age,medications" > "students"
-    for (i = 1; i <= 150; i++) print "S" i "," (i <= young ? 4 : 9) "," > "students"
-    print "name,medications" > "adults"
-    for (i = 1; i <= 29; i++) print "A" i "," > "adults"
     print "ages 4-4: 3\nages 9-9: 10" > "rules"
     for (i = 1; i <= of_young; i++) print "together: S" i "; A" i > "rules"
     for (i = 1; i <= of_old; i++) print "together: S" young + i "; A" of_young + i > "rules"

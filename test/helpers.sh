@@ -44,3 +44,19 @@ expect_short_by() {
 draw() {
   awk -v seed="$2" -v kind="${3-}" -f "$tests/draw/common.awk" -f "$tests/draw/$1.awk"
 }
+
+# write_students COUNT:AGE...
+# Writes that many students of each age in turn. They're named S1, S2 and so on.
+write_students() {
+  echo "name,age,medications" > students
+  for run; do
+    for _ in $(seq "${run%:*}"); do echo "${run#*:}"; done
+  done | awk '{ print "S" NR "," $1 "," }' >> students
+}
+
+# write_adults COUNT
+# They're named A1, A2 and so on.
+write_adults() {
+  echo "name,medications" > adults
+  seq -f 'A%g,' "$1" >> adults
+}
