@@ -1,9 +1,52 @@
 # Chaperone Group Builder
 
-Divides the students on a field trip into groups, one for each adult, and prints the rosters. If no valid grouping exists, it says what's in the way and what would help.
+This command is for a school coordinator who is planning a field trip. It divides the students into groups, one for each adult, and prints a roster for each. The groups keep the school's ratios, keep the right people apart or together, and put each child who needs medication with an adult who may give it. If no such grouping exists, it says what's in the way and what would help.
+
+## Running it
+A trip is three files. The students are in example/students.csv:
+
+```text
+name,age,medications
+Ana Diaz,5,
+Ben Ito,5,inhaler
+Cleo Park,5,
+Dev Rao,8,insulin
+Eli Stone,8,
+Fay Wong,9,epinephrine; inhaler
+Gus Berg,9,
+Hana Sato,10,
+Ivo Novak,10,
+Jo Reyes,11,
+```
+
+The adults, and what each may give, are in example/adults.csv:
+
+```text
+name,medications
+Nurse Okafor,insulin; inhaler; epinephrine
+Mr Lund,inhaler
+Ms Reyes,
+```
+
+The school's rules are in example/rules.txt:
+
+```text
+# How many children one adult may supervise
+ages 4-5: 3
+ages 6-8: 4
+ages 9+: 6
+
+# No two people on a line may share a group
+apart: Eli Stone; Gus Berg
+apart: Jo Reyes; Ms Reyes
+```
+
+Build the program, and run it on those files:
 
     stet build
     tmp/main example/students.csv example/adults.csv example/rules.txt
+
+It prints:
 
 ```text
 10 students, 3 adults
@@ -13,7 +56,16 @@ Nurse Okafor: 4 students (ratio 1:4)
   Eli Stone  age 8
   Fay Wong   age 9   needs epinephrine and inhaler
   Jo Reyes   age 11
-…
+
+Mr Lund: 3 students (ratio 1:3)
+  Ana Diaz   age 5
+  Ben Ito    age 5  needs inhaler
+  Cleo Park  age 5
+
+Ms Reyes: 3 students (ratio 1:6)
+  Gus Berg   age 9
+  Hana Sato  age 10
+  Ivo Novak  age 10
 ```
 
 Add the line `apart: Dev Rao; Fay Wong` to the rules, and it prints:
@@ -72,51 +124,84 @@ Separate medications with semicolons, and leave commas out of their names. A cel
 
 Everyone needs a name of their own, and every student's age needs a ratio, even if they're absent. An age over 25, such as a birth year, is refused too. Smaller slips aren't caught, so a five-year-old who's entered as 15 gets the ratio for 15.
 
-## What's proved and what's tested
-src/trip.stet defines a valid grouping. The proofs are about the trip as it was read, and about runs that finish. The rows after Absences are about just the people who came.
-
-| About | Proved | Only tested |
-|-|-|-|
-| Reading | The age of every student who came has a ratio. Reading a cell of medications leaves none out and makes none up, and each is a whole part between semicolons. A cell with a comma or a yes is refused, and no word for none is taken for a medication. Reading a separation, a tie or an `absent` line leaves out no name. | That every row and line is read, and into the right person or rule. That a good cell is accepted, and that no other word means none. Ages, ratios, matching spellings, and the other refusals, such as a crossed-out row or an age over 25. |
-| Absences | The trip has just the people who weren't read as absent, and the rest are in its list of the absent, in order. Nobody is in both. Each separation and tie holds among those who came, and none is made up. No trip is planned if an aide is absent and one of their students came. | That the right people are read as absent. That an `only` line is refused only then, and the message. |
-| Searching | A trip is called impossible only when no valid grouping exists. Any grouping that's found is valid, and still is after evening out. | That the search ends, how long it takes, and that no index or sum in it panics. How even the sizes are. |
-| Rosters | Each adult has one roster, and each child is on exactly one. No roster breaks a ratio or a separation, and its adult may give all of its medications. Everyone in a tie is on one roster, and an adult with an `only` rule has exactly those students. Its ratio is the strictest that applies to anyone on it. | That the children are in the file's order. |
-| Printing rosters | The output is a heading and those rosters, and nothing else. Each roster has its adult's name and its ratio, and a row for each child with their name, their age and every medication that they need. | That the heading has the right head count and Absent line, and that each roster's count is right. That a row names no other medication. Laying the rows out as a table and making names safe to print, which libraries do. |
-| Explaining | Each conflict has only this trip's own people, ratios, needs, separations and ties, and is impossible by itself. Each of its ratios covers a student. If a student's own medications and the rules that name adults leave them no adult, a conflict shows why. The trip is possible with the suggested adults. If none are suggested, no new adults would do, whatever they may give. | Putting those into words. That an explanation ends, and doesn't panic. That each tied set that can't be a group has its own conflict. That a conflict has nothing to spare, on small trips. That no fewer adults would do, on those, on children in pairs, on children with parents and on some classes who are kept apart. |
-
-A grouping is also checked against the definition on every run, though that check is proved never to fail. When more adults wouldn't help, one of the conflicts shows why, which is checked on every such run.
-
-The tests write random trips out as files, in the forms that are allowed, and expect to read the same trips back. They run the command on such files, with and without absences, and check what it prints against a slow model of the rules. Thousands of small trips are compared with trying every grouping. The exit codes are only tested too.
+## What to watch for
+- Running again after a change can reshuffle rosters that were already handed out. Marking one child of 30 absent typically moves about 8 others.
+- `TRUE`, `x` and `Yes.` are taken for medications, so a spreadsheet's tick isn't refused as `yes` is.
+- A remedy asks every new adult to be qualified, even where one qualified adult would do.
+- The conflict for a child whom no adult can take may have a line to spare, even on a small trip. A line that's written twice may print its conflict twice.
+- Names with commas are hard to tell apart on the Absent line, as in "Absent: Lund, Bo and Park, Cy".
+- With just enough adults, classes with scarce medications can be very slow, as can parents mixed with pairs. One more adult often gives rosters at once.
 
 ## How long it takes
-Most trips of up to 500 students take well under a second, and trips of 20,000 with some spare adults took 8 to 40 seconds. But no method is quick for every trip, and the search goes on until it knows. In random trips of up to 500 students that had few or no spare adults, about 1 in 100 took over 10 seconds. Tight trips of thousands, or tangled separations, can take minutes or far longer. It says so on standard error when a search is slow. Ctrl-C is safe, as nothing is saved.
+Most trips of up to 500 students take well under a second. A trip of 20,000 with some spare adults takes 8 to 40 seconds.
 
-The times below hold for any ages, in any order, and when an `absent` line causes the shortage.
+Three kinds of hard trip get their whole answer within 10 seconds. That holds for any ages, in any order, and when an `absent` line causes the shortage.
 
-Classes who are kept apart are counted one by one. Each aide and their students are set aside. A class then needs as many adults as its ratios call for, or as are tied to its children, whichever is more. If that's more than the adults who are left, the whole answer for up to four classes of up to 30 comes within 10 seconds. The slowest of thousands of random ones took about 5 seconds, or 8 with pairs and dozens of medications. About 1 in 250 suggested an adult more than the fewest that would do. Other hard trips may still be slow, even ones with classes, if that count doesn't rule them out or if their ties clash.
+- **Parents.** The trip has up to 150 children, and its only rules are ratios and parents who are each `together` with one child. It may have enough adults or too few.
+- **Pairs.** The trip has up to 120 children who are all in pairs, and no other rules but ratios. It may have enough adults or too few.
+- **Classes with too few adults.** The trip has up to four classes of up to 30 who are kept apart, no ties that clash, and fewer adults than this count calls for. Set aside each aide and their students. Each class then needs as many adults as its ratios call for, or as are tied to its children, whichever is more. About 1 in 250 of these trips is told to add one adult more than the fewest that would do.
 
-Up to 150 children whose only rules are ratios, and parents who are each `together` with one child, get the whole answer within 10 seconds, whether or not there are enough adults. The slowest of thousands of random ones took about 3 seconds.
+No method is quick for every trip, and the search goes on until it knows. Of trips of up to 500 students with few or no spare adults, about 1 in 100 takes over 10 seconds. Tight trips of thousands, tangled separations, and tight trips that mix pairs with parents, larger sets or classes can take minutes or far longer. The program says on standard error when a search is slow. Ctrl-C is safe, as nothing is saved.
 
-Up to 120 children who are all in pairs, with no other rules but ratios, get the whole answer within 10 seconds, whether or not there are enough adults. The slowest of thousands of random ones took 3 seconds. Pairs waste seats: under a ratio of 4, a parent with a child of their own takes just one pair. A trip that mixes pairs with parents, larger sets or classes can be slow if it has just enough adults for that, or just too few.
+## What's proved and what's tested
+The compiler proves some things for every trip, and the rest are only tested. The proofs are about the trip as it was read, and about runs that finish. Those from "Searching" on are about just the people who came, and src/trip.stet defines what makes their grouping valid.
+
+### Reading the files
+It's proved that every student who came has a ratio for their age, and that reading a separation, a tie or an `absent` line leaves out no name. Reading a cell of medications leaves none out and makes none up, and each is a whole part between semicolons. A cell with a comma or a yes is refused, and no word for none is taken for a medication.
+
+It's only tested that every row and line is read, and into the right person or rule. The same goes for accepting a good cell, for no other word meaning none, and for reading ages and ratios. Matching spellings is only tested too, and so are the other refusals, such as a crossed-out row or an age over 25.
+
+### Absences
+It's proved that the trip has just the people who weren't read as absent. The rest are in its list of the absent, in order, and nobody is in both. Each separation and tie holds among those who came, and none is made up. No trip is planned if an aide is absent and one of their students came.
+
+It's only tested that the right people are read as absent, and that a well-written `only` line is refused just for a missing aide, with the right message.
+
+### Searching
+It's proved that a trip is called impossible only when no valid grouping exists. Any grouping that's found is valid, and still is after its sizes are evened out. Every run also checks its grouping against the definition, though that check is proved never to fail.
+
+It's only tested that the search ends, and that no index or sum in it panics. How long it takes and how even the sizes are is only tested too.
+
+### Rosters
+It's proved that each adult has one roster, and that each child is on exactly one. No roster breaks a ratio or a separation, and its adult may give all of its medications. Everyone in a tie is on one roster, and an adult with an `only` rule has exactly those students. A roster's ratio is the strictest that applies to anyone on it.
+
+It's also proved that the output is a heading and those rosters, and nothing else. Each has its adult's name and its ratio, and a row for each child with their name, their age and every medication that they need.
+
+It's only tested that the head count, the Absent line and each roster's count are right, that the children are in the file's order, and that a row names no other medication. Libraries lay the rows out and make names safe to print, which is only tested too.
+
+### Explaining
+It's proved that each conflict is impossible by itself, and has only this trip's own people, ratios, needs, separations and ties. Each of its ratios covers a student. If a student's own medications and the rules that name adults leave them no adult, a conflict shows why. The trip is possible with the suggested adults. If none are suggested, no new adults would do, whatever they may give. One of the conflicts then shows why, which is checked on every such run.
+
+It's only tested that all this is put into the right words, that an explanation ends without a panic, and that each tied set that can't be a group has its own conflict. On small trips, the tests check that a conflict has nothing to spare, apart from what shows that a child has no adult or that more adults wouldn't help. They check that no fewer adults would do on those trips, on children in pairs, on children with parents and on some classes who are kept apart.
+
+### The tests
+The tests write random trips out as files, in the forms that are allowed, and expect to read the same trips back. They run the command on such files, with and without absences, and check what it prints against a slow model of the rules. Thousands of small trips are compared with trying every grouping. The exit codes are only tested too.
+
+To check everything, run these:
+
+    stet prove --thorough
+    stet test --thorough --scripts
 
 ## The code
 | In src/ | Job |
 |-|-|
-| trip, input | The rules, and the files |
-| attendance | Takes whoever is absent off the trip |
-| ties | The tied sets, and which of them can't be a group |
-| roster, report | Who is with each adult, and the printed words |
+| main | Runs the command |
+| trip | Defines a trip and a valid grouping |
+| input, attendance | Read the files, and take whoever is absent off the trip |
+| ties | Finds the tied sets, and which of them can't be a group |
 | plan | Searches, evens out and checks |
-| puzzle, search | The exhaustive search, and the choices that it makes |
-| shuffle | A quick search that finds most groupings first |
-| shortage, bottlenecks, seating | Counting seats to cut the search short: the proved check, and what proposes to it |
+| puzzle, search | Reduce a trip to numbers, and search it exhaustively |
+| shuffle | Finds most groupings first, by a quick search |
+| shortage, bottlenecks, seating | Count seats to cut the search short. The first is the proved check, and the others propose to it |
 | classes | Finds classes who are kept apart, and counts the adults that they need |
 | packing | Counts the seats that tied sets and parents waste |
 | families | Decides a trip with just ratios and parents |
-| groups | Lists of each adult's children, for shuffle and balance |
-| lists, tally | Small helpers that the others share, for code and for proofs |
 | balance | Evens out the sizes |
-| explanation | What a true explanation is |
-| explain, conflicts, remedy | Puts an explanation together, from what is in the way and what would help |
-| narrowing | Drops the lines that a conflict can spare |
-| demands, trials | A trip with just some of its rules, and a short search of one |
+| groups | Keeps lists of each adult's children, for shuffle and balance |
+| explanation | Defines a true explanation |
+| explain, conflicts, remedy | Explain an impossible trip, by what's in the way and what would help |
+| narrowing | Drops the lines that a conflict can spare, within a budget |
+| demands, trials | Make a trip with just some of its rules, and try it by a short search |
+| roster, report | Say who is with each adult, and put everything into words |
+| lists, tally | Hold the small helpers that the others share, for code and for proofs |
+
+The longer proofs are in src/proofs/. A module's tests are beside it, and src/command/ has the tests of the whole command, by subject. The scripts in test/ run the built program on large and hard trips.
