@@ -82,7 +82,9 @@ These can't all be met with 3 adults:
 It would be possible with 1 more adult who may give insulin.
 ```
 
-It exits with 0 for rosters, 1 for an impossible trip, 2 for a mistake in the command or a file, and 3 if the output was lost.
+A list of lines that can't all be met is called a conflict, and the last line is the remedy.
+
+The command exits with 0 for rosters, 1 for an impossible trip, 2 for a mistake in the command or a file, and 3 if the output was lost.
 
 ## The files
 All three are UTF-8, and example/ has one of each.
@@ -98,7 +100,7 @@ The students and the adults have no comments. A row whose first cell starts with
 | `ages 6-8: 4` | A group with anyone aged 6, 7 or 8 has at most 4 children. `age 5: 3` and `ages 9+: 6` work too. |
 | `apart: Jo Reyes; Gus Berg; Ms Reyes` | No two of these people, students or adults, share a group. |
 | `together: Jo Reyes; Ms Reyes` | All of these people are in one group, which others may join. It names two or more people, and at most one adult. |
-| `only: Ms Shah; Sam Roy` | This adult has these students and nobody else. It names exactly one adult, and one or more students. |
+| `only: Ms Shah; Sam Roy` | This adult, who is called an aide, has these students and nobody else. It names exactly one adult, and one or more students. |
 | `absent: Bo Lund; Mr Oak` | These people, students or adults, didn't come. It names one or more. |
 
 To keep classes apart, write an `apart` line for each pair of children from different classes.
